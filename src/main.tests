@@ -1,0 +1,65 @@
+// These tests run the real main on a simulated machine, with a terminal and a disk.
+import extra/tui
+import server/scenarios { HostProcess, becomes_true, read_file, run_command, start_command }
+
+const small_design = `
+  {
+    "stages": [{"name": "Bus"}],
+    "parts": [{"name": "Camera", "stage": 0, "basic_kg": 100, "growth_percent": 30}]
+  }
+  `
+
+fn on_machine(scene: fn()) {
+  files = [("small.json", small_design), ("notes.txt", "shopping list")]
+  scenarios.run(main, autostart: false, files: files.map(x => (x.0, x.1.bytes)), scene)
+}
+
+fn screen(program: HostProcess) -> Text {
+  var pane = tui.Pane.new(80, 24, 0)
+  _ = pane.push(program.terminal_output().bytes)
+  pane.frame(0).text()
+}
+
+// Types the keys, and waits for the screen to show the text.
+fn press(program: HostProcess, keys: Str, expected: Str) {
+  program.type_text(keys)
+  expect becomes_true(5s, () => screen(program).contains(expected))
+}
+
+fn open(arguments: Str) -> HostProcess {
+  program = start_command(arguments, has_terminal: true)
+  press(program, "", "quit")
+  program
+}
+
+test "it shows the file's design until q" with scenarios {
+  on_machine(() => {
+    program = open("small.json")
+    expect screen(program).contains("130.000")
+    program.type_text("q")
+    expect program.wait_for_exit(5s) == 0
+  })
+}
+
+test "Ctrl-C isn't a success" with scenarios {
+  on_machine(() => {
+    program = open("new.json")
+    program.type_text("\x03")
+    expect program.wait_for_exit(5s) == 130
+  })
+}
+
+test "a file that isn't a design is left alone" with scenarios {
+  on_machine(() => {
+    result = run_command("notes.txt")
+    expect result.exit_code == 1 and result.stderr.contains("can't open the design")
+    expect read_file("notes.txt") == "shopping list"
+  })
+}
+
+test "it says so if there's no terminal" with scenarios {
+  on_machine(() => {
+    result = run_command("small.json")
+    expect result.exit_code == 1 and result.stderr.contains("can't use the terminal")
+  })
+}
