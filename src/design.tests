@@ -9,6 +9,7 @@ test "a file that breaks a design's rules is refused" {
     `{"stages": [{"name": "Bus", "color": "red"}]}`,
     `{"stages": [{"name": "Bus"}], "parts": [{"name": "Dish", "stage": 1}]}`,
     `{"stages": [{"name": "Bus"}], "parts": [{"name": "Dish", "stage": 0, "basic_kg": -1}]}`,
+    `{"stages": [{"name": "Bus"}], "events": [{"name": "Go", "stage": 1, "action": "separation"}]}`,
   )
   expect Design.from_json(text) fails json.Error { .. }
 }

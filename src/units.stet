@@ -7,6 +7,10 @@ pub type Mass = Kilograms where 0 <= it <= 1_000_000_000
 pub type Percentage = Decimal(2)
 pub type Percent = Percentage where 0 <= it <= 1000
 
+pub type Tenths = Decimal(1)
+pub type Speed = Tenths where 0 <= it <= 1_000_000    // meters a second
+pub type Impulse = Tenths where 1 <= it <= 1_000_000  // seconds
+
 // A worked-out mass is a whole number of grams, and is always rounded up. So a statement adds up
 // exactly, and rounding never leaves a burn short of fuel.
 pub const max_grams = 1_000_000_000_000_000
