@@ -19,6 +19,8 @@ pub data Event { name: Name, stage: Size, action: Action }
 
 // The events are in the order that they're flown.
 pub type Design {
+  // The most that the launcher can lift, if that has been entered.
+  pub readonly capacity_kg: Mass? = none,
   pub readonly stages: List<Stage>,
   pub readonly parts: List<Part> = [],
   pub readonly events: List<Event> = [],

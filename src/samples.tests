@@ -3,11 +3,18 @@ import json { Json }
 import ./design { Burn, Design, Event, Part, Stage }
 import ./units { Impulse, Mass, Percent, Speed }
 
-data Fields { stages: List<Stage>, parts: List<Part>, events: List<Event> }
+data Fields { capacity_kg: Mass?, stages: List<Stage>, parts: List<Part>, events: List<Event> }
 Fields is Json
 
-pub fn design_of(stages: List<Stage>, parts: List<Part>, events: List<Event>) -> Design {
-  Design.from_json(json.encode(Fields { stages, parts, events })) catch e { panic("{e}") }
+pub fn design_of(
+  stages: List<Stage>,
+  parts: List<Part>,
+  events: List<Event>,
+  capacity_kg: Mass? = none,
+) -> Design {
+  Design.from_json(json.encode(Fields { capacity_kg, stages, parts, events })) catch e {
+    panic("{e}")
+  }
 }
 
 pub fn stage(tank_percent: Percent = 0, tank_growth_percent: Percent = 0) -> Stage {

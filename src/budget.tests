@@ -1,0 +1,207 @@
+import ./design { Event, Part, Stage }
+import ./units
+import ./samples { burn, design_of, part, separation, stage }
+
+fn budget_of(design: Design) -> Budget {
+  :settled(budget) = work_out(design) else panic("it was flagged")
+  budget
+}
+
+fn explanation(design: Design) -> Text {
+  :flagged(flag) = work_out(design) else panic("it settled")
+  flag.explain(design)
+}
+
+test "the margin is what the launcher has left, and may be negative" {
+  parts = [part(0, 100, 30), part(0, 50)]
+  expect budget_of(design_of([stage()], parts, [], 200)).margin == 20_000
+  expect budget_of(design_of([stage()], parts, [], 180)).margin == 0
+  expect budget_of(design_of([stage()], parts, [], 179.999)).margin == -1
+  expect budget_of(design_of([stage()], parts, [])).margin is none
+}
+
+test "a kilogram costs less on a stage that's dropped sooner" {
+  events = [separation(2), burn(0, 1000), separation(1), burn(0, 1000)]
+  budget = budget_of(design_of([stage(), stage(), stage()], [part(0, 500)], events))
+  expect budget.costs == [1.974, 1.405, 1]
+}
+
+test "a kilogram's cost includes the larger tanks" {
+  expect budget_of(design_of([stage(10)], [part(0, 5)], [burn(0, 1000)])).costs == [1.464]
+}
+
+test "an empty stage that couldn't carry anything has no cost" {
+  expect budget_of(design_of([stage(10)], [], [burn(0, 8000)])).costs == [none]
+}
+
+test "a cost of over a million kilograms isn't given" {
+  events = [burn(0, 21_000), burn(0, 21_000)]
+  expect budget_of(design_of([stage()], [part(0, 1)], events)).costs == [none]
+}
+
+test "a flag says what's wrong" {
+  parts = [part(0, 100)]
+  expect explanation(design_of([stage(10)], parts, [burn(0, 8000)])).contains("past a trillion")
+  expect explanation(design_of([stage(10)], parts, [burn(0, 7054)])).contains("10,000 passes")
+  expect explanation(design_of([stage()], parts, [separation(0), burn(0, 1)]))
+    == "Step 2, Burn, needs Stage, which has already been dropped."
+  expect explanation(design_of([stage()], parts, [burn(0, 90_000)]))
+    == "Step 1, Burn, needs over 1,000,000 kg of fuel for each kg it moves."
+}
+
+test "parts that add up to too much are flagged" {
+  parts = List.filled(100, part(0, 1_000_000_000, 1000))
+  expect work_out(design_of([stage()], parts, [])) == :flagged(:unsettled(:runs_away))
+}
+
+// A model, from the spec's words. It has no backward pass and no repeating: each burn gives a
+// linear equation in all the burns' fuel, and those are solved together, in floats.
+
+fn is_dropped_before(design: Design, on: Size, at: Size) -> Bool {
+  design.events[..at].any(event => event.action is :separation and event.stage == on)
+}
+
+// Returns the launch mass in grams, or none if no amount of fuel is enough. `slack` is added
+// wherever the program may round, and `tank_scale` makes every tank heavier.
+fn model_launch(design: Design, slack: F64 = 0, tank_scale: F64 = 1) -> F64? {
+  tank_ratios = design.stages.map(each_stage => {
+    growth = 1 + F64(each_stage.tank_growth_percent) / 100
+    F64(each_stage.tank_percent) / 100 * growth * tank_scale
+  })
+
+  // The mass just before event `at` that doesn't depend on the fuel.
+  fixed = List.filled_by(design.events.size + 1, at => {
+    var grams = 0.0
+    for item in design.parts {
+      if is_dropped_before(design, item.stage, at) { continue }
+      grams += F64(item.basic_kg) * 1000 * (1 + F64(item.growth_percent) / 100) + slack
+    }
+
+    for on, item in design.stages {
+      if is_dropped_before(design, on, at) { continue }
+      grams += slack * (2 + F64(item.tank_growth_percent) / 100)
+    }
+
+    grams
+  })
+
+  var equations = List<List<F64>>()
+  for at, event in design.events {
+    ratio = match event.action {
+      :burn(firing) =>
+        (F64(firing.delta_v_m_s) / F64(firing.isp_s) / 9.80665).exp() - 1 + slack * 1e-12
+      :separation => 0.0
+    }
+
+    var row = List.filled_by(design.events.size, other => {
+      owner = design.events[other].stage
+      tank = if is_dropped_before(design, owner, at) { 0.0 } else { tank_ratios[owner] }
+      -ratio * (tank + if other > at { 1.0 } else { 0.0 })
+    })
+
+    row[at] += 1
+    row.push(if event.action is :burn(_) { ratio * fixed[at] + slack } else { 0.0 })
+    equations.push(row)
+  }
+
+  var launch = fixed[0]
+  for at, fuel in try solve(equations) {
+    launch += fuel * (1 + tank_ratios[design.events[at].stage])
+  }
+
+  launch
+}
+
+// Gauss-Jordan elimination. These equations have a positive answer just when every pivot is
+// positive.
+fn solve(take rows: List<List<F64>>) -> List<F64>? {
+  for at in 0..rows.size {
+    if rows[at][at] <= 0 { return none }
+    pivot_row = rows[at].map(x => x / rows[at][at])
+    for edit row in rows {
+      factor = row[at]
+      for column, x in pivot_row { row[column] -= factor * x }
+    }
+
+    rows[at] = pivot_row
+  }
+
+  rows.map(row => row[rows.size])
+}
+
+type Position = Int where 0 <= it <= 2
+type Drawn = burns(Position, u16, u8) | drops(Position)
+
+// Three stages, with speed changes of up to 6,553.5 m/s and tanks of up to 25.5%. Events that need
+// a stage that's gone are left out, since route.tests has those.
+fn drawn_design(tanks: [(u8, u8); 3], parts: [(Position, u32, u8)], drawn: [Drawn]) -> Design {
+  var events = List<Event>(), gone = Set<Int>()
+  for item in drawn.first_items(8) {
+    match item {
+      :burns(by, speed, impulse) => if not gone.has(by) {
+        events.push(burn(by, units.Tenths.units(speed), units.Tenths(200 + Int(impulse))))
+      }
+      :drops(of) => if not gone.has(of) {
+        gone.add(of)
+        events.push(separation(of))
+      }
+    }
+  }
+
+  stages = tanks.map(((tank, growth)) => {
+    stage(units.Percentage.units(Int(tank) * 10), units.Percentage(growth))
+  })
+
+  design_of(
+    stages,
+    [part(0, 1)] + parts.map(((on, grams, growth)) => {
+      part(on, Kilograms.units(grams), units.Percentage(growth))
+    }),
+    events,
+  )
+}
+
+// Floats have rounding of their own.
+const float_error = 1e-9
+
+test "the launch mass is the model's, rounded up, and only a hopeless design is flagged" (
+  tanks: [(u8, u8); 3],
+  parts: List<(Position, u32, u8)>,
+  drawn: List<Drawn>,
+) {
+  design = drawn_design(tanks, parts, drawn)
+  if work_out(design).launch() is some(launch) {
+    exact = model_launch(design)
+    if exact is some(least) { expect F64(launch) >= least * (1 - float_error) }
+    if model_launch(design, slack: 1) is some(most) {
+      expect F64(launch) <= most * (1 + float_error)
+    }
+
+    // Without an exact answer, it can only have settled because some stage carries nothing at all.
+    if exact is none { expect budget_of(design).costs.any(cost => cost is none) }
+  } else {
+    // Tanks within 0.5% of running away may need more passes than are allowed.
+    nearby = model_launch(design, slack: 1, tank_scale: 1.005)
+    expect (nearby else F64.infinity()) > F64(units.max_grams)
+  }
+}
+
+test "a kilogram costs what the model's launch mass gains by it" (
+  tanks: [(u8, u8); 3],
+  drawn: List<Drawn>,
+  on: Position,
+) {
+  design = drawn_design(tanks, [], drawn)
+  :settled(budget) = work_out(design) else return
+  before = model_launch(design) else return
+  after = model_launch(drawn_design(tanks, [(on, 1000, 0)], drawn)) else panic("it's linear")
+  gained = (after - before) / 1000
+
+  // It's shown to the gram, and the trial's rounding is spread over all of its kilograms.
+  rounding = (model_launch(design, slack: 1) else F64.infinity()) - before
+  tolerance = 0.000501 + rounding / 1000 / F64(trial_kilograms)
+  expect match budget.costs[on] {
+    some(cost) => (F64(cost) - gained).abs() <= tolerance
+    none => gained > 999_000 or model_launch(design, tank_scale: 1.005) is none
+  }
+}
