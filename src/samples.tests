@@ -30,3 +30,10 @@ pub fn burn(by: Size, delta_v_m_s: Speed, isp_s: Impulse = 300) -> Event {
 }
 
 pub fn separation(of: Size) -> Event { Event { name: "Drop", stage: of, action: :separation } }
+
+const uranus_json: [u8] = embed "../examples/uranus.json"
+
+// An orbiter, a probe and a kick stage.
+pub fn uranus() -> Design {
+  Design.from_json(uranus_json) catch e { panic("{e}") }
+}

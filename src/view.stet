@@ -1,26 +1,89 @@
-// What the screen shows, and what each key does.
+// What the screen shows.
 import extra/term_ui as ui
-import ./design { Design }
-import ./units
+import extra/tui { Style }
+import ./app { App }
+import ./keys
+import ./sheets { Sheet }
+import ./summary
+import ./worksheet { Worksheet }
 
-const part_columns = [
-  ui.TableColumn { title: "Part" },
-  ui.TableColumn { title: "Stage" },
-  ui.TableColumn { title: "With growth kg", width: :fixed(14), align: :right },
-]
+// The cursor is a cell, so its row is only made bold.
+pub const theme = ui.Theme { selection: Style { bold: true }, inactive_selection: Style {} }
 
-pub fn show(design: Design) {
-  ui.panel("Parts", height: :fill, () => {
-    _ = ui.table_list("parts", part_columns, design.parts.size, 0, (row, column) => {
-      part = design.parts[row]
-      match column {
-        0 => ui.label(part.name)
-        1 => ui.label(design.stages[part.stage].name)
-        else => ui.label(units.kilograms(part.grown()), align: :right)
-      }
-    })
+// A screen with this many rows shows the parts and the sequence together.
+const tall_screen = 34
+
+// A sheet's border and headings.
+const sheet_trim = 3
+
+pub fn show(edit app: App) {
+  keys.listen(edit app)
+  ui.with_size((_, rows) => {
+    summary.show(app.worksheet.value)
+
+    stage_rows = min(app.worksheet.design.stages.size, max(rows / 4, 1))
+    show_sheet(edit app, :stages, :fixed(stage_rows + sheet_trim))
+    for sheet in [Sheet.parts, Sheet.events] {
+      if rows >= tall_screen or sheet == app.lower_sheet { show_sheet(edit app, sheet, :fill) }
+    }
+
+    ui.label(" Tab next table  q quit", style: ui.theme().muted)
   })
 
-  if ui.is_pressed(:char('q'), help: "quit") { ui.quit() }
-  ui.key_help()
+  if not ui.has_focus(app.sheet.name) { ui.focus(app.sheet.name) }
+}
+
+fn show_sheet(edit app: App, sheet: Sheet, height: ui.Length) {
+  worksheet = app.worksheet
+  cursor = app.cursors[Int(sheet)]
+  columns = columns_of(worksheet.value, sheet)
+  count = sheet.row_count(worksheet.design)
+  is_current = sheet == app.sheet
+
+  ui.panel(sheet.title, height: height, () => {
+    selected = ui.table_list(sheet.name, columns, count, cursor.row, (row, column) => {
+      style = Style {
+        color: if column < sheet.fields().size { :usual } else { :cyan },
+        reverse: is_current and row == cursor.row and column == cursor.column,
+      }
+
+      text = cell_text(worksheet.value, sheet, row, column)
+      ui.label(text, style: style, align: columns[column].align)
+    })
+
+    app.cursors[Int(sheet)].row = selected
+  })
+}
+
+// A number is never cut short to make room for a name.
+fn columns_of(worksheet: Worksheet, sheet: Sheet) -> List<ui.TableColumn> {
+  headings = sheet.fields().map(field => (field.title, field.is_number))
+    + sheet.figures().map(figure => (figure.title, true))
+
+  var columns = List<ui.TableColumn>()
+  for column, (title, is_number) in headings {
+    if not is_number {
+      columns.push(ui.TableColumn { title, width: :weighted(if column == 0 { 3 } else { 2 }) })
+      continue
+    }
+
+    var width = title.char_count()
+    for row in 0..sheet.row_count(worksheet.design) {
+      width = max(width, cell_text(worksheet, sheet, row, column).char_count())
+    }
+
+    columns.push(ui.TableColumn { title, width: :fixed(width + 1), align: :right })
+  }
+
+  columns
+}
+
+fn cell_text(worksheet: Worksheet, sheet: Sheet, row: Size, column: Size) -> Text {
+  fields = sheet.fields()
+  if column >= fields.size {
+    return sheet.figures()[column - fields.size].shown(worksheet.design, worksheet.outcome, row)
+  }
+
+  text = fields[column].shown(worksheet.design, row)
+  if fields[column] == :event_name { "{row + 1}. {text}" } else { text }
 }

@@ -1,0 +1,104 @@
+// The worksheet's three tables, as text.
+import ./budget { Budget, Outcome }
+import ./design { Burn, Design }
+import ./units { kilograms }
+
+pub table Sheet | title: Str {
+  stages        | "Stages"
+  parts         | "Parts"
+  events        | "Sequence"
+}
+
+// A column that the designer fills in.
+pub table Field | title: Str | is_number: Bool {
+  stage_name    | "Stage"    | false
+  tank          | "Tank %"   | true
+  tank_growth   | "Growth %" | true
+  part_name     | "Part"     | false
+  part_stage    | "Stage"    | false
+  basic_mass    | "Basic kg" | true
+  growth        | "Growth %" | true
+  event_name    | "Step"     | false
+  event_stage   | "Stage"    | false
+  delta_v       | "Δv m/s"   | true
+  isp           | "Isp s"    | true
+}
+
+// A column that's worked out.
+pub table Figure | title: Str {
+  stage_parts    | "Parts kg"
+  stage_tanks    | "Tanks kg"
+  stage_fuel     | "Fuel kg"
+  cost           | "+1 kg costs"
+  grown_mass     | "With growth kg"
+  shed           | "Sheds kg"
+  mass_after     | "Leaves kg"
+}
+
+// What stands in for a figure that a flagged design doesn't have.
+pub const no_figure = "—"
+
+// A sheet's fields come first, and then its figures.
+pub fn Sheet.fields(self) -> List<Field> {
+  match self {
+    :stages => [:stage_name, :tank, :tank_growth]
+    :parts => [:part_name, :part_stage, :basic_mass, :growth]
+    :events => [:event_name, :event_stage, :delta_v, :isp]
+  }
+}
+
+pub fn Sheet.figures(self) -> List<Figure> {
+  match self {
+    :stages => [:stage_parts, :stage_tanks, :stage_fuel, :cost]
+    :parts => [:grown_mass]
+    :events => [:shed, :mass_after]
+  }
+}
+
+pub fn Sheet.row_count(self, design: Design) -> Size {
+  match self {
+    :stages => design.stages.size
+    :parts => design.parts.size
+    :events => design.events.size
+  }
+}
+
+pub fn Field.shown(self, design: Design, row: Size) -> Text {
+  match self {
+    :stage_name => design.stages[row].name
+    :tank => brief(design.stages[row].tank_percent)
+    :tank_growth => brief(design.stages[row].tank_growth_percent)
+    :part_name => design.parts[row].name
+    :part_stage => design.stages[design.parts[row].stage].name
+    :basic_mass => kilograms(design.parts[row].basic_kg.units)
+    :growth => brief(design.parts[row].growth_percent)
+    :event_name => design.events[row].name
+    :event_stage => design.stages[design.events[row].stage].name
+    :delta_v => if burn_at(design, row) is some(burn) { brief(burn.delta_v_m_s) } else { "drop" }
+    :isp => if burn_at(design, row) is some(burn) { brief(burn.isp_s) } else { "" }
+  }
+}
+
+// `outcome` is the design's.
+pub fn Figure.shown(self, design: Design, outcome: Outcome, row: Size) -> Text {
+  match (self, outcome) {
+    (:grown_mass, _) => kilograms(design.parts[row].grown())
+    (_, :flagged(_)) => no_figure
+    (:stage_parts, :settled(budget)) => kilograms(budget.sizing.loads[row])
+    (:stage_tanks, :settled(budget)) => kilograms(budget.sizing.tanks[row])
+    (:stage_fuel, :settled(budget)) => kilograms(budget.sizing.fuels[row])
+    (:cost, :settled(budget)) => cost_text(budget, row)
+    (:shed, :settled(budget)) => kilograms(budget.sizing.flight.steps[row].shed)
+    (:mass_after, :settled(budget)) => kilograms(budget.sizing.flight.steps[row].mass_after)
+  }
+}
+
+fn cost_text(budget: Budget, stage: Size) -> Text {
+  if budget.costs[stage] is some(cost) { "{kilograms(cost.units)} kg" } else { "runs away" }
+}
+
+pub fn burn_at(design: Design, row: Size) -> Burn? {
+  if design.events[row].action is :burn(burn) { burn } else { none }
+}
+
+fn brief<D: Decimal>(number: D) -> Text { number.text().without_trailing_zeros().with_commas() }

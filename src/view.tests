@@ -1,0 +1,76 @@
+import ./design { Design }
+import ./samples { burn, design_of, part, stage, uranus }
+
+// The view with no terminal.
+type Screen { app: App, session: ui.Session }
+
+fn Screen.new(take design: Design, size: (Int, Int) = (80, 24)) -> Screen {
+  Screen { app: App.new(design), session: ui.Session.new(size, theme) }
+}
+
+// Types the keys, and returns what's drawn after them.
+fn Screen.frame(edit self, typed: Str) -> tui.Frame {
+  @session.send_keys(typed, uses_alt: false)
+  @session.render((edit provider) => with ui.View = edit provider { show(edit @app) })
+}
+
+fn Screen.press(edit self, typed: Str) -> Text { @frame(typed).text() }
+fn Screen.cursor_after(edit self, typed: Str) -> Text { ui.highlighted_text(@frame(typed)).trim() }
+
+fn screen_of(take design: Design, typed: Str = "") -> Text {
+  var screen = Screen.new(design)
+  screen.press(typed)
+}
+
+// Returns the words of the first row that starts with this name, with one space between them.
+fn row_of(text: Str, name: Str) -> Text {
+  line = text.lines().first_where(each_line => each_line.starts_with("│{name}")) else return ""
+  line.replace("│", " ").words().list().join(" ")
+}
+
+test "the screen has the launch mass, and each stage's, part's and step's figures" {
+  text = screen_of(uranus())
+  expect text.contains("Launch mass 3,881.360 kg")
+  expect row_of(text, "Orbiter") == "Orbiter 8 15 851.540 73.403 797.849 3.465 kg"
+  expect row_of(text, "Camera") == "Camera Orbiter 31.200 25 39.000"
+
+  steps = screen_of(uranus(), "\t")
+  expect row_of(steps, "4.") == "4. Release probe Probe drop 328.950 1,466.522"
+  expect row_of(steps, "5.") == "5. Orbit insertion Orbiter 1,080 321 425.908 1,040.614"
+}
+
+test "the margin is shown, or how far over the launcher's capacity the design is" {
+  parts = [part(0, 100)]
+  expect screen_of(design_of([stage()], parts, [], 300))
+    .contains("Margin 200.000 kg, 66.66% of 300")
+  expect screen_of(design_of([stage()], parts, [], 99.999)).contains("OVER by 0.001 kg, 0.01% of")
+  expect screen_of(design_of([stage()], parts, [], 0)).contains("OVER by 100.000 kg of 0.000")
+  expect screen_of(design_of([stage()], [], [], 0)).contains("Margin 0.000 kg of 0.000")
+  expect screen_of(design_of([stage()], parts, [])).contains("No margin yet")
+}
+
+test "a flagged design shows no launch mass, margin, fuel or cost" {
+  text = screen_of(design_of([stage(10)], [part(0, 100)], [burn(0, 8000)], 5000), "\t")
+  expect text.contains("FLAGGED") and text.contains("don't settle")
+  expect not text.contains("Launch mass") and not text.contains("Margin")
+  expect text.count(sheets.no_figure) == 6
+}
+
+test "the cursor moves from cell to cell, and each sheet keeps its own" {
+  var screen = Screen.new(uranus())
+  expect screen.cursor_after("kh") == "Structure"
+  expect screen.cursor_after("jll") == "175.000"
+  expect screen.cursor_after("\x1b[F") == "135.000"
+  expect screen.cursor_after("\t") == "1. Earth departure"
+  expect screen.cursor_after("\x1b[B\x1b[C") == "Kick stage"
+  expect screen.cursor_after("\tllllll") == "15"
+  expect screen.cursor_after("\x1b[Z\x1b[Z") == "135.000"
+}
+
+test "a tall screen shows every sheet" {
+  var screen = Screen.new(uranus(), (100, 40))
+  text = screen.press("")
+  expect text.contains("+1 kg costs")
+    and text.contains("Heat shield")
+    and text.contains("Moon tour")
+}
