@@ -40,3 +40,106 @@ pub fn Design.from_json(bytes: [u8]) -> Design { json.decode_saved<Design>(bytes
 
 // Returns the part's mass with its growth allowance, in grams.
 pub fn Part.grown(self) -> Int { units.with_growth(@basic_kg.units, @growth_percent) }
+
+pub fn Design.set_capacity(edit self, capacity_kg: Mass?) { @capacity_kg = capacity_kg }
+
+pub fn Design.set_stage(edit self, at: Size, take stage: Stage) {
+  require at < @stages.size
+
+  @stages[at] = stage
+}
+
+pub fn Design.set_part(edit self, at: Size, take part: Part) {
+  require at < @parts.size, part.stage < @stages.size
+
+  @parts[at] = part
+}
+
+pub fn Design.set_event(edit self, at: Size, take event: Event) {
+  require at < @events.size, event.stage < @stages.size
+
+  @events[at] = event
+}
+
+pub fn Design.push_stage(edit self, take stage: Stage) { @stages.push(stage) }
+
+pub fn Design.insert_part(edit self, at: Size, take part: Part) {
+  require at <= @parts.size, part.stage < @stages.size
+
+  @parts.insert(at, part)
+}
+
+pub fn Design.insert_event(edit self, at: Size, take event: Event) {
+  require at <= @events.size, event.stage < @stages.size
+
+  @events.insert(at, event)
+}
+
+pub fn Design.remove_part(edit self, at: Size) {
+  require at < @parts.size
+
+  @parts.remove(at)
+}
+
+pub fn Design.remove_event(edit self, at: Size) {
+  require at < @events.size
+
+  @events.remove(at)
+}
+
+pub type StageNeeded = only_stage | in_use
+
+// Parts and events are never removed along with their stage, so they have to be moved first.
+pub fn Design.remove_stage(edit self, at: Size) {
+  require at < @stages.size
+  claim if succeeds { has_same_stages(self, old self) } else { self == old self }
+
+  if @stages.size == 1 { fail StageNeeded.only_stage }
+  if @parts.any(part => part.stage == at) or @events.any(event => event.stage == at) {
+    fail StageNeeded.in_use
+  }
+
+  @stages.remove(at)
+  for edit part in @parts {
+    if part.stage > at { part.stage -= 1 }
+  }
+
+  for edit event in @events {
+    if event.stage > at { event.stage -= 1 }
+  }
+}
+
+pub fn Design.swap_stages(edit self, a: Size, b: Size) {
+  require a < @stages.size, b < @stages.size
+  claim has_same_stages(self, old self)
+
+  @stages.swap(a, b)
+  for edit part in @parts { part.stage = swapped(part.stage, a, b) }
+  for edit event in @events { event.stage = swapped(event.stage, a, b) }
+}
+
+fn swapped(at: Size, a: Size, b: Size) -> Size {
+  if at == a { b } else if at == b { a } else { at }
+}
+
+pub fn Design.swap_parts(edit self, a: Size, b: Size) {
+  require a < @parts.size, b < @parts.size
+
+  @parts.swap(a, b)
+}
+
+pub fn Design.swap_events(edit self, a: Size, b: Size) {
+  require a < @events.size, b < @events.size
+
+  @events.swap(a, b)
+}
+
+// Every part and event still belongs to the stage that it did, wherever that now is in the list.
+spec fn has_same_stages(now: Design, was: Design) -> Bool {
+  now.parts.size == was.parts.size
+    and now.events.size == was.events.size
+    and (every i, part in now.parts { now.stages[part.stage] == was.stages[was.parts[i].stage] })
+    and (every i, event in now.events {
+      now.stages[event.stage] == was.stages[was.events[i].stage]
+    })
+}

@@ -1,0 +1,144 @@
+// The changes that a designer can make to a sheet.
+import ./design { Burn, Design, Event, Name, Part, Stage }
+import ./sheets { Field, Sheet }
+import ./units { Impulse, Kilograms, Mass, Percent, Percentage, Speed, Tenths }
+
+// An edit that's refused changes nothing.
+pub data Refusal { message: Text }
+
+pub type NewRow = stage | part | burn | separation
+
+pub table sheet_of(kind: NewRow) -> Sheet {
+  :stage               => :stages
+  :part                => :parts
+  :burn or :separation => :events
+}
+
+// Adds a row below the row `near`, which lends it its stage, and returns the new row's position.
+// A new stage goes at the end.
+pub fn add_row(edit design: Design, kind: NewRow, near: Size) -> Size {
+  at = min(near + 1, sheet_of(kind).row_count(design))
+  match kind {
+    :stage => {
+      design.push_stage(Stage { name: "Stage {design.stages.size + 1}", tank_percent: 10 })
+      return design.stages.size - 1
+    }
+    :part =>
+      design.insert_part(at, Part { name: "Part", stage: design.parts.get(near)?.stage else 0 })
+    :burn => {
+      stage = design.events.get(near)?.stage else 0
+      burn = Burn { delta_v_m_s: 0, isp_s: likely_isp(design, stage) }
+      design.insert_event(at, Event { name: "Burn", stage, action: :burn(burn) })
+    }
+    :separation => {
+      stage = design.events.get(near)?.stage else design.stages.size - 1
+      design.insert_event(at, Event { name: "Separation", stage, action: :separation })
+    }
+  }
+
+  at
+}
+
+// That's the Isp of the stage's first burn, or else one that's typical of storable fuel.
+fn likely_isp(design: Design, stage: Size) -> Impulse {
+  for event in design.events {
+    if event.stage == stage and event.action is :burn(burn) { return burn.isp_s }
+  }
+
+  320
+}
+
+pub fn remove_row(edit design: Design, sheet: Sheet, row: Size) {
+  match sheet {
+    :parts => design.remove_part(row)
+    :events => design.remove_event(row)
+    :stages => design.remove_stage(row) catch why {
+      fail Refusal {
+        message: match why {
+          :only_stage => "A design needs at least one stage."
+          :in_use => "Move or delete this stage's parts and steps first."
+        },
+      }
+    }
+  }
+}
+
+pub fn swap_rows(edit design: Design, sheet: Sheet, a: Size, b: Size) {
+  match sheet {
+    :stages => design.swap_stages(a, b)
+    :parts => design.swap_parts(a, b)
+    :events => design.swap_events(a, b)
+  }
+}
+
+// Puts a part or an event on another stage.
+pub fn assign_stage(edit design: Design, sheet: Sheet, row: Size, stage: Size) {
+  match sheet {
+    :parts => design.set_part(row, Part { ..design.parts[row], stage })
+    :events => design.set_event(row, Event { ..design.events[row], stage })
+    :stages => panic("a stage isn't on a stage")
+  }
+}
+
+// Puts what was typed in a cell.
+pub fn enter(edit design: Design, field: Field, row: Size, typed: Str) {
+  match field {
+    :stage_name => design.set_stage(row, Stage { ..design.stages[row], name: name(typed) })
+    :tank => design.set_stage(row, Stage { ..design.stages[row], tank_percent: percent(typed) })
+    :tank_growth =>
+      design.set_stage(row, Stage { ..design.stages[row], tank_growth_percent: percent(typed) })
+    :part_name => design.set_part(row, Part { ..design.parts[row], name: name(typed) })
+    :basic_mass => design.set_part(row, Part { ..design.parts[row], basic_kg: mass(typed) })
+    :growth => design.set_part(row, Part { ..design.parts[row], growth_percent: percent(typed) })
+    :event_name => design.set_event(row, Event { ..design.events[row], name: name(typed) })
+    :delta_v =>
+      set_burn(edit design, row, Burn { ..burn_in(design, row), delta_v_m_s: speed(typed) })
+    :isp => set_burn(edit design, row, Burn { ..burn_in(design, row), isp_s: impulse(typed) })
+    :part_stage | :event_stage => panic("a stage is chosen, and not typed")
+  }
+}
+
+// A blank clears it.
+pub fn enter_capacity(edit design: Design, typed: Str) {
+  design.set_capacity(if typed.is_blank() { none } else { mass(typed) })
+}
+
+pub fn burn_in(design: Design, row: Size) -> Burn {
+  sheets.burn_at(design, row) else fail Refusal { message: "A separation has no Δv or Isp." }
+}
+
+fn set_burn(edit design: Design, row: Size, burn: Burn) {
+  design.set_event(row, Event { ..design.events[row], action: :burn(burn) })
+}
+
+fn name(typed: Str) -> Name {
+  Name.of(typed.trim()) else fail Refusal { message: "A name can't be blank." }
+}
+
+fn mass(typed: Str) -> Mass {
+  if number<Kilograms>(typed) is some(value) and Mass.of(value) is some(valid) { return valid }
+  fail Refusal { message: "Enter 0 to 1,000,000,000 kg, with up to 3 decimals." }
+}
+
+fn percent(typed: Str) -> Percent {
+  if number<Percentage>(typed) is some(value) and Percent.of(value) is some(valid) { return valid }
+  fail Refusal { message: "Enter 0 to 1,000 percent, with up to 2 decimals." }
+}
+
+fn speed(typed: Str) -> Speed {
+  if number<Tenths>(typed) is some(value) and Speed.of(value) is some(valid) { return valid }
+  fail Refusal { message: "Enter 0 to 1,000,000 m/s, with up to 1 decimal." }
+}
+
+fn impulse(typed: Str) -> Impulse {
+  if number<Tenths>(typed) is some(value) and Impulse.of(value) is some(valid) { return valid }
+  fail Refusal { message: "Enter 1 to 1,000,000 s, with up to 1 decimal." }
+}
+
+// Commas may only separate thousands, so that 1,5 and 0,500 aren't taken for 15 and 500.
+fn number<D: Decimal>(typed: Str) -> D? {
+  text = typed.trim()
+  digits = text.replace(",", "")
+  if text != digits and (text != digits.with_commas() or text.starts_with("0")) { return none }
+  D.read(digits)
+}

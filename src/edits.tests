@@ -1,0 +1,63 @@
+import ./budget
+import ./samples { uranus }
+
+// Types into the third row, which is a stage, a part and a burn, and returns what the cell shows.
+fn shown_after(field: Field, typed: Str) -> Text {
+  var design = uranus()
+  enter(edit design, field, 2, typed)
+  field.shown(design, 2)
+}
+
+test "a cell shows what was typed in it" {
+  expect shown_after(each(:stage_name, :part_name, :event_name), " Star 48 ") == "Star 48"
+  expect shown_after(each(:tank, :tank_growth, :growth, :delta_v, :isp), "12.50") == "12.5"
+  expect shown_after(:basic_mass, each("1234.5", "1,234.5", " 1.2345e3 ")) == "1,234.500"
+  expect shown_after(:basic_mass, "1000000000") == "1,000,000,000.000"
+}
+
+test "what doesn't fit a cell is refused" {
+  field: Field = each(:tank, :tank_growth, :basic_mass, :growth, :delta_v, :isp)
+  typed = each("", "abc", "-1", "1,5", "0,500", "1.0001", "1000000001", "1e99", "nan")
+  expect shown_after(field, typed) fails Refusal { .. }
+}
+
+expect shown_after(:isp, "0") fails Refusal { .. }
+expect shown_after(:part_name, "  ") fails Refusal { .. }
+
+test "a separation takes no speed change" {
+  var design = uranus()
+  expect enter(edit design, :delta_v, 1, "5") fails Refusal { .. }
+  expect design == uranus()
+}
+
+test "a blank capacity clears it" {
+  var design = uranus()
+  enter_capacity(edit design, "4,000")
+  expect design.capacity_kg == 4000
+  enter_capacity(edit design, "")
+  expect design.capacity_kg is none
+}
+
+test "a new row goes below the cursor, on the same stage" {
+  var design = uranus()
+  expect add_row(edit design, :part, 7) == 8 and design.parts[8].stage == 1
+  expect add_row(edit design, :burn, 0) == 1 and design.events[1].stage == 2
+  expect burn_in(design, 1).isp_s == 292
+
+  var empty = Design.new()
+  expect add_row(edit empty, each(:part, :burn, :separation), 0) == 0
+}
+
+test "reordering stages, and removing an unused one, leaves the launch mass alone" {
+  var design = uranus()
+  added = add_row(edit design, :stage, 0)
+  place = each(0..added)
+  swap_rows(edit design, :stages, added, place)
+  remove_row(edit design, :stages, place)
+  expect budget.work_out(design).launch() == budget.work_out(uranus()).launch()
+}
+
+test "a stage that's needed can't be removed" {
+  var design = each(uranus(), Design.new())
+  expect remove_row(edit design, :stages, 0) fails Refusal { .. }
+}
