@@ -1,10 +1,18 @@
 // The state of the interface, and what the designer can do to it. There are no ports here.
 import ./design { Design }
+import ./edits { NewRow, Refusal }
 import ./sheets { Field, Sheet }
+import ./units { kilograms }
 import ./worksheet { Worksheet }
 
 // `column` is a position in the sheet's fields. `row` is 0 in a sheet that has no rows.
 pub data Cursor { row: Size = 0, column: Size = 0 }
+
+// What has the keyboard. `cell` and `stage_list` are about the cell at the cursor.
+pub type Mode = browsing | cell | capacity | stage_list(selected: Size)
+
+// The answer to the last key.
+pub data Notice { text: Text, is_warning: Bool = false }
 
 pub data App {
   // The screen copies this state for each key, so what's large is frozen.
@@ -13,6 +21,9 @@ pub data App {
   // The one of parts and events that's drawn when there isn't room for both.
   lower_sheet: Sheet = :parts,
   cursors: [Cursor; 3] = [Cursor {}; 3],
+  mode: Mode = :browsing,
+  typed: Text = "",
+  notice: Notice? = none,
 }
 
 pub fn App.new(take design: Design) -> App { App { worksheet: Frozen.of(Worksheet.new(design)) } }
@@ -23,8 +34,12 @@ fn App.row_count(self) -> Size { @sheet.row_count(@worksheet.design) }
 
 // Moves to a later or an earlier sheet, and wraps around.
 pub fn App.turn_sheet(edit self, by: Int) {
-  @sheet = Sheet.all[(Int(@sheet) + by).floor_mod(Sheet.all.size)]
-  if @sheet != :stages { @lower_sheet = @sheet }
+  @go_to(Sheet.all[(Int(@sheet) + by).floor_mod(Sheet.all.size)])
+}
+
+fn App.go_to(edit self, sheet: Sheet) {
+  @sheet = sheet
+  if sheet != :stages { @lower_sheet = sheet }
 }
 
 // The cursor stops at the sheet's edges.
@@ -33,3 +48,109 @@ pub fn App.move_cursor(edit self, down: Int, right: Int) {
   column = (@cursor().column + right).clamp(0, @sheet.fields().size - 1)
   @cursors[Int(@sheet)] = Cursor { row, column }
 }
+
+// Starts to edit the cell at the cursor. As in a spreadsheet, `digit` replaces a number.
+pub fn App.open_cell(edit self, digit: Char? = none) {
+  field = @field()
+  row = @cursor().row
+  if @row_count() == 0 or (digit is not none and not field.is_number) { return }
+
+  match field {
+    :part_stage => @mode = :stage_list(@worksheet.design.parts[row].stage)
+    :event_stage => @mode = :stage_list(@worksheet.design.events[row].stage)
+    :delta_v | :isp if sheets.burn_at(@worksheet.design, row) is none => @warn(edits.not_a_burn)
+    else => {
+      @mode = :cell
+      shown = field.shown(@worksheet.design, row)
+      @typed = if digit is some(first) {
+        "{first}"
+      } else if field.is_number {
+        editable(shown)
+      } else {
+        shown
+      }
+    }
+  }
+}
+
+pub fn App.open_capacity(edit self) {
+  @mode = :capacity
+  @typed = @worksheet.design.capacity_kg.map(mass => editable(mass.text())) else ""
+}
+
+fn editable(number: Str) -> Text { number.replace(",", "").without_trailing_zeros() }
+
+// Applies what was typed or chosen. A blank leaves a cell as it was. If that's refused, the dialog
+// stays open.
+pub fn App.accept(edit self) {
+  (mode, sheet, field, row, typed) = (@mode, @sheet, @field(), @cursor().row, copy @typed)
+  if mode == :cell and typed.is_blank() { return @cancel() }
+
+  is_applied = @change((edit design) => match mode {
+    :cell => edits.enter(edit design, field, row, typed)
+    :capacity => edits.enter_capacity(edit design, typed)
+    :stage_list(stage) => edits.assign_stage(edit design, sheet, row, stage)
+    :browsing => {}
+  })
+
+  if is_applied { @mode = :browsing }
+}
+
+pub fn App.cancel(edit self) { (@mode, @notice) = (:browsing, none) }
+
+// Adds a row, and asks for a name to replace its stock one.
+pub fn App.add_row(edit self, kind: NewRow) {
+  @go_to(edits.sheet_of(kind))
+  var row = @cursor().row
+  _ = @change((edit design) => { row = edits.add_row(edit design, kind, row) })
+  @cursors[Int(@sheet)] = Cursor { row }
+  (@mode, @typed) = (:cell, "")
+}
+
+pub fn App.remove_row(edit self) {
+  if @row_count() == 0 { return }
+  (sheet, row) = (@sheet, @cursor().row)
+  _ = @change((edit design) => edits.remove_row(edit design, sheet, row))
+  @move_cursor(0, 0)
+}
+
+// Swaps the row with the one that's `down` below it, and follows it.
+pub fn App.move_row(edit self, down: Int) {
+  (sheet, row) = (@sheet, @cursor().row)
+  other = row + down
+  if not (0 <= other < @row_count()) { return }
+  _ = @change((edit design) => edits.swap_rows(edit design, sheet, row, other))
+  @move_cursor(down, 0)
+}
+
+// Every edit comes through here. Returns false if it was refused.
+fn App.change(edit self, apply: fn(edit Design) fails Refusal) -> Bool {
+  var design = copy @worksheet.design
+  apply(edit design) catch refusal {
+    @warn(refusal.message)
+    return false
+  }
+
+  @notice = none
+  if design != @worksheet.design { @replace_worksheet(Frozen.of(Worksheet.new(design))) }
+  true
+}
+
+// Says what the change did to the launch mass.
+fn App.replace_worksheet(edit self, take next: Frozen<Worksheet>) {
+  if @worksheet.outcome.launch() is some(was)
+      and next.outcome.launch() is some(now)
+      and now != was {
+    direction = if now > was {
+      "added {kilograms(now - was)} kg to"
+    } else {
+      "took {kilograms(was - now)} kg off"
+    }
+
+    @notice = Notice { text: "That {direction} the launch mass." }
+  }
+
+  @worksheet = next
+}
+
+pub fn App.warn(edit self, text: Str) { @notice = Notice { text, is_warning: true } }

@@ -6,6 +6,8 @@ import ./units { Impulse, Kilograms, Mass, Percent, Percentage, Speed, Tenths }
 // An edit that's refused changes nothing.
 pub data Refusal { message: Text }
 
+pub const not_a_burn = "A separation has no Δv or Isp."
+
 pub type NewRow = stage | part | burn | separation
 
 pub table sheet_of(kind: NewRow) -> Sheet {
@@ -103,8 +105,8 @@ pub fn enter_capacity(edit design: Design, typed: Str) {
   design.set_capacity(if typed.is_blank() { none } else { mass(typed) })
 }
 
-pub fn burn_in(design: Design, row: Size) -> Burn {
-  sheets.burn_at(design, row) else fail Refusal { message: "A separation has no Δv or Isp." }
+fn burn_in(design: Design, row: Size) -> Burn {
+  sheets.burn_at(design, row) else fail Refusal { message: not_a_burn }
 }
 
 fn set_burn(edit design: Design, row: Size, burn: Burn) {

@@ -4,24 +4,40 @@ import extra/tui { Key }
 import ./app { App }
 
 pub fn listen(edit app: App) {
-  ui.intercept_keys(event => match event {
-    :key(:tab, :shift) => {
-      app.turn_sheet(-1)
-      true
+  ui.intercept_keys(
+    event => app.mode == :browsing and match event {
+      :key(:tab, :shift) => {
+        app.turn_sheet(-1)
+        true
+      }
+      :key(key, :plain) => press(edit app, key)
+      else => false
     }
-    :key(key, :plain) => press(edit app, key)
-    else => false
-  })
+  )
 }
 
 // Returns false if the key means nothing here.
 fn press(edit app: App, key: Key) -> Bool {
+  app.notice = none
   match key {
     :tab => app.turn_sheet(1)
     :up | :char('k') => app.move_cursor(-1, 0)
     :down | :char('j') => app.move_cursor(1, 0)
     :left | :char('h') => app.move_cursor(0, -1)
     :right | :char('l') => app.move_cursor(0, 1)
+    :enter => app.open_cell()
+    :char(digit) if digit is '0'..='9' | '.' => app.open_cell(digit)
+    :char('a') => app.add_row(match app.sheet {
+      :stages => :stage
+      :parts => :part
+      :events => :burn
+    })
+    :char('b') => app.add_row(:burn)
+    :char('s') => app.add_row(:separation)
+    :char('x') | :delete => app.remove_row()
+    :char('K') => app.move_row(-1)
+    :char('J') => app.move_row(1)
+    :char('c') => app.open_capacity()
     :char('q') => ui.quit()
     else => return false
   }

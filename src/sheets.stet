@@ -10,18 +10,18 @@ pub table Sheet | title: Str {
 }
 
 // A column that the designer fills in.
-pub table Field | title: Str | is_number: Bool {
-  stage_name    | "Stage"    | false
-  tank          | "Tank %"   | true
-  tank_growth   | "Growth %" | true
-  part_name     | "Part"     | false
-  part_stage    | "Stage"    | false
-  basic_mass    | "Basic kg" | true
-  growth        | "Growth %" | true
-  event_name    | "Step"     | false
-  event_stage   | "Stage"    | false
-  delta_v       | "Δv m/s"   | true
-  isp           | "Isp s"    | true
+pub table Field | title: Str | is_number: Bool | question: Str {
+  stage_name    | "Stage"    | false           | "name"
+  tank          | "Tank %"   | true            | "tank mass as % of its fuel"
+  tank_growth   | "Growth %" | true            | "tanks' growth allowance in %"
+  part_name     | "Part"     | false           | "name"
+  part_stage    | "Stage"    | false           | "stage"
+  basic_mass    | "Basic kg" | true            | "mass before growth in kg"
+  growth        | "Growth %" | true            | "growth allowance in %"
+  event_name    | "Step"     | false           | "name"
+  event_stage   | "Stage"    | false           | "stage"
+  delta_v       | "Δv m/s"   | true            | "speed change in m/s"
+  isp           | "Isp s"    | true            | "specific impulse in s"
 }
 
 // A column that's worked out.

@@ -29,7 +29,7 @@ fn show_budget(budget: Budget) {
     )
   })
 
-  margin = budget.margin else return ui.label("No margin yet: the launcher's capacity isn't set")
+  margin = budget.margin else return ui.label("No margin yet: press c for the launcher's capacity")
   capacity = launch + margin
   style = if margin < 0 { alarm } else { Style { color: :green, bold: true } }
   ui.row(gap: 2, () => {

@@ -2,6 +2,7 @@
 import extra/term_ui as ui
 import extra/tui { Style }
 import ./app { App }
+import ./dialogs
 import ./keys
 import ./sheets { Sheet }
 import ./summary
@@ -27,10 +28,30 @@ pub fn show(edit app: App) {
       if rows >= tall_screen or sheet == app.lower_sheet { show_sheet(edit app, sheet, :fill) }
     }
 
-    ui.label(" Tab next table  q quit", style: ui.theme().muted)
+    ui.column(padding: (1, 0), () => show_footer(app))
   })
 
-  if not ui.has_focus(app.sheet.name) { ui.focus(app.sheet.name) }
+  if app.mode == :browsing and not ui.has_focus(app.sheet.name) { ui.focus(app.sheet.name) }
+  dialogs.show(edit app)
+}
+
+table sheet_keys(sheet: Sheet) -> Str {
+  :stages => "a add stage  x delete  J/K move"
+  :parts  => "a add part  x delete  J/K move"
+  :events => "b burn  s separation  x delete  J/K move"
+}
+
+fn show_footer(app: App) {
+  if app.mode == :browsing and app.notice is some(notice) {
+    ui.label(
+      notice.text,
+      style: if notice.is_warning { summary.alarm } else { Style { color: :yellow } },
+    )
+  } else {
+    ui.label("Enter edit  {sheet_keys(app.sheet)}", style: ui.theme().muted)
+  }
+
+  ui.label("Tab next table  c capacity  q quit", style: ui.theme().muted)
 }
 
 fn show_sheet(edit app: App, sheet: Sheet, height: ui.Length) {

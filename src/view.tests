@@ -74,3 +74,53 @@ test "a tall screen shows every sheet" {
     and text.contains("Heat shield")
     and text.contains("Moon tour")
 }
+
+test "a kilogram that's added moves the launch mass by its stage's cost" {
+  text = screen_of(uranus(), "aDust counter\rll1\r")
+  expect row_of(text, "Dust counter") == "Dust counter Orbiter 1.000 0 1.000"
+  expect text.contains("3.465 kg") and text.contains("That added 3.46")
+}
+
+test "a mission is entered from nothing" {
+  text = screen_of(Design.new(), "aBus\rll1000\rbCapture\rll1000\rl300\rc1500\r")
+  expect text.contains("Launch mass 1,464.084 kg") and text.contains("Margin 35.916 kg")
+}
+
+test "Enter edits what's in the cell, and Esc or a blank leaves it" {
+  expect row_of(screen_of(uranus(), "ll\r.5\r"), "Structure").contains(" 310.500 ")
+  expect screen_of(uranus(), each("ll9\x1b", "ll\r\x15\r")) == screen_of(uranus(), "ll")
+}
+
+test "letters that are typed in a dialog aren't commands" {
+  var screen = Screen.new(uranus())
+  expect screen.cursor_after("\r qxa\r") == "Structure qxa"
+  expect not screen.session.has_quit()
+}
+
+test "a number that's refused can be mended" {
+  var screen = Screen.new(uranus())
+  expect screen.press("lll2000\r").contains("Enter 0 to 1,000 percent")
+  expect screen.app.worksheet.design == uranus()
+  expect screen.cursor_after("\x7f\r") == "200"
+}
+
+test "a part is moved to a stage that's chosen from a list" {
+  text = screen_of(uranus(), each("l\rj\r", "l\r\x1b[B\r", "l\rjjjk\r"))
+  expect row_of(text, "Structure").starts_with("Structure Probe") and text.contains("That took")
+}
+
+test "keeping the probe through a burn costs fuel" {
+  text = screen_of(uranus(), "\tjjjJ")
+  expect row_of(text, "5.").starts_with("5. Release probe") and text.contains("That added")
+}
+
+test "dropping a stage before its burn is flagged, until that's put right" {
+  expect screen_of(uranus(), "\tJ").contains("Step 2, Earth departure, needs Kick stage")
+  expect screen_of(uranus(), "\tJK").contains("Launch mass 3,881.360 kg")
+}
+
+test "deleting the last row leaves the cursor on the one above" {
+  var screen = Screen.new(uranus())
+  expect screen.cursor_after("\x1b[Fx") == "Heat shield"
+  expect screen.press("\t\tx").contains("Move or delete this stage's parts and steps first.")
+}

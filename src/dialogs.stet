@@ -1,0 +1,52 @@
+// The dialogs that open over the sheets.
+import extra/term_ui as ui
+import extra/tui { Style }
+import ./app { App }
+import ./summary
+
+const width: ui.Length = :fixed(60)
+
+pub fn show(edit app: App) {
+  match app.mode {
+    :browsing => {}
+    :cell => {
+      (field, row) = (app.field(), app.cursor().row)
+      name = app.sheet.fields()[0].shown(app.worksheet.design, row)
+      ask(edit app, "{name}: {field.question}", field.shown(app.worksheet.design, row))
+    }
+    :capacity => ask(edit app, "Launcher's capacity in kg", "not set")
+    :stage_list(selected) => choose_stage(edit app, selected)
+  }
+}
+
+fn ask(edit app: App, title: Str, placeholder: Str) {
+  ui.dialog("ask", title, width: width, () => {
+    is_entered = ui.text_input("answer", edit app.typed, placeholder: placeholder)
+    if app.notice is some(notice) and notice.is_warning {
+      ui.text(notice.text, style: summary.alarm)
+    }
+
+    ui.label("Enter accept  Ctrl-U clear  Esc cancel", style: ui.theme().muted)
+
+    if is_entered { app.accept() }
+    if ui.is_pressed(:escape) { app.cancel() }
+  })
+}
+
+fn choose_stage(edit app: App, selected: Size) {
+  worksheet = copy app.worksheet
+  stages = worksheet.design.stages
+  ui.dialog("choose", "Which stage?", width: width, () => {
+    chosen = ui.list("choices", stages.size, selected, height: :at_most(10), at => {
+      ui.label(stages[at].name, style: Style { reverse: at == selected })
+    })
+
+    ui.label("↑↓ choose  Enter accept  Esc cancel", style: ui.theme().muted)
+
+    app.mode = :stage_list(chosen)
+    if ui.is_pressed(:char('k')) and chosen > 0 { app.mode = :stage_list(chosen - 1) }
+    if ui.is_pressed(:char('j')) and chosen + 1 < stages.size { app.mode = :stage_list(chosen + 1) }
+    if ui.is_pressed(:enter) { app.accept() }
+    if ui.is_pressed(:escape) { app.cancel() }
+  })
+}
