@@ -9,10 +9,13 @@ import ./worksheet { Worksheet }
 pub data Cursor { row: Size = 0, column: Size = 0 }
 
 // What has the keyboard. `cell` and `stage_list` are about the cell at the cursor.
-pub type Mode = browsing | cell | capacity | stage_list(selected: Size)
+pub type Mode = browsing | cell | capacity | stage_list(selected: Size) | help
 
 // The answer to the last key.
 pub data Notice { text: Text, is_warning: Bool = false }
+
+// The worksheet on the far side of an edit, and where the cursor was for that edit.
+pub data Version { worksheet: Frozen<Worksheet>, sheet: Sheet, cursor: Cursor }
 
 pub data App {
   // The screen copies this state for each key, so what's large is frozen.
@@ -24,6 +27,8 @@ pub data App {
   mode: Mode = :browsing,
   typed: Text = "",
   notice: Notice? = none,
+  earlier: List<Version> = [],
+  undone: List<Version> = [],
 }
 
 pub fn App.new(take design: Design) -> App { App { worksheet: Frozen.of(Worksheet.new(design)) } }
@@ -90,7 +95,7 @@ pub fn App.accept(edit self) {
     :cell => edits.enter(edit design, field, row, typed)
     :capacity => edits.enter_capacity(edit design, typed)
     :stage_list(stage) => edits.assign_stage(edit design, sheet, row, stage)
-    :browsing => {}
+    :browsing | :help => {}
   })
 
   if is_applied { @mode = :browsing }
@@ -132,8 +137,31 @@ fn App.change(edit self, apply: fn(edit Design) fails Refusal) -> Bool {
   }
 
   @notice = none
-  if design != @worksheet.design { @replace_worksheet(Frozen.of(Worksheet.new(design))) }
+  if design == @worksheet.design { return true }
+
+  @earlier.push(Version { worksheet: @worksheet, sheet: @sheet, cursor: @cursor() })
+  @undone.clear()
+  @replace_worksheet(Frozen.of(Worksheet.new(design)))
   true
+}
+
+pub fn App.undo(edit self) {
+  version = @earlier.pop() else return @warn("There's nothing to undo.")
+  @undone.push(Version { ..version, worksheet: @worksheet })
+  @restore(version)
+}
+
+pub fn App.redo(edit self) {
+  version = @undone.pop() else return @warn("There's nothing to redo.")
+  @earlier.push(Version { ..version, worksheet: @worksheet })
+  @restore(version)
+}
+
+fn App.restore(edit self, version: Version) {
+  @replace_worksheet(version.worksheet)
+  @go_to(version.sheet)
+  @cursors[Int(@sheet)] = version.cursor
+  @move_cursor(0, 0)
 }
 
 // Says what the change did to the launch mass.

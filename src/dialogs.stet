@@ -16,6 +16,7 @@ pub fn show(edit app: App) {
     }
     :capacity => ask(edit app, "Launcher's capacity in kg", "not set")
     :stage_list(selected) => choose_stage(edit app, selected)
+    :help => show_help(edit app)
   }
 }
 
@@ -48,5 +49,32 @@ fn choose_stage(edit app: App, selected: Size) {
     if ui.is_pressed(:char('j')) and chosen + 1 < stages.size { app.mode = :stage_list(chosen + 1) }
     if ui.is_pressed(:enter) { app.accept() }
     if ui.is_pressed(:escape) { app.cancel() }
+  })
+}
+
+const help_text = """
+  Arrows, h j k l  move              Tab    next table
+  Enter, a digit   edit the cell     a      add a row
+  b, s             add a burn or a separation
+  J, K             move a row        x      delete a row
+  c                launch capacity   u, r   undo, redo
+  q                quit
+
+  Growth %     an allowance that's added once to a basic mass
+  Tank %       a stage's tank mass, as a share of its fuel
+  +1 kg costs  launch mass for each kg more, after growth
+  Sheds kg     a burn's fuel, or the mass that's dropped
+  Leaves kg    the whole spacecraft's mass after that step
+
+  The sequence runs from launch, at the top, to arrival.
+  A probe or a heat shield is a stage with no burns.
+  """
+
+fn show_help(edit app: App) {
+  ui.dialog("help", "Help (Esc closes it)", width: :fixed(66), () => {
+    for line in help_text.lines() { ui.label(line) }
+    if ui.is_pressed(:escape) or ui.is_pressed(:char('?')) or ui.is_pressed(:char('q')) {
+      app.cancel()
+    }
   })
 }

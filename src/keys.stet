@@ -38,6 +38,9 @@ fn press(edit app: App, key: Key) -> Bool {
     :char('K') => app.move_row(-1)
     :char('J') => app.move_row(1)
     :char('c') => app.open_capacity()
+    :char('u') => app.undo()
+    :char('r') => app.redo()
+    :char('?') => app.mode = :help
     :char('q') => ui.quit()
     else => return false
   }

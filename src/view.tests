@@ -124,3 +124,55 @@ test "deleting the last row leaves the cursor on the one above" {
   expect screen.cursor_after("\x1b[Fx") == "Heat shield"
   expect screen.press("\t\tx").contains("Move or delete this stage's parts and steps first.")
 }
+
+test "undo goes back to the edit, and redo makes it again" {
+  var screen = Screen.new(uranus())
+  expect screen.cursor_after("jjx\t\tu") == "Avionics"
+  expect screen.app.worksheet.design == uranus()
+  expect screen.press("u").contains("nothing to undo")
+  expect not screen.press("r").contains("Avionics")
+  expect screen.press("uJr").contains("nothing to redo")
+}
+
+test "help opens and closes" {
+  expect screen_of(uranus(), "?").contains("undo, redo")
+  expect screen_of(uranus(), each("?\x1b", "??", "?q")) == screen_of(uranus())
+}
+
+table Stroke     | typed: Str {
+  next_sheet     | "\t"
+  down           | "j"
+  last_row       | "\x1b[F"
+  right          | "l"
+  left           | "h"
+  enter          | "\r"
+  escape         | "\x1b"
+  digit          | "9"
+  huge           | "9000\r"
+  add            | "a"
+  add_and_keep   | "a\r"
+  add_burn       | "b\r"
+  add_separation | "s\r"
+  delete         | "x"
+  move_down      | "J"
+  move_up        | "K"
+  capacity       | "c"
+  undo           | "u"
+  redo           | "r"
+  help           | "?"
+}
+
+test "whatever is typed, on a screen of any size, it can all be undone" (
+  strokes: List<Stroke>,
+  is_new: Bool,
+  columns: u8,
+  rows: u8,
+) {
+  start = if is_new { Design.new() } else { uranus() }
+  var screen = Screen.new(start, (1 + Int(columns) % 120, 1 + Int(rows) % 50))
+  for stroke in strokes.first_items(40) { _ = screen.press(stroke.typed) }
+
+  _ = screen.press("\x1b")
+  _ = screen.press("u".repeat(screen.app.earlier.size))
+  expect screen.app.worksheet.design == start
+}
