@@ -17,6 +17,8 @@ pub data Notice { text: Text, is_warning: Bool = false }
 // The worksheet on the far side of an edit, and where the cursor was for that edit.
 pub data Version { worksheet: Frozen<Worksheet>, sheet: Sheet, cursor: Cursor }
 
+pub type Saving = saved | due | failed(reason: Text)
+
 pub data App {
   // The screen copies this state for each key, so what's large is frozen.
   worksheet: Frozen<Worksheet>,
@@ -29,6 +31,7 @@ pub data App {
   notice: Notice? = none,
   earlier: List<Version> = [],
   undone: List<Version> = [],
+  saving: Saving = :saved,
 }
 
 pub fn App.new(take design: Design) -> App { App { worksheet: Frozen.of(Worksheet.new(design)) } }
@@ -179,6 +182,7 @@ fn App.replace_worksheet(edit self, take next: Frozen<Worksheet>) {
   }
 
   @worksheet = next
+  @saving = :due
 }
 
 pub fn App.warn(edit self, text: Str) { @notice = Notice { text, is_warning: true } }

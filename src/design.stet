@@ -38,6 +38,8 @@ pub fn Design.new() -> Design {
 // An unknown field is refused, because the next save would drop it.
 pub fn Design.from_json(bytes: [u8]) -> Design { json.decode_saved<Design>(bytes) }
 
+pub fn Design.to_json(self) -> Text { json.pretty(json.encode(self)) + "\n" }
+
 // Returns the part's mass with its growth allowance, in grams.
 pub fn Part.grown(self) -> Int { units.with_growth(@basic_kg.units, @growth_percent) }
 

@@ -13,3 +13,7 @@ test "a file that breaks a design's rules is refused" {
   )
   expect Design.from_json(text) fails json.Error { .. }
 }
+
+test "a design reads back as it was saved" (design: Design) {
+  expect Design.from_json(design.to_json()) == design
+}

@@ -7,31 +7,48 @@ import screen_io { ScreenIo }
 import terminal
 import extra/term_ui as ui
 import ./app { App }
-import ./design { Design }
+import ./design_file { DesignFile }
 import ./view
 
-// Works out a spacecraft's launch mass, from the design in FILE.
+// Works out a spacecraft's launch mass from the design in FILE, and saves each edit there.
 data Options { file: cli.File }
 
 Options is cli.Cli { file as "FILE" }
 
 // How long the program has to finish after a signal such as SIGTERM.
 const time_to_stop = 5s
+const time_between_tries = 5s
 
 // With the mouse off, the terminal can select and copy figures.
 const screen_options = ui.Options { theme: view.theme, uses_mouse: false }
 
-// A file that isn't there yet starts a new design.
-fn load(path: Path) -> Design {
-  bytes = io.read(path) catch io.Error { reason: :missing, .. } { return Design.new() }
-  Design.from_json(bytes)
+type State { app: App, file: DesignFile }
+
+fn State.save(edit self, path: Path) {
+  @file.save(path, @app.worksheet.design) catch e {
+    @app.saving = :failed("{e}")
+    return
+  }
+
+  @app.saving = :saved
+}
+
+fn State.save_if_due(edit self, path: Path) {
+  is_due = match @app.saving {
+    :saved => false
+    :due => true
+    :failed(_) => ui.every("save again", time_between_tries)
+  }
+
+  if is_due { @save(path) }
 }
 
 // Takes over the terminal, runs the view until it ends, and then puts the terminal back.
-fn run_on_screen(edit app: App) -> ui.Ending {
+fn run_on_screen(edit state: State, path: Path) -> ui.Ending {
   (ending, received) = terminal.full_screen(time_to_stop, screen => with ScreenIo = screen.io() {
-    ui.run(edit app, screen_options, (edit draft, edit provider) => with ui.View = edit provider {
-      view.show(edit draft)
+    ui.run(edit state, screen_options, (edit draft, edit provider) => with ui.View = edit provider {
+      view.show(edit draft.app)
+      draft.save_if_due(path)
     })
   })
 
@@ -42,17 +59,24 @@ fn run_on_screen(edit app: App) -> ui.Ending {
 
 fn main() -> u8 {
   options = cli.read<Options>("burns") catch e { return cli.report(e) }
-  design = load(options.file.path()) catch e {
+  path = options.file.path()
+  (file, design) = design_file.open(path) catch e {
     return io.report(1, "burns: can't open the design: {e}")
   }
 
-  var app = App.new(design)
-  ending = run_on_screen(edit app) catch e {
-    return io.report(1, "burns: can't use the terminal: {e}")
-  }
-
-  match ending {
+  var state = State { app: App.new(design), file }
+  exit_code: u8 = match run_on_screen(edit state, path) {
     :quit => 0
     :interrupted => 130  // as a shell reports Ctrl-C
+  } catch e {
+    io.report(1, "burns: can't use the terminal: {e}")
   }
+
+  if state.app.saving != :saved { state.save(path) }
+  if state.app.saving is :failed(reason) {
+    Console.print(state.app.worksheet.design.to_json())
+    return io.report(1, "burns: can't save the design, so it's printed above: {reason}")
+  }
+
+  exit_code
 }

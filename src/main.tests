@@ -1,6 +1,7 @@
 // These tests run the real main on a simulated machine, with a terminal and a disk.
 import extra/tui
 import server/scenarios { HostProcess, becomes_true, read_file, run_command, start_command }
+import ./design { Design }
 
 const small_design = `
   {
@@ -61,5 +62,64 @@ test "it says so if there's no terminal" with scenarios {
   on_machine(() => {
     result = run_command("small.json")
     expect result.exit_code == 1 and result.stderr.contains("can't use the terminal")
+  })
+}
+
+fn saved_parts(path: Str) -> List<Text> {
+  design = Design.from_json(read_file(path) else return []) catch e { panic("{e}") }
+  design.parts.map(part => "{part.name} {part.basic_kg}")
+}
+
+test "an edit is saved at once, and is there after a power cut" with scenarios {
+  on_machine(() => {
+    press(open("small.json"), "ll200\r", "Launch mass 260.000 kg")
+    scenarios.power_loss()
+    expect screen(open("small.json")).contains("Launch mass 260.000 kg")
+  })
+}
+
+test "an edit or an undo just before the end is saved" with scenarios {
+  on_machine(() => {
+    program = open("new.json")
+    program.type_text("aDish\rll5\r7\ru" + each("q", "\x03"))
+    expect program.wait_for_exit(5s) is not none
+    expect saved_parts("new.json") == ["Dish 5.000"]
+  })
+}
+
+test "looking at a design doesn't write it" with scenarios {
+  on_machine(() => {
+    program = open(each("small.json", "new.json"))
+    program.type_text("jl\t\tq")
+    expect program.wait_for_exit(5s) == 0
+    expect read_file("small.json") == small_design and read_file("new.json") is none
+  })
+}
+
+test "of two runs that edit one file at once, one saves and the other prints its work"
+    with scenarios {
+  on_machine(() => {
+    runs = [open("small.json"), open("small.json")]
+    runs[0].type_text("ll111\rq")
+    runs[1].type_text("ll222\rq")
+    codes = runs.map(run => run.wait_for_exit(10s))
+    expect codes == [0, 1] or codes == [1, 0]
+
+    (kept, printed, loser) = if codes[0] == 0 { (111, 222, runs[1]) } else { (222, 111, runs[0]) }
+    expect saved_parts("small.json") == ["Camera {kept}.000"]
+    expect loser.terminal_output().contains("\"basic_kg\": {printed}.000")
+  })
+}
+
+test "a save that fails is shown, and is tried again" with scenarios {
+  on_machine(() => {
+    program = open("small.json")
+    scenarios.set_disk_fault(:full)
+    press(program, "ll200\r", "NOT SAVED")
+    expect saved_parts("small.json") == ["Camera 100.000"]
+
+    scenarios.set_disk_fault(:ok)
+    expect becomes_true(10s, () => not screen(program).contains("NOT SAVED"))
+    expect saved_parts("small.json") == ["Camera 200.000"]
   })
 }

@@ -42,6 +42,8 @@ table sheet_keys(sheet: Sheet) -> Str {
 }
 
 fn show_footer(app: App) {
+  if app.saving is :failed(reason) { ui.text("NOT SAVED: {reason}", style: summary.alarm) }
+
   if app.mode == :browsing and app.notice is some(notice) {
     ui.label(
       notice.text,
