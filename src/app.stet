@@ -32,6 +32,7 @@ pub data App {
   earlier: List<Version> = [],
   undone: List<Version> = [],
   saving: Saving = :saved,
+  is_export_due: Bool = false,
 }
 
 pub fn App.new(take design: Design) -> App { App { worksheet: Frozen.of(Worksheet.new(design)) } }

@@ -58,7 +58,7 @@ const help_text = """
   b, s             add a burn or a separation
   J, K             move a row        x      delete a row
   c                launch capacity   u, r   undo, redo
-  q                quit
+  e                export statement  q      quit
 
   Growth %     an allowance that's added once to a basic mass
   Tank %       a stage's tank mass, as a share of its fuel

@@ -38,6 +38,7 @@ fn press(edit app: App, key: Key) -> Bool {
     :char('K') => app.move_row(-1)
     :char('J') => app.move_row(1)
     :char('c') => app.open_capacity()
+    :char('e') => app.is_export_due = true
     :char('u') => app.undo()
     :char('r') => app.redo()
     :char('?') => app.mode = :help

@@ -1,4 +1,4 @@
-// burns FILE
+// burns FILE [--statement CSV]
 //
 // A worksheet for a spacecraft's mass and burns.
 import cli
@@ -6,14 +6,18 @@ import io
 import screen_io { ScreenIo }
 import terminal
 import extra/term_ui as ui
-import ./app { App }
+import ./app { App, Notice }
 import ./design_file { DesignFile }
+import ./statement
 import ./view
 
 // Works out a spacecraft's launch mass from the design in FILE, and saves each edit there.
-data Options { file: cli.File }
+data Options {
+  file: cli.File,
+  statement: cli.File?,  // where to export the mass statement (default: mass-statement.csv)
+}
 
-Options is cli.Cli { file as "FILE" }
+Options is cli.Cli { file as "FILE", statement as "--statement CSV" }
 
 // How long the program has to finish after a signal such as SIGTERM.
 const time_to_stop = 5s
@@ -43,12 +47,28 @@ fn State.save_if_due(edit self, path: Path) {
   if is_due { @save(path) }
 }
 
+fn export(edit app: App, target: Path, design_path: Path) {
+  app.is_export_due = false
+  {
+    if io.is_same_file(target, design_path) {
+      return app.warn("Not exported: that's the design's own file.")
+    }
+
+    io.save(target, statement.to_csv(app.worksheet.value))
+  } catch e {
+    return app.warn("Not exported: {e}")
+  }
+
+  app.notice = Notice { text: "Exported the mass statement to {target.display()}" }
+}
+
 // Takes over the terminal, runs the view until it ends, and then puts the terminal back.
-fn run_on_screen(edit state: State, path: Path) -> ui.Ending {
+fn run_on_screen(edit state: State, path: Path, statement_path: Path) -> ui.Ending {
   (ending, received) = terminal.full_screen(time_to_stop, screen => with ScreenIo = screen.io() {
     ui.run(edit state, screen_options, (edit draft, edit provider) => with ui.View = edit provider {
       view.show(edit draft.app)
       draft.save_if_due(path)
+      if draft.app.is_export_due { export(edit draft.app, statement_path, path) }
     })
   })
 
@@ -60,12 +80,18 @@ fn run_on_screen(edit state: State, path: Path) -> ui.Ending {
 fn main() -> u8 {
   options = cli.read<Options>("burns") catch e { return cli.report(e) }
   path = options.file.path()
+  statement_path: Path = if options.statement is some(given) {
+    given.path()
+  } else {
+    "mass-statement.csv"
+  }
+
   (file, design) = design_file.open(path) catch e {
     return io.report(1, "burns: can't open the design: {e}")
   }
 
   var state = State { app: App.new(design), file }
-  exit_code: u8 = match run_on_screen(edit state, path) {
+  exit_code: u8 = match run_on_screen(edit state, path, statement_path) {
     :quit => 0
     :interrupted => 130  // as a shell reports Ctrl-C
   } catch e {

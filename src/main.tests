@@ -123,3 +123,29 @@ test "a save that fails is shown, and is tried again" with scenarios {
     expect saved_parts("small.json") == ["Camera 200.000"]
   })
 }
+
+test "e exports the statement, and a flagged one replaces it" with scenarios {
+  on_machine(() => {
+    (arguments, target) = each(("", "mass-statement.csv"), (" --statement out.csv", "out.csv"))
+    program = open("small.json{arguments}")
+    press(program, "e", "Exported the mass statement to {target}")
+    expect (read_file(target) else "").contains("Launch mass kg,130.000")
+
+    press(program, "s\rs\r", "FLAGGED")
+    press(program, "e", "Exported")
+    expect read_file(target) is some(text)
+      and text.contains("FLAGGED")
+      and not text.contains("Launch")
+  })
+}
+
+test "an export that can't be made says so, and never replaces the design" with scenarios {
+  on_machine(() => {
+    press(
+      open("small.json --statement {each("./small.json", "missing/out.csv")}"),
+      "e",
+      "Not exported",
+    )
+    expect read_file("small.json") == small_design
+  })
+}

@@ -53,7 +53,7 @@ fn show_footer(app: App) {
     ui.label("Enter edit  {sheet_keys(app.sheet)}", style: ui.theme().muted)
   }
 
-  ui.label("Tab next table  c capacity  u undo  ? help  q quit", style: ui.theme().muted)
+  ui.label("Tab next table  c capacity  e export  u undo  ? help  q quit", style: ui.theme().muted)
 }
 
 fn show_sheet(edit app: App, sheet: Sheet, height: ui.Length) {

@@ -1,0 +1,111 @@
+// The mass statement: a CSV file of several tables, with a blank line between them.
+import csv
+import ./budget { Budget }
+import ./design { Design }
+import ./sizing { Sizing }
+import ./units { Kilograms, Percent }
+import ./worksheet { Worksheet }
+
+type Rows = List<List<Text>>
+
+// A flagged design's statement has the flag and the parts, and nothing that depends on fuel.
+pub fn to_csv(worksheet: Worksheet) -> Text {
+  design = worksheet.design
+  tables: List<Rows> = match worksheet.outcome {
+    :settled(budget) => [
+      totals(design, budget),
+      items(design, budget.sizing),
+      stages(design, budget),
+      sequence(design, budget.sizing),
+    ]
+    :flagged(flag) => [
+      [["Status", "FLAGGED: no launch mass is claimed"], ["Reason", flag.explain(design)]],
+      items(design, none),
+    ]
+  }
+
+  var writer = csv.Writer.for_people(',')
+  var blocks = List<Text>()
+  for rows in tables {
+    for row in rows { writer.write_row(row) }
+    blocks.push(writer.take_text())
+  }
+
+  // Without the byte-order mark, Excel garbles names that aren't ASCII.
+  "\u{feff}" + blocks.join("\r\n")
+}
+
+fn totals(design: Design, budget: Budget) -> Rows {
+  var rows: Rows = [["Status", "Settled"], ["Launch mass kg", kg(budget.sizing.flight.launch)]]
+  if design.capacity_kg is some(capacity) { rows.push(["Launch capacity kg", capacity.text()]) }
+  if budget.margin is some(margin) { rows.push(["Launch margin kg", kg(margin)]) }
+  rows
+}
+
+// With a sizing, the last column adds up to the launch mass.
+fn items(design: Design, sized: Sizing?) -> Rows {
+  var rows: Rows = [["Stage", "Item", "Basic kg", "Growth %", "Growth kg", "With growth kg"]]
+  for at, stage in design.stages {
+    for part in design.parts {
+      if part.stage != at { continue }
+      rows.push(item(stage.name, part.name, part.basic_kg.units, part.growth_percent, part.grown()))
+    }
+
+    if sized is some(masses) and masses.fuels[at] > 0 {
+      fuel = masses.fuels[at]
+      tank = sizing.basic_tank(stage, fuel)
+      rows.push(item(stage.name, "Tanks", tank, stage.tank_growth_percent, masses.tanks[at]))
+      rows.push(item(stage.name, "Fuel", fuel, 0, fuel))
+    }
+  }
+
+  rows
+}
+
+fn item(stage: Str, name: Str, basic: Int, allowance: Percent, grown: Int) -> List<Text> {
+  [stage, name, kg(basic), allowance.text(), kg(grown - basic), kg(grown)]
+}
+
+fn stages(design: Design, budget: Budget) -> Rows {
+  var rows: Rows = [
+    ["Stage", "Tank %", "Parts kg", "Tanks kg", "Fuel kg", "Total kg", "Launch kg for 1 kg more"],
+  ]
+  sized = budget.sizing
+  for at, stage in design.stages {
+    (load, tank, fuel) = (sized.loads[at], sized.tanks[at], sized.fuels[at])
+    cost = if budget.costs[at] is some(known) { known.text() } else { "runs away" }
+    total = kg(load + tank + fuel)
+    rows.push([stage.name, stage.tank_percent.text(), kg(load), kg(tank), kg(fuel), total, cost])
+  }
+
+  rows
+}
+
+fn sequence(design: Design, sized: Sizing) -> Rows {
+  var rows: Rows = [
+    ["Step", "Stage", "Delta-v m/s", "Isp s", "Before kg", "Fuel kg", "Dropped kg", "After kg"],
+  ]
+  for at, event in design.events {
+    step = sized.flight.steps[at]
+    (name, stage) = (event.name, design.stages[event.stage].name)
+    (before, shed, after) = (kg(step.mass_before()), kg(step.shed), kg(step.mass_after))
+    rows.push(match event.action {
+      :burn(burn) => [
+        name,
+        stage,
+        burn.delta_v_m_s.text(),
+        burn.isp_s.text(),
+        before,
+        shed,
+        "",
+        after,
+      ]
+      :separation => [name, stage, "", "", before, "", shed, after]
+    })
+  }
+
+  rows
+}
+
+// There are no commas, so that any spreadsheet reads it as a number.
+fn kg(grams: Int) -> Text { Kilograms.units(grams).text() }
