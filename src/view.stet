@@ -4,7 +4,7 @@ import extra/tui { Style }
 import ./app { App }
 import ./dialogs
 import ./keys
-import ./sheets { Sheet }
+import ./sheets { Field, Figure, Sheet }
 import ./summary
 import ./worksheet { Worksheet }
 
@@ -19,13 +19,15 @@ const sheet_trim = 3
 
 pub fn show(edit app: App) {
   keys.listen(edit app)
-  ui.with_size((_, rows) => {
+  ui.with_size((width, rows) => {
     summary.show(app.worksheet.value)
 
     stage_rows = min(app.worksheet.design.stages.size, max(rows / 4, 1))
-    show_sheet(edit app, :stages, :fixed(stage_rows + sheet_trim))
+    show_sheet(edit app, :stages, width, :fixed(stage_rows + sheet_trim))
     for sheet in [Sheet.parts, Sheet.events] {
-      if rows >= tall_screen or sheet == app.lower_sheet { show_sheet(edit app, sheet, :fill) }
+      if rows >= tall_screen or sheet == app.lower_sheet {
+        show_sheet(edit app, sheet, width, :fill)
+      }
     }
 
     ui.column(padding: (1, 0), () => show_footer(app))
@@ -56,57 +58,83 @@ fn show_footer(app: App) {
   ui.label("Tab next table  c capacity  e export  u undo  ? help  q quit", style: ui.theme().muted)
 }
 
-fn show_sheet(edit app: App, sheet: Sheet, height: ui.Length) {
+fn show_sheet(edit app: App, sheet: Sheet, screen_width: Size, height: ui.Length) {
   worksheet = app.worksheet
   cursor = app.cursors[Int(sheet)]
-  columns = columns_of(worksheet.value, sheet)
+  columns = columns_that_fit(worksheet.value, sheet, screen_width)
   count = sheet.row_count(worksheet.design)
   is_current = sheet == app.sheet
 
   ui.panel(sheet.title, height: height, () => {
-    selected = ui.table_list(sheet.name, columns, count, cursor.row, (row, column) => {
+    headings = columns.map(column => heading(column))
+    selected = ui.table_list(sheet.name, headings, count, cursor.row, (row, at) => {
       style = Style {
-        color: if column < sheet.fields().size { :usual } else { :cyan },
-        reverse: is_current and row == cursor.row and column == cursor.column,
+        color: if columns[at].content is :figure(_) { :cyan } else { :usual },
+        reverse: is_current and row == cursor.row and at == cursor.column,
       }
 
-      text = cell_text(worksheet.value, sheet, row, column)
-      ui.label(text, style: style, align: columns[column].align)
+      text = cell_text(worksheet.value, columns[at].content, row)
+      ui.label(text, style: style, align: headings[at].align)
     })
 
     app.cursors[Int(sheet)].row = selected
   })
 }
 
-// A number is never cut short to make room for a name.
-fn columns_of(worksheet: Worksheet, sheet: Sheet) -> List<ui.TableColumn> {
-  headings = sheet.fields().map(field => (field.title, field.is_number))
-    + sheet.figures().map(figure => (figure.title, true))
+type Content = field(Field) | figure(Figure)
 
-  var columns = List<ui.TableColumn>()
-  for column, (title, is_number) in headings {
-    if not is_number {
-      columns.push(ui.TableColumn { title, width: :weighted(if column == 0 { 3 } else { 2 }) })
-      continue
-    }
+// A column of numbers is as wide as its widest. Names have no width, and share what's left.
+type Column { content: Content, title: Str, width: Size? }
 
-    var width = title.char_count()
+const least_name_width = 8
+
+// A sheet's border and scrollbar.
+const side_trim = 3
+
+// Figures are left out if they'd crowd out the names, apart from the last, which matters most.
+fn columns_that_fit(worksheet: Worksheet, sheet: Sheet, screen_width: Size) -> List<Column> {
+  var columns = List<Column>()
+  for field in sheet.fields() {
+    columns.push(Column { content: :field(field), title: field.title, width: none })
+  }
+
+  for figure in sheet.figures() {
+    columns.push(Column { content: :figure(figure), title: figure.title, width: none })
+  }
+
+  for edit column in columns {
+    if column.content is :field(field) and not field.is_number { continue }
+    var widest = column.title.char_count()
     for row in 0..sheet.row_count(worksheet.design) {
-      width = max(width, cell_text(worksheet, sheet, row, column).char_count())
+      widest = max(widest, cell_text(worksheet, column.content, row).char_count())
     }
 
-    columns.push(ui.TableColumn { title, width: :fixed(width + 1), align: :right })
+    column.width = widest + 1
+  }
+
+  first_figure = sheet.fields().size
+  while columns.size > first_figure + 1
+      and columns.sum(column => (column.width else least_name_width) + 1) + side_trim
+        > screen_width {
+    columns.remove(first_figure)
   }
 
   columns
 }
 
-fn cell_text(worksheet: Worksheet, sheet: Sheet, row: Size, column: Size) -> Text {
-  fields = sheet.fields()
-  if column >= fields.size {
-    return sheet.figures()[column - fields.size].shown(worksheet.design, worksheet.outcome, row)
+fn heading(column: Column) -> ui.TableColumn {
+  if column.width is some(width) {
+    return ui.TableColumn { title: column.title, width: :fixed(width), align: :right }
   }
 
-  text = fields[column].shown(worksheet.design, row)
-  if fields[column] == :event_name { "{row + 1}. {text}" } else { text }
+  is_stage = column.content is :field(:part_stage | :event_stage)
+  ui.TableColumn { title: column.title, width: :weighted(if is_stage { 2 } else { 3 }) }
+}
+
+fn cell_text(worksheet: Worksheet, content: Content, row: Size) -> Text {
+  match content {
+    :field(:event_name) => "{row + 1}. {worksheet.design.events[row].name}"
+    :field(field) => field.shown(worksheet.design, row)
+    :figure(figure) => figure.shown(worksheet.design, worksheet.outcome, row)
+  }
 }

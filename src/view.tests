@@ -176,3 +176,8 @@ test "whatever is typed, on a screen of any size, it can all be undone" (
   _ = screen.press("u".repeat(screen.app.earlier.size))
   expect screen.app.worksheet.design == start
 }
+
+test "a narrow screen keeps each stage's name and cost" {
+  var screen = Screen.new(uranus(), (60, 18))
+  expect row_of(screen.press(""), "Orbiter") == "Orbiter 8 15 797.849 3.465 kg"
+}
