@@ -22,6 +22,7 @@ pub fn add_row(edit design: Design, kind: NewRow, near: Size) -> Size {
   at = min(near + 1, sheet_of(kind).row_count(design))
   match kind {
     :stage => {
+      // allow(slow-guard): the name is a few bytes long
       design.push_stage(Stage { name: "Stage {design.stages.size + 1}", tank_percent: 10 })
       return design.stages.size - 1
     }

@@ -1,0 +1,93 @@
+#!/usr/bin/env python3
+"""Types into the built program, PROGRAM, on a real terminal, with a design far larger than a
+mission's. The statement that it exports is then flown forward, from launch to arrival."""
+import csv
+import fcntl
+import itertools
+import json
+import math
+import os
+import pty
+import select
+import struct
+import subprocess
+import termios
+import time
+from decimal import Decimal
+
+STAGES, PARTS_PER_STAGE, BURNS_PER_STAGE = 50, 100, 10
+
+
+def make_design():
+    stages, parts, events = [], [], []
+    for stage in range(STAGES):
+        stages.append({"name": f"S{stage}", "tank_percent": 9, "tank_growth_percent": 10})
+        for n in range(PARTS_PER_STAGE):
+            parts.append({"name": f"P{n}", "stage": stage, "basic_kg": 1 + n, "growth_percent": n % 30})
+        for n in range(BURNS_PER_STAGE):
+            burn = {"delta_v_m_s": 10 + n, "isp_s": 300}
+            events.append({"name": "Burn", "stage": stage, "action": {"burn": burn}})
+        events.append({"name": "Drop", "stage": stage, "action": "separation"})
+    return {"capacity_kg": 2_000_000, "stages": stages, "parts": parts, "events": events}
+
+
+class Program:
+    def __init__(self, *arguments):
+        self.terminal, its_end = pty.openpty()
+        fcntl.ioctl(its_end, termios.TIOCSWINSZ, struct.pack("HHHH", 40, 100, 0, 0))
+        command = [os.environ["PROGRAM"], *arguments]
+        self.process = subprocess.Popen(command, stdin=its_end, stdout=its_end, stderr=its_end)
+        os.close(its_end)
+
+    def press(self, keys, expected):
+        """Types the keys, and waits until the program has written the expected text."""
+        start, output = time.monotonic(), b""
+        os.write(self.terminal, keys.encode())
+        while expected.encode() not in output:
+            assert select.select([self.terminal], [], [], 30)[0], f"no {expected!r} in {output!r}"
+            output += os.read(self.terminal, 65536)
+        print(f"{keys!r}: {time.monotonic() - start:.3f} s")
+
+
+def check_statement(path):
+    with open(path, encoding="utf-8-sig", newline="") as file:
+        groups = itertools.groupby(csv.reader(file), bool)
+        totals, items, stages, steps = [list(rows) for has_cells, rows in groups if has_cells]
+
+    launch = Decimal(dict(totals)["Launch mass kg"])
+    assert items[1][:3] == ["S0", "P0", "77.000"], items[1]
+    assert sum(Decimal(item[5]) for item in items[1:]) == launch
+
+    dry = {stage[0]: Decimal(stage[2]) + Decimal(stage[3]) for stage in stages[1:]}
+    fuel_left = {stage[0]: Decimal(stage[4]) for stage in stages[1:]}
+    mass = launch
+    for _, stage, delta_v, isp, _, fuel, _, _ in steps[1:]:
+        if delta_v:
+            after = mass - Decimal(fuel)
+            gained = float(isp) * 9.80665 * math.log(mass / after)
+            assert -1e-9 < gained - float(delta_v) < 1e-3, (gained, delta_v)
+            mass = after
+            fuel_left[stage] -= Decimal(fuel)
+        else:
+            assert fuel_left[stage] == 0
+            mass -= dry[stage]
+    assert mass == 0, "every stage is dropped, so nothing should arrive"
+
+
+with open("large.json", "w") as file:
+    json.dump(make_design(), file)
+
+program = Program("large.json")
+try:
+    program.press("", "Launch mass")
+    program.press("ll", "1.000")
+    program.press("77\r", "That added")
+    program.press("e", "mass-statement.csv")  # Only changed cells are sent, which splits "Exported".
+    program.press("q", "\x1b[?1049l")  # This leaves the full screen.
+    assert program.process.wait(30) == 0
+finally:
+    program.process.kill()
+
+with open("large.json") as file:
+    assert json.load(file)["parts"][0]["basic_kg"] == 77
+check_statement("mass-statement.csv")
