@@ -1,6 +1,7 @@
 // One pass backward through the events, from arrival to launch, with every tank's size fixed.
-import ./rocket
-import ./route { Route }
+import ./design { Event }
+import ./rocket { is_fuel_for }
+import ./route { Route, is_dropped_before }
 import ./units { Grams }
 
 // `shed` is a burn's fuel, or the mass that a separation drops.
@@ -19,10 +20,15 @@ pub fn Step.mass_before(self) -> Int { @mass_after + @shed }
 // `dry` has each stage's mass without its fuel.
 pub fn fly_backward(route: Route, dry: [Grams]) -> Flight {
   require dry.size == route.arrives.size
+  claim if succeeds { is_flight(route, dry, result) }
 
   var mass = arrival_mass(route, dry)
   var steps = List.filled(route.events.size, Step { mass_after: 0, shed: 0 })
   for at, event in reverse route.events {
+    invariant steps.size == route.events.size
+    invariant mass == mass_before(route, dry, steps, at)
+    invariant every i in at..steps.size { is_step(route, dry, steps, i) }
+
     shed = match event.action {
       :burn(_) => rocket.fuel_needed(mass, route.rates[at]) else fail TooHeavy {}
       :separation => dry[event.stage]
@@ -32,14 +38,26 @@ pub fn fly_backward(route: Route, dry: [Grams]) -> Flight {
     mass = in_range(mass + shed)
   }
 
+  proof all_is_counted(route, dry, steps, 0)
+  prove every at in 0..=steps.size {
+    mass_before(route, dry, steps, at)
+      == aboard(route.events, dry, at) + fuel_from(route.events, steps, at)
+  } by {
+    all_is_counted(route, dry, steps, at)
+  }
+
+  proof all_is_aboard_at_launch(route.events, dry)
   Flight { launch: mass, steps }
 }
 
 fn arrival_mass(route: Route, dry: [Grams]) -> Grams {
   require dry.size == route.arrives.size
+  claim if succeeds { result == aboard(route.events, dry, route.events.size) }
 
   var mass: Grams = 0
   for stage, grams in dry {
+    invariant mass == aboard(route.events, dry[..stage], route.events.size)
+
     if route.arrives[stage] { mass = in_range(mass + grams) }
   }
 
@@ -49,13 +67,115 @@ fn arrival_mass(route: Route, dry: [Grams]) -> Grams {
 // Returns the fuel that each stage has to hold.
 pub fn fuel_by_stage(route: Route, steps: [Step]) -> List<Grams> {
   require steps.size == route.events.size
+  claim if succeeds { result.size == route.arrives.size }
+  claim if succeeds {
+    every stage, fuel in result { fuel == burned_by(route.events, steps, stage, steps.size) }
+  }
 
   var fuels = List<Grams>.filled(route.arrives.size, 0)
   for at, event in route.events {
+    invariant fuels.size == route.arrives.size
+    invariant every stage, fuel in fuels { fuel == burned_by(route.events, steps, stage, at) }
+
     if event.action is :burn(_) {
       fuels[event.stage] = in_range(fuels[event.stage] + steps[at].shed)
     }
   }
 
   fuels
+}
+
+// The mass after each event is that of the stages that haven't been dropped, and the fuel of the
+// burns to come. The launch mass is all the stages and all the fuel.
+pub spec fn is_flight(route: Route, dry: [Grams], flight: Flight) -> Bool {
+  (events, steps) = (route.events, flight.steps)
+  steps.size == events.size
+    and dry.size == route.arrives.size
+    and flight.launch == dry.sum() + fuel_from(events, steps, 0)
+    and every at, step in steps {
+      step.mass_after == aboard(events, dry, at + 1) + fuel_from(events, steps, at + 1)
+        and sheds_right(route, dry, step, at)
+    }
+}
+
+// Adds up a mass for each stage, over those that are still there after the first `at` events.
+pub spec fn aboard(events: [Event], masses: [Grams], at: Int) -> Int {
+  if masses.is_empty() { return 0 }
+  last = masses.size - 1
+  aboard(events, masses[..last], at)
+    + if is_dropped_before(events, last, at) { 0 } else { masses[last] }
+}
+
+// The fuel of every burn from event `at` on.
+pub spec fn fuel_from(events: [Event], steps: [Step], at: Int) -> Int {
+  decreases steps.size - at
+
+  if at < 0 or at >= steps.size or at >= events.size { return 0 }
+  fuel_from(events, steps, at + 1) + if events[at].action is :burn(_) { steps[at].shed } else { 0 }
+}
+
+// The fuel that a stage burns in the first `count` events.
+pub spec fn burned_by(events: [Event], steps: [Step], stage: Int, count: Int) -> Int {
+  decreases count
+
+  if count <= 0 or count > steps.size or count > events.size { return 0 }
+  last = count - 1
+  is_its_burn = events[last].action is :burn(_) and events[last].stage == stage
+  burned_by(events, steps, stage, last) + if is_its_burn { steps[last].shed } else { 0 }
+}
+
+pub spec fn sheds_right(route: Route, dry: [Grams], step: Step, at: Int) -> Bool {
+  0 <= at < route.events.size and dry.size == route.arrives.size and match route.events[at].action {
+    :burn(_) => is_fuel_for(step.shed, step.mass_after, route.rates[at])
+    :separation => step.shed == dry[route.events[at].stage]
+  }
+}
+
+// Past the last event, this is the mass at arrival.
+spec fn mass_before(route: Route, dry: [Grams], steps: [Step], at: Int) -> Int {
+  if 0 <= at < steps.size {
+    steps[at].mass_after + steps[at].shed
+  } else {
+    aboard(route.events, dry, route.events.size)
+  }
+}
+
+spec fn is_step(route: Route, dry: [Grams], steps: [Step], at: Int) -> Bool {
+  0 <= at < steps.size
+    and steps[at].mass_after == mass_before(route, dry, steps, at + 1)
+    and sheds_right(route, dry, steps[at], at)
+}
+
+// A stage is dropped only once, so adding it back at its separation counts it just once.
+proof fn all_is_counted(route: Route, dry: [Grams], steps: [Step], at: Int) {
+  require steps.size == route.events.size, dry.size == route.arrives.size, 0 <= at <= steps.size
+  require every i in 0..steps.size { is_step(route, dry, steps, i) }
+  decreases steps.size - at
+  claim mass_before(route, dry, steps, at)
+    == aboard(route.events, dry, at) + fuel_from(route.events, steps, at)
+
+  if at < steps.size {
+    all_is_counted(route, dry, steps, at + 1)
+    prove is_step(route, dry, steps, at)
+    one_event(route.events, dry, at)
+  }
+}
+
+proof fn one_event(events: [Event], dry: [Grams], at: Int) {
+  require 0 <= at < events.size, not is_dropped_before(events, events[at].stage, at)
+  claim aboard(events, dry, at)
+    == aboard(events, dry, at + 1)
+      + if events[at].action is :separation and events[at].stage < dry.size {
+        dry[events[at].stage]
+      } else {
+        0
+      }
+
+  if not dry.is_empty() { one_event(events, dry[..dry.size - 1], at) }
+}
+
+proof fn all_is_aboard_at_launch(events: [Event], dry: [Grams]) {
+  claim aboard(events, dry, 0) == dry.sum()
+
+  if not dry.is_empty() { all_is_aboard_at_launch(events, dry[..dry.size - 1]) }
 }

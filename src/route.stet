@@ -14,11 +14,52 @@ pub type Route {
 }
   claim @rates.size == @events.size
   claim every event in @events { event.stage < @arrives.size }
+  claim every at, event in @events { not is_dropped_before(@events, event.stage, at) }
+  claim every stage, arrives in @arrives {
+    arrives == not is_dropped_before(@events, stage, @events.size)
+  }
+
+// The stage has separated in one of the first `at` events.
+pub spec fn is_dropped_before(events: [Event], stage: Int, at: Int) -> Bool {
+  any i, event in events {
+    i < at and event.action is :separation and event.stage == stage
+  }
+}
 
 // Fails if a stage burns or separates after it has been dropped.
 pub fn Route.of(design: Design) -> Route {
+  claim if succeeds {
+    result.events == design.events and result.arrives.size == design.stages.size
+  }
+
+  claim if succeeds {
+    every at, event in design.events {
+      if event.action is :burn(burn) { rocket.fuel_rate(burn) == some(result.rates[at]) }
+    }
+  }
+
+  claim if fails {
+    any at, event in design.events {
+      is_dropped_before(design.events, event.stage, at)
+        or (event.action is :burn(burn) and rocket.fuel_rate(burn) is none)
+    }
+  }
+
   var aboard = List.filled(design.stages.size, true), rates = List<FuelRate>()
   for at, event in design.events {
+    invariant aboard.size == design.stages.size and rates.size == at
+    invariant every stage, is_aboard in aboard {
+      is_aboard == not is_dropped_before(design.events, stage, at)
+    }
+
+    invariant every i in 0..at {
+      not is_dropped_before(design.events, design.events[i].stage, i)
+    }
+
+    invariant every i in 0..at {
+      if design.events[i].action is :burn(burn) { rocket.fuel_rate(burn) == some(rates[i]) }
+    }
+
     if not aboard[event.stage] { fail Problem.stage_is_gone(at) }
 
     match event.action {
