@@ -1,10 +1,10 @@
 // What a design comes to: its launch mass, its margin and the cost of a kilogram, or else a flag.
-import ./design { Design }
-import ./flight { TooHeavy, in_range }
-import ./rocket
-import ./route { Problem, Route }
+import ./design { Design, Event, Part }
+import ./flight { TooHeavy, aboard, fuel_from, in_range }
+import ./rocket { is_fuel_for }
+import ./route { Problem, Route, is_dropped_before }
 import ./sizing { Sizing, Unsettled }
-import ./units { Grams, Kilograms }
+import ./units { Grams, Kilograms, exact_growth }
 
 pub data Budget {
   sizing: Sizing,
@@ -21,9 +21,33 @@ pub type Flag = impossible(Problem) | unsettled(Unsettled)
 pub type Outcome = settled(Budget) | flagged(Flag)
 
 pub fn work_out(design: Design) -> Outcome {
+  claim terminates
+  claim if result is :settled(budget) { follows_the_rules(design, budget) }
+
+  // No burn is short of fuel, or takes it from a stage that has gone.
+  claim if result is :settled(budget) {
+    every at, step in budget.sizing.flight.steps {
+      if design.events[at].action is :burn(burn) {
+        not is_dropped_before(design.events, design.events[at].stage, at)
+          and rocket.fuel_rate(burn) is some(rate)
+          and is_fuel_for(step.shed, step.mass_after, rate)
+      }
+    }
+  }
+
+  claim if result is :settled(budget) {
+    match (design.capacity_kg, budget.margin) {
+      (some(capacity), some(margin)) => budget.sizing.flight.launch + margin == capacity.units
+      (none, none) => true
+      else => false
+    }
+  }
+
   route = Route.of(design) catch problem { return :flagged(:impossible(problem)) }
   loads = loads_by_stage(design) catch TooHeavy(_) { return :flagged(:unsettled(:runs_away)) }
   sized = sizing.settle(design.stages, route, loads) catch why { return :flagged(:unsettled(why)) }
+
+  proof parts_are_counted(design, sized.loads)
 
   margin = design.capacity_kg.map(capacity => capacity.units - sized.flight.launch)
   costs = List.filled_by(design.stages.size, stage => kilogram_cost(design, route, stage))
@@ -32,8 +56,14 @@ pub fn work_out(design: Design) -> Outcome {
 
 // This is the one place where parts' allowances enter the launch mass.
 fn loads_by_stage(design: Design) -> List<Grams> {
+  claim if succeeds {
+    result.size == design.stages.size and are_loads(design.parts, result)
+  }
+
   var loads = List<Grams>.filled(design.stages.size, 0)
-  for part in design.parts {
+  for at, part in design.parts {
+    invariant loads.size == design.stages.size and are_loads(design.parts[..at], loads)
+
     loads[part.stage] = in_range(loads[part.stage] + part.grown())
   }
 
@@ -78,3 +108,64 @@ pub fn Flag.explain(self, design: Design) -> Text {
 }
 
 const settling_advice = "Try lighter tanks, a higher Isp, less speed change or another stage."
+
+// Rules 1 to 4 of NOTES.md, in terms of the parts as they were entered.
+spec fn follows_the_rules(design: Design, budget: Budget) -> Bool {
+  (events, sized) = (design.events, budget.sizing)
+  (launch, steps) = (sized.flight.launch, sized.flight.steps)
+  steps.size == events.size
+    and launch
+      == design.parts.sum(part => grown_once(part))
+        + sized.tanks.sum()
+        + fuel_from(events, steps, 0)
+    and are_loads(design.parts, sized.loads)
+    and sizing.fits_fuel(design.stages, events, sized.flight, sized.fuels, sized.tanks)
+    and every at, step in steps {
+      step.mass_after
+        == parts_aboard(design.parts, events, at + 1)
+          + aboard(events, sized.tanks, at + 1)
+          + fuel_from(events, steps, at + 1)
+    }
+}
+
+spec fn grown_once(part: Part) -> Int { exact_growth(part.basic_kg.units, part.growth_percent) }
+
+// The parts that haven't been dropped in the first `at` events.
+spec fn parts_aboard(parts: [Part], events: [Event], at: Int) -> Int {
+  parts.sum(part => if is_dropped_before(events, part.stage, at) { 0 } else { grown_once(part) })
+}
+
+spec fn load_of(parts: [Part], stage: Int) -> Int {
+  parts.sum(part => if part.stage == stage { grown_once(part) } else { 0 })
+}
+
+spec fn are_loads(parts: [Part], loads: [Grams]) -> Bool {
+  every stage, load in loads { load == load_of(parts, stage) }
+}
+
+// Counting stage by stage comes to the same as counting part by part.
+proof fn parts_are_counted(design: Design, loads: [Grams]) {
+  require loads.size == design.stages.size, are_loads(design.parts, loads)
+  claim loads.sum() == design.parts.sum(part => grown_once(part))
+  claim every at in 0..=design.events.size {
+    aboard(design.events, loads, at) == parts_aboard(design.parts, design.events, at)
+  } by {
+    first_stages(design.parts, design.events, loads, at)
+  }
+
+  first_stages(design.parts, design.events, loads, 0)
+  flight.all_is_aboard_at_launch(design.events, loads)
+}
+
+proof fn first_stages(parts: [Part], events: [Event], loads: [Grams], at: Int) {
+  require are_loads(parts, loads)
+  claim aboard(events, loads, at) == parts.sum(part => {
+    if part.stage < loads.size and not is_dropped_before(events, part.stage, at) {
+      grown_once(part)
+    } else {
+      0
+    }
+  })
+
+  if not loads.is_empty() { first_stages(parts, events, loads[..loads.size - 1], at) }
+}

@@ -57,7 +57,7 @@ test "parts that add up to too much are flagged" {
 // A model, from the spec's words. It has no backward pass and no repeating: each burn gives a
 // linear equation in all the burns' fuel, and those are solved together, in floats.
 
-fn is_dropped_before(design: Design, on: Size, at: Size) -> Bool {
+fn has_left(design: Design, on: Size, at: Size) -> Bool {
   design.events[..at].any(event => event.action is :separation and event.stage == on)
 }
 
@@ -73,12 +73,12 @@ fn model_launch(design: Design, slack: F64 = 0, tank_scale: F64 = 1) -> F64? {
   fixed = List.filled_by(design.events.size + 1, at => {
     var grams = 0.0
     for item in design.parts {
-      if is_dropped_before(design, item.stage, at) { continue }
+      if has_left(design, item.stage, at) { continue }
       grams += F64(item.basic_kg) * 1000 * (1 + F64(item.growth_percent) / 100) + slack
     }
 
     for on, item in design.stages {
-      if is_dropped_before(design, on, at) { continue }
+      if has_left(design, on, at) { continue }
       grams += slack * (2 + F64(item.tank_growth_percent) / 100)
     }
 
@@ -95,7 +95,7 @@ fn model_launch(design: Design, slack: F64 = 0, tank_scale: F64 = 1) -> F64? {
 
     var row = List.filled_by(design.events.size, other => {
       owner = design.events[other].stage
-      tank = if is_dropped_before(design, owner, at) { 0.0 } else { tank_ratios[owner] }
+      tank = if has_left(design, owner, at) { 0.0 } else { tank_ratios[owner] }
       -ratio * (tank + if other > at { 1.0 } else { 0.0 })
     })
 

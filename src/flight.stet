@@ -174,7 +174,7 @@ proof fn one_event(events: [Event], dry: [Grams], at: Int) {
   if not dry.is_empty() { one_event(events, dry[..dry.size - 1], at) }
 }
 
-proof fn all_is_aboard_at_launch(events: [Event], dry: [Grams]) {
+pub proof fn all_is_aboard_at_launch(events: [Event], dry: [Grams]) {
   claim aboard(events, dry, 0) == dry.sum()
 
   if not dry.is_empty() { all_is_aboard_at_launch(events, dry[..dry.size - 1]) }

@@ -1,8 +1,9 @@
 // Sizes the tanks and the fuel, each of which depends on the other.
-import ./design { Stage }
-import ./flight { Flight, TooHeavy, in_range }
+import ./design { Event, Stage }
+import ./flight { Flight, TooHeavy, aboard, burned_by, fuel_from, in_range, is_flight }
+import ./rocket { is_fuel_for }
 import ./route { Route }
-import ./units { Grams }
+import ./units { Grams, exact_growth, exact_share }
 
 pub const max_passes = 10_000
 
@@ -31,9 +32,13 @@ fn grown_tank(stage: Stage, fuel: Grams) -> Int {
 // grow, so this stops at the lightest tanks that agree with their fuel, to the gram.
 pub fn settle(stages: [Stage], route: Route, loads: [Grams]) -> Sizing {
   require stages.size == route.arrives.size, loads.size == stages.size
+  claim terminates
+  claim if succeeds { result.loads == loads and is_settled(stages, route, result) }
 
   var tanks = List<Grams>.filled(stages.size, 0)
   for passes in 1..=max_passes {
+    invariant tanks.size == stages.size
+
     (flown, fuels, needed) = one_pass(stages, route, loads, tanks) catch TooHeavy(_) {
       fail Unsettled.runs_away
     }
@@ -53,15 +58,93 @@ fn one_pass(
   tanks: [Grams],
 ) -> (Flight, List<Grams>, List<Grams>) {
   require stages.size == route.arrives.size, loads.size == stages.size, tanks.size == stages.size
+  claim if succeeds {
+    carries(route, loads, tanks, result.0)
+      and fits_fuel(stages, route.events, result.0, result.1, result.2)
+  }
 
   var dry = List<Grams>()
   for stage, load in loads { dry.push(in_range(load + tanks[stage])) }
 
   flown = flight.fly_backward(route, dry)
+  proof dry_is_loads_and_tanks(route, loads, tanks, dry, flown)
   fuels = flight.fuel_by_stage(route, flown.steps)
 
   var needed = List<Grams>()
   for stage, fuel in fuels { needed.push(in_range(grown_tank(stages[stage], fuel))) }
 
   (flown, fuels, needed)
+}
+
+// The tanks that were flown are exactly those that the flight's fuel needs.
+pub spec fn is_settled(stages: [Stage], route: Route, sized: Sizing) -> Bool {
+  carries(route, sized.loads, sized.tanks, sized.flight)
+    and fits_fuel(stages, route.events, sized.flight, sized.fuels, sized.tanks)
+}
+
+// Each stage holds the fuel of its own burns. Its tanks are their share of that, grown once.
+pub spec fn fits_fuel(
+  stages: [Stage],
+  events: [Event],
+  flown: Flight,
+  fuels: [Grams],
+  tanks: [Grams],
+) -> Bool {
+  fuels.size == stages.size and tanks.size == stages.size and every at, stage in stages {
+    fuels[at] == burned_by(events, flown.steps, at, events.size)
+      and tanks[at]
+        == exact_growth(exact_share(fuels[at], stage.tank_percent), stage.tank_growth_percent)
+  }
+}
+
+// This is `is_flight`, with the dry masses in two parts.
+pub spec fn carries(route: Route, loads: [Grams], tanks: [Grams], flown: Flight) -> Bool {
+  (events, steps) = (route.events, flown.steps)
+  steps.size == events.size
+    and flown.launch == loads.sum() + tanks.sum() + fuel_from(events, steps, 0)
+    and every at, step in steps {
+      step.mass_after
+          == aboard(events, loads, at + 1)
+            + aboard(events, tanks, at + 1)
+            + fuel_from(events, steps, at + 1)
+        and if events[at].action is :burn(_) {
+          is_fuel_for(step.shed, step.mass_after, route.rates[at])
+        }
+    }
+}
+
+proof fn dry_is_loads_and_tanks(
+  route: Route,
+  loads: [Grams],
+  tanks: [Grams],
+  dry: [Grams],
+  flown: Flight,
+) {
+  require is_sum(loads, tanks, dry), is_flight(route, dry, flown)
+  claim carries(route, loads, tanks, flown)
+
+  sums_add(route.events, loads, tanks, dry, 0)
+  prove every at in 0..=route.events.size {
+    aboard(route.events, dry, at)
+      == aboard(route.events, loads, at) + aboard(route.events, tanks, at)
+  } by {
+    sums_add(route.events, loads, tanks, dry, at)
+  }
+}
+
+spec fn is_sum(loads: [Grams], tanks: [Grams], dry: [Grams]) -> Bool {
+  loads.size == dry.size
+    and tanks.size == dry.size
+    and every i in 0..dry.size { dry[i] == loads[i] + tanks[i] }
+}
+
+proof fn sums_add(events: [Event], loads: [Grams], tanks: [Grams], dry: [Grams], at: Int) {
+  require is_sum(loads, tanks, dry)
+  claim aboard(events, dry, at) == aboard(events, loads, at) + aboard(events, tanks, at)
+  claim dry.sum() == loads.sum() + tanks.sum()
+
+  if not dry.is_empty() {
+    last = dry.size - 1
+    sums_add(events, loads[..last], tanks[..last], dry[..last], at)
+  }
 }

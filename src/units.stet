@@ -22,7 +22,7 @@ const whole = 10_000
 // Returns that percentage of a mass, rounded up to a gram.
 pub fn share(grams: Int, percent: Percent) -> Int {
   require 0 <= grams <= 10 * max_grams
-  claim (result - 1) * whole < grams * percent.units <= result * whole
+  claim result == exact_share(grams, percent)
 
   Int((i128(grams) * percent.units + (whole - 1)) / whole)
 }
@@ -30,9 +30,21 @@ pub fn share(grams: Int, percent: Percent) -> Int {
 // Returns a basic mass with its growth allowance added.
 pub fn with_growth(grams: Int, allowance: Percent) -> Int {
   require 0 <= grams <= 10 * max_grams
-  claim (result - 1) * whole < grams * (whole + allowance.units) <= result * whole
+  claim result == exact_growth(grams, allowance)
 
   grams + share(grams, allowance)
+}
+
+pub spec fn exact_share(grams: Int, percent: Percent) -> Int {
+  claim (result - 1) * 10_000 < grams * percent.units <= result * 10_000
+
+  (grams * percent.units).ceil_div(10_000)
+}
+
+pub spec fn exact_growth(grams: Int, allowance: Percent) -> Int {
+  claim (result - 1) * 10_000 < grams * (10_000 + allowance.units) <= result * 10_000
+
+  (grams * (10_000 + allowance.units)).ceil_div(10_000)
 }
 
 // Writes grams as kilograms, as in 1,234.500.
