@@ -61,9 +61,7 @@ fn loads_by_stage(design: Design) -> List<Grams> {
   }
 
   var loads = List<Grams>.filled(design.stages.size, 0)
-  for at, part in design.parts {
-    invariant loads.size == design.stages.size and are_loads(design.parts[..at], loads)
-
+  for part in design.parts {
     loads[part.stage] = in_range(loads[part.stage] + part.grown())
   }
 
@@ -150,14 +148,13 @@ proof fn parts_are_counted(design: Design, loads: [Grams]) {
   claim every at in 0..=design.events.size {
     aboard(design.events, loads, at) == parts_aboard(design.parts, design.events, at)
   } by {
-    first_stages(design.parts, design.events, loads, at)
+    first_stages_are_counted(design.parts, design.events, loads, at)
   }
 
-  first_stages(design.parts, design.events, loads, 0)
-  flight.all_is_aboard_at_launch(design.events, loads)
+  first_stages_are_counted(design.parts, design.events, loads, 0)
 }
 
-proof fn first_stages(parts: [Part], events: [Event], loads: [Grams], at: Int) {
+proof fn first_stages_are_counted(parts: [Part], events: [Event], loads: [Grams], at: Int) {
   require are_loads(parts, loads)
   claim aboard(events, loads, at) == parts.sum(part => {
     if part.stage < loads.size and not is_dropped_before(events, part.stage, at) {
@@ -167,5 +164,7 @@ proof fn first_stages(parts: [Part], events: [Event], loads: [Grams], at: Int) {
     }
   })
 
-  if not loads.is_empty() { first_stages(parts, events, loads[..loads.size - 1], at) }
+  if not loads.is_empty() {
+    first_stages_are_counted(parts, events, loads[..loads.size - 1], at)
+  }
 }

@@ -25,7 +25,6 @@ pub fn fly_backward(route: Route, dry: [Grams]) -> Flight {
   var mass = arrival_mass(route, dry)
   var steps = List.filled(route.events.size, Step { mass_after: 0, shed: 0 })
   for at, event in reverse route.events {
-    invariant steps.size == route.events.size
     invariant mass == mass_before(route, dry, steps, at)
     invariant every i in at..steps.size { is_step(route, dry, steps, i) }
 
@@ -38,15 +37,13 @@ pub fn fly_backward(route: Route, dry: [Grams]) -> Flight {
     mass = in_range(mass + shed)
   }
 
+  // The loop only links each step to the next. This turns that chain into a total at every event.
   proof all_is_counted(route, dry, steps, 0)
   prove every at in 0..=steps.size {
     mass_before(route, dry, steps, at)
       == aboard(route.events, dry, at) + fuel_from(route.events, steps, at)
-  } by {
-    all_is_counted(route, dry, steps, at)
   }
 
-  proof all_is_aboard_at_launch(route.events, dry)
   Flight { launch: mass, steps }
 }
 
@@ -56,8 +53,6 @@ fn arrival_mass(route: Route, dry: [Grams]) -> Grams {
 
   var mass: Grams = 0
   for stage, grams in dry {
-    invariant mass == aboard(route.events, dry[..stage], route.events.size)
-
     if route.arrives[stage] { mass = in_range(mass + grams) }
   }
 
@@ -74,9 +69,6 @@ pub fn fuel_by_stage(route: Route, steps: [Step]) -> List<Grams> {
 
   var fuels = List<Grams>.filled(route.arrives.size, 0)
   for at, event in route.events {
-    invariant fuels.size == route.arrives.size
-    invariant every stage, fuel in fuels { fuel == burned_by(route.events, steps, stage, at) }
-
     if event.action is :burn(_) {
       fuels[event.stage] = in_range(fuels[event.stage] + steps[at].shed)
     }
@@ -156,7 +148,6 @@ proof fn all_is_counted(route: Route, dry: [Grams], steps: [Step], at: Int) {
 
   if at < steps.size {
     all_is_counted(route, dry, steps, at + 1)
-    prove is_step(route, dry, steps, at)
     one_event(route.events, dry, at)
   }
 }
@@ -172,10 +163,4 @@ proof fn one_event(events: [Event], dry: [Grams], at: Int) {
       }
 
   if not dry.is_empty() { one_event(events, dry[..dry.size - 1], at) }
-}
-
-pub proof fn all_is_aboard_at_launch(events: [Event], dry: [Grams]) {
-  claim aboard(events, dry, 0) == dry.sum()
-
-  if not dry.is_empty() { all_is_aboard_at_launch(events, dry[..dry.size - 1]) }
 }

@@ -52,14 +52,6 @@ pub fn Route.of(design: Design) -> Route {
       is_aboard == not is_dropped_before(design.events, stage, at)
     }
 
-    invariant every i in 0..at {
-      not is_dropped_before(design.events, design.events[i].stage, i)
-    }
-
-    invariant every i in 0..at {
-      if design.events[i].action is :burn(burn) { rocket.fuel_rate(burn) == some(rates[i]) }
-    }
-
     if not aboard[event.stage] { fail Problem.stage_is_gone(at) }
 
     match event.action {

@@ -37,8 +37,6 @@ pub fn settle(stages: [Stage], route: Route, loads: [Grams]) -> Sizing {
 
   var tanks = List<Grams>.filled(stages.size, 0)
   for passes in 1..=max_passes {
-    invariant tanks.size == stages.size
-
     (flown, fuels, needed) = one_pass(stages, route, loads, tanks) catch TooHeavy(_) {
       fail Unsettled.runs_away
     }
@@ -123,7 +121,6 @@ proof fn dry_is_loads_and_tanks(
   require is_sum(loads, tanks, dry), is_flight(route, dry, flown)
   claim carries(route, loads, tanks, flown)
 
-  sums_add(route.events, loads, tanks, dry, 0)
   prove every at in 0..=route.events.size {
     aboard(route.events, dry, at)
       == aboard(route.events, loads, at) + aboard(route.events, tanks, at)
