@@ -149,3 +149,15 @@ test "an export that can't be made says so, and never replaces the design" with 
     expect read_file("small.json") == small_design
   })
 }
+
+test "work that couldn't be saved is printed, even after SIGTERM" with scenarios {
+  on_machine(() => {
+    program = open("small.json")
+    scenarios.set_disk_fault(:full)
+    press(program, "ll200\r", "NOT SAVED")
+    program.signal(:term)
+    expect program.wait_for_exit(10s) is some(code) and code != 0
+    expect program.terminal_output().contains(`"basic_kg": 200.000`)
+    expect read_file("small.json") == small_design
+  })
+}
