@@ -11,7 +11,7 @@ pub data Budget {
   // The launcher's capacity less the launch mass, in grams. It's none if there's no capacity.
   margin: Int?,
   // For each stage, the launch mass that one more kilogram there would add. It's none if the design
-  // wouldn't settle with more.
+  // wouldn't settle with more, or the cost is over a million kilograms.
   costs: List<Kilograms?>,
 }
 

@@ -94,7 +94,7 @@ pub fn Figure.shown(self, design: Design, outcome: Outcome, row: Size) -> Text {
 }
 
 fn cost_text(budget: Budget, stage: Size) -> Text {
-  if budget.costs[stage] is some(cost) { "{kilograms(cost.units)} kg" } else { "runs away" }
+  if budget.costs[stage] is some(cost) { "{kilograms(cost.units)} kg" } else { "too high" }
 }
 
 pub fn burn_at(design: Design, row: Size) -> Burn? {

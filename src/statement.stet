@@ -73,7 +73,7 @@ fn stages(design: Design, budget: Budget) -> Rows {
   sized = budget.sizing
   for at, stage in design.stages {
     (load, tank, fuel) = (sized.loads[at], sized.tanks[at], sized.fuels[at])
-    cost = if budget.costs[at] is some(known) { known.text() } else { "runs away" }
+    cost = if budget.costs[at] is some(known) { known.text() } else { "too high" }
     total = kg(load + tank + fuel)
     rows.push([stage.name, stage.tank_percent.text(), kg(load), kg(tank), kg(fuel), total, cost])
   }

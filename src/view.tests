@@ -56,6 +56,11 @@ test "a flagged design shows no launch mass, margin, fuel or cost" {
   expect text.count(sheets.no_figure) == 6
 }
 
+test "a stage that couldn't carry a kilogram says so" {
+  text = screen_of(design_of([stage(10)], [], [burn(0, 8000)]))
+  expect text.contains("too high")
+}
+
 test "the cursor moves from cell to cell, and each sheet keeps its own" {
   var screen = Screen.new(uranus())
   expect screen.cursor_after("kh") == "Structure"
