@@ -21,3 +21,24 @@ SPEC.md is a short brief. These are the readings that were taken where it's sile
 5. The cost of a kilogram on a stage is what the launch mass really gains when I add one there.
 6. The figures that I see are those of the design that I see.
 7. My edits aren't lost silently, and neither are anybody else's.
+
+## Other rules
+- Worked-out masses are rounded up to a gram, so an edit may move the launch mass by slightly more or
+  less than the cost shown.
+- A design is also flagged if a stage burns or separates after it has been dropped, or if one burn
+  needs over a million kilograms of fuel for each that it moves.
+- A design that's over the launcher's capacity isn't flagged. The screen says by how much it's over.
+- The margin's percentage is of the capacity. With no capacity, there's no margin.
+- A cost is "too high" if it's over a million kilograms, or the stage couldn't settle with any load.
+- A flagged design's statement has the reason and the parts. Any export replaces the last one.
+- A mass is 0 to 1,000,000,000 kg, a percentage 0 to 1,000, a speed change 0 to 1,000,000 m/s and an
+  Isp 1 to 1,000,000 s. Commas may only separate thousands. Standard gravity is 9.80665 m/s².
+- A new stage has tanks of 10%. A new burn has the Isp of its stage's first burn, or else 320 s.
+- A blank answer leaves a cell as it was, but clears the capacity.
+- A stage can't be deleted while it has parts or steps, or if it's the only one.
+- A file that isn't a valid design is refused and left alone, and so is one with unknown fields.
+- If a save fails, or something else has changed the file, the screen says NOT SAVED, and it's tried
+  again every 5 s. If it still fails at the end, the design is printed and the exit code is 1.
+- Undo goes back to the start of this run. Ctrl-C quits with exit code 130.
+- Under 34 rows, the parts and the sequence take turns on the screen. A narrow screen leaves out some
+  worked-out columns, but not the cost.
