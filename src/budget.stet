@@ -1,4 +1,5 @@
 // What a design comes to: its launch mass, its margin and the cost of a kilogram, or else a flag.
+import ./cost
 import ./design { Design, Event, Part }
 import ./flight { TooHeavy, aboard, fuel_from, in_range }
 import ./rocket { is_fuel_for }
@@ -10,8 +11,8 @@ pub data Budget {
   sizing: Sizing,
   // The launcher's capacity less the launch mass, in grams. It's none if there's no capacity.
   margin: Int?,
-  // For each stage, the launch mass that one more kilogram there would add. It's none if the design
-  // wouldn't settle with more, or the cost is over a million kilograms.
+  // For each stage, the launch mass that one more kilogram there would add. It's none if that's
+  // over a million kilograms, or the stage couldn't settle with any load.
   costs: List<Kilograms?>,
 }
 
@@ -50,8 +51,7 @@ pub fn work_out(design: Design) -> Outcome {
   proof parts_are_counted(design, sized.loads)
 
   margin = design.capacity_kg.map(capacity => capacity.units - sized.flight.launch)
-  costs = List.filled_by(design.stages.size, stage => kilogram_cost(design, route, stage))
-  :settled(Budget { sizing: sized, margin, costs })
+  :settled(Budget { sizing: sized, margin, costs: cost.of_a_kilogram(design.stages, route) })
 }
 
 // This is the one place where parts' allowances enter the launch mass.
@@ -66,19 +66,6 @@ fn loads_by_stage(design: Design) -> List<Grams> {
   }
 
   loads
-}
-
-const trial_kilograms = 1_000_000
-
-// Fuel and tanks are in proportion to what they carry, so a kilogram costs the same whatever else
-// is aboard. This flies a large load alone and divides, so that rounding to grams doesn't show.
-fn kilogram_cost(design: Design, route: Route, stage: Size) -> Kilograms? {
-  require stage < design.stages.size, route.arrives.size == design.stages.size
-
-  var loads = List<Grams>.filled(design.stages.size, 0)
-  loads[stage] = trial_kilograms * 1000
-  trial = sizing.settle(design.stages, route, loads) catch _ { return none }
-  Kilograms.units(trial.flight.launch).div(trial_kilograms, :half_up)
 }
 
 pub fn Outcome.launch(self) -> Grams? {

@@ -39,6 +39,27 @@ test "a cost of over a million kilograms isn't given" {
   expect budget_of(design_of([stage()], [part(0, 1)], events)).costs == [none]
 }
 
+test "a design that's near its limit has its cost" {
+  budget = budget_of(design_of([stage(10)], [part(0, 100)], [burn(0, 7049)]))
+  expect budget.costs == [5252.410]
+
+  // The last 0.1 m/s below the limit of 7,054.6 takes the cost past a million kilograms.
+  expect budget_of(design_of([stage(10)], [], [burn(0, 7054.5)])).costs[0] is not none
+  expect budget_of(design_of([stage(10)], [], [burn(0, 7054.6)])).costs == [none]
+}
+
+test "a stage that can't carry anything only spoils the cost of what it has to push" {
+  (stages, hopeless) = ([stage(10), stage(10)], burn(0, 8000))
+  apart = [burn(1, 1000), separation(1), hopeless]
+  expect budget_of(design_of(stages, [part(1, 5)], apart)).costs == [none, 1.464]
+  expect budget_of(design_of(stages, [], [burn(0, 1)] + apart)).costs == [none, none]
+}
+
+test "a cost stays exact beside one that's astronomical" {
+  events = [burn(1, 1000), separation(1)] + List.filled(100, burn(0, 40_000))
+  expect budget_of(design_of([stage(), stage(10)], [part(1, 5)], events)).costs == [none, 1.464]
+}
+
 test "a flag says what's wrong" {
   parts = [part(0, 100)]
   expect explanation(design_of([stage(10)], parts, [burn(0, 8000)])).contains("past a trillion")
@@ -186,22 +207,66 @@ test "the launch mass is the model's, rounded up, and only a hopeless design is 
   }
 }
 
+// Returns the model's launch mass for each kilogram on a stage, with nothing else aboard.
+fn model_cost(design: Design, on: Size, slack: F64 = 0) -> F64? {
+  // A stage's tanks only matter if it has to push the load, or the tanks of one that does.
+  var heavier = Set.of([on])
+  for _ in design.stages {
+    for at, event in design.events {
+      if event.action is :burn(firing)
+          and firing.delta_v_m_s > 0
+          and design.stages[event.stage].tank_percent > 0
+          and heavier.any(other => not has_left(design, other, at)) {
+        heavier.add(event.stage)
+      }
+    }
+  }
+
+  stages = List.filled_by(design.stages.size, at => {
+    if heavier.has(at) { design.stages[at] } else { stage() }
+  })
+
+  (try model_launch(design_of(stages, [part(on, 1_000_000_000)], design.events), slack)) / 1e12
+}
+
+// A cost is shown to the nearest gram.
+fn expect_the_models_cost(design: Design, on: Size) {
+  least = (model_cost(design, on) else F64.infinity()) * (1 - float_error)
+  most = (model_cost(design, on, slack: 1) else F64.infinity()) * (1 + float_error)
+  match budget_of(design).costs[on] {
+    some(shown) => expect least - 0.0005 <= F64(shown) <= most + 0.0005 and shown <= 1_000_000
+    none => expect most > 1_000_000
+  }
+}
+
+// With no parts, any design settles, however much a kilogram would cost.
+fn emptied(design: Design) -> Design { design_of(design.stages, [], design.events) }
+
 test "a kilogram costs what the model's launch mass gains by it" (
   tanks: [(u8, u8); 3],
+  parts: List<(Position, u32, u8)>,
   drawn: List<Drawn>,
+) {
+  design = drawn_design(tanks, parts, drawn)
+  for on in 0..3 {
+    expect_the_models_cost(emptied(design), on)
+    if work_out(design) is :settled(_) { expect_the_models_cost(design, on) }
+  }
+}
+
+test "the cost is the model's all the way up to a design's limit" (
+  tanks: [(u8, u8); 3],
+  drawn: List<Drawn>,
+  by: Position,
   on: Position,
 ) {
+  // This searches for the largest first burn that leaves the stage a cost, and checks each try.
   design = drawn_design(tanks, [], drawn)
-  :settled(budget) = work_out(design) else return
-  before = model_launch(design) else return
-  after = model_launch(drawn_design(tanks, [(on, 1000, 0)], drawn)) else panic("it's linear")
-  gained = (after - before) / 1000
-
-  // It's shown to the gram, and the trial's rounding is spread over all of its kilograms.
-  rounding = (model_launch(design, slack: 1) else F64.infinity()) - before
-  tolerance = 0.000501 + rounding / 1000 / F64(trial_kilograms)
-  expect match budget.costs[on] {
-    some(cost) => (F64(cost) - gained).abs() <= tolerance
-    none => gained > 999_000 or model_launch(design, tank_scale: 1.005) is none
+  var low = 0, high = 400_000
+  while high - low > 1 {
+    middle = (low + high) / 2
+    tried = design_of(design.stages, [], [burn(by, units.Tenths.units(middle))] + design.events)
+    expect_the_models_cost(tried, on)
+    if budget_of(tried).costs[on] is none { high = middle } else { low = middle }
   }
 }
