@@ -4,10 +4,14 @@
 // is aboard, and one pass backward gives every stage's cost. Settling a trial load wouldn't do,
 // because near a stage's limit that takes millions of passes.
 import big { Integer }
-import ./design { Stage }
-import ./rocket { FuelRate, rate_scale }
-import ./route { Route }
-import ./units { Kilograms }
+import ./design { Event, Stage }
+import ./flight { Step, aboard, burned_by, fuel_from }
+import ./rocket { FuelRate, is_fuel_for, rate_scale }
+import ./route { Route, is_dropped_before }
+import ./sizing { Sizing, is_settled }
+import ./units { Grams, Kilograms, exact_growth, exact_share }
+
+part proofs/prices, proofs/costs
 
 pub const max_kilograms = 1_000_000
 
@@ -15,13 +19,19 @@ pub const max_kilograms = 1_000_000
 // settle.
 pub fn of_a_kilogram(stages: [Stage], route: Route) -> List<Kilograms?> {
   require stages.size == route.arrives.size
+  claim are_real(result, stages, route)
 
   prices = Prices.at_launch(stages, route)
-  prices.stages.map(price => in_kilograms(price, prices.here))
+  costs = prices.stages.map(price => in_kilograms(price, prices.here))
+  proof costs_are_real(costs, prices, stages, route)
+  costs
 }
 
 // Rounds to the nearest gram.
 fn in_kilograms(price: Integer, at_launch: Integer) -> Kilograms? {
+  require price.sign() >= 0, at_launch.sign() > 0
+  claim is_cost(result, price.value(), at_launch.value())
+
   if price.is_zero() or price.compare(at_launch.mul_int(max_kilograms)) > 0 { return none }
   grams = price.mul_int(1000).div_rounded(at_launch, :half_up) else panic("its price is positive")
   Kilograms.units(grams.to_int() else panic("it's at most a million kilograms"))
@@ -34,14 +44,21 @@ type Prices { here: Integer, stages: List<Integer> }
 
 fn Prices.at_launch(stages: [Stage], route: Route) -> Prices {
   require stages.size == route.arrives.size
+  claim are_right(result, stages, route, 0)
 
   one = Integer.from_int(1)
   var prices = Prices { here: one, stages: List.filled(stages.size, one) }
+  proof right_at_arrival(prices, stages, route)
   for at, event in reverse route.events {
+    invariant are_right(prices, stages, route, at)
+
+    spec after = prices
     match event.action {
       :separation => prices.stages[event.stage] = prices.here
       :burn(_) => prices.undo_burn(event.stage, route.rates[at], tank_rate(stages[event.stage]))
     }
+
+    proof stay_right(after, prices, stages, route, at)
   }
 
   prices
@@ -64,6 +81,7 @@ const spare_bits = 192
 //     after = before × (1 + fuel) + the stage's price × fuel × tanks
 fn Prices.undo_burn(edit self, stage: Size, fuel: FuelRate, tanks: TankRate) {
   require stage < @stages.size
+  claim undoes_burn(old self, self, stage, fuel, tanks)
 
   for_tanks = @stages[stage].mul_int(fuel).mul_int(tanks)
   var left = @here.mul_int(rate_scale).mul_int(tank_scale).sub(for_tanks)
@@ -79,11 +97,110 @@ fn Prices.undo_burn(edit self, stage: Size, fuel: FuelRate, tanks: TankRate) {
     return
   }
 
-  if left.shr(spare_bits).is_zero() {
+  spec factor = if left.value() < 1 << spare_bits { 1 << spare_bits } else { 1 }
+  if left.compare(Integer.from_int(1).shl(spare_bits)) < 0 {
     left = left.shl(spare_bits)
     @stages = @stages.map(price => price.shl(spare_bits))
   }
 
+  @here = without_fuel(left, fuel)
+  prove divides(old self, self, factor, stage, fuel, tanks) by { cases factor == 1 }
+}
+
+// Rounding up means that a burn is never taken for blocked when it isn't.
+fn without_fuel(left: Integer, fuel: FuelRate) -> Integer {
+  claim if left.value() >= 1 << spare_bits { is_price_before(result.value(), left.value(), fuel) }
+
   divisor = Integer.from_int(rate_scale + fuel).mul_int(tank_scale)
-  @here = left.div_rounded(divisor, :up) else panic("the divisor is positive")
+  before = left.div_rounded(divisor, :up) else panic("the divisor is positive")
+  proof product_grows(before.value(), rate_scale + fuel, units.max_grams, 1 << 60)
+  before
+}
+
+// Rule 5 of NOTES.md. This compares the costs with every way that these stages and events can be
+// loaded and settled, and says nothing of how they're worked out.
+pub spec fn are_real(costs: [Kilograms?], stages: [Stage], route: Route) -> Bool {
+  costs.size == stages.size
+    and (every cost in costs {
+      if cost is some(shown) { 1000 <= shown.units <= 1_000_000_000 }
+    })
+    and (every sized: Sizing {
+      if is_settled(stages, route, sized) { are_too_high(costs, sized) }
+    })
+    and every before: Sizing {
+      every after: Sizing {
+        if is_settled(stages, route, before) and is_settled(stages, route, after) {
+          are_gained(costs, stages, route.events, before, after)
+        }
+      }
+    }
+}
+
+// A stage with no cost carries nothing, or else launches over a million times its load.
+pub spec fn are_too_high(costs: [Kilograms?], sized: Sizing) -> Bool {
+  costs.size == sized.loads.size and every stage, load in sized.loads {
+    if costs[stage] is none { load == 0 or sized.flight.launch > 1_000_000 * load }
+  }
+}
+
+// If one stage's load has grown and no cost is too high, the launch mass has gained what it costs.
+pub spec fn are_gained(
+  costs: [Kilograms?],
+  stages: [Stage],
+  events: [Event],
+  before: Sizing,
+  after: Sizing,
+) -> Bool {
+  before.loads.size == costs.size
+    and after.loads.size == costs.size
+    and every stage, cost in costs {
+      if cost is some(shown)
+          and not costs.has(none)
+          and only_grows_at(before.loads, after.loads, stage) {
+        is_gain(
+          after.flight.launch - before.flight.launch,
+          after.loads[stage] - before.loads[stage],
+          shown,
+          rounding_cost(costs, stages, events),
+        )
+      }
+    }
+}
+
+pub spec fn only_grows_at(before: [Grams], after: [Grams], stage: Int) -> Bool {
+  after.size == before.size and every at, load in before {
+    if at == stage { after[at] >= load } else { after[at] == load }
+  }
+}
+
+// Adding these grams gains their cost. That's give or take half a gram for each kilogram, since the
+// cost is shown to the gram, and `slack` milligrams, however much is added.
+pub spec fn is_gain(gained: Int, added: Int, cost: Kilograms, slack: Int) -> Bool {
+  miss = 1000 * gained - cost.units * added
+  -(added + 2 * slack) <= 2 * miss <= added + 2 * slack
+}
+
+// The most, in milligrams, that rounding can add to a launch mass.
+pub spec fn rounding_cost(costs: [Kilograms?], stages: [Stage], events: [Event]) -> Int {
+  if costs.is_empty() { return 0 }
+  last = costs.size - 1
+  rounding_cost(costs[..last], stages, events)
+    + if costs[last] is some(cost) {
+      (cost.units + 1) * rounding(stages, events, last, 0)
+    } else {
+      0
+    }
+}
+
+// The most, in grams, that rounding can amount to on a stage, from event `at` on. Its tanks are
+// rounded twice, and a gram of them may grow to eleven. Each of its burns rounds its fuel, which
+// needs tanks, and its price.
+pub spec fn rounding(stages: [Stage], events: [Event], stage: Int, at: Int) -> Int {
+  decreases events.size - at
+  claim result >= 12
+
+  if at < 0 or at >= events.size or stage < 0 or stage >= stages.size { return 12 }
+  is_its_burn = events[at].action is :burn(_) and events[at].stage == stage
+  rounding(stages, events, stage, at + 1)
+    + if is_its_burn { 2 + tank_rate(stages[stage]).ceil_div(tank_scale) } else { 0 }
 }

@@ -92,6 +92,8 @@ pub spec fn is_flight(route: Route, dry: [Grams], flight: Flight) -> Bool {
 
 // Adds up a mass for each stage, over those that are still there after the first `at` events.
 pub spec fn aboard(events: [Event], masses: [Grams], at: Int) -> Int {
+  claim result >= 0
+
   if masses.is_empty() { return 0 }
   last = masses.size - 1
   aboard(events, masses[..last], at)
@@ -101,6 +103,7 @@ pub spec fn aboard(events: [Event], masses: [Grams], at: Int) -> Int {
 // The fuel of every burn from event `at` on.
 pub spec fn fuel_from(events: [Event], steps: [Step], at: Int) -> Int {
   decreases steps.size - at
+  claim result >= 0
 
   if at < 0 or at >= steps.size or at >= events.size { return 0 }
   fuel_from(events, steps, at + 1) + if events[at].action is :burn(_) { steps[at].shed } else { 0 }
@@ -109,6 +112,7 @@ pub spec fn fuel_from(events: [Event], steps: [Step], at: Int) -> Int {
 // The fuel that a stage burns in the first `count` events.
 pub spec fn burned_by(events: [Event], steps: [Step], stage: Int, count: Int) -> Int {
   decreases count
+  claim result >= 0
 
   if count <= 0 or count > steps.size or count > events.size { return 0 }
   last = count - 1
@@ -152,7 +156,7 @@ proof fn all_is_counted(route: Route, dry: [Grams], steps: [Step], at: Int) {
   }
 }
 
-proof fn one_event(events: [Event], dry: [Grams], at: Int) {
+pub proof fn one_event(events: [Event], dry: [Grams], at: Int) {
   require 0 <= at < events.size, not is_dropped_before(events, events[at].stage, at)
   claim aboard(events, dry, at)
     == aboard(events, dry, at + 1)

@@ -76,7 +76,8 @@ fn one_pass(
 
 // The tanks that were flown are exactly those that the flight's fuel needs.
 pub spec fn is_settled(stages: [Stage], route: Route, sized: Sizing) -> Bool {
-  carries(route, sized.loads, sized.tanks, sized.flight)
+  sized.loads.size == stages.size
+    and carries(route, sized.loads, sized.tanks, sized.flight)
     and fits_fuel(stages, route.events, sized.flight, sized.fuels, sized.tanks)
 }
 

@@ -1,0 +1,667 @@
+// Why the prices are right. At each event, the mass that's there, priced as far as that event,
+// comes to the same as the stages' loads and the tanks for their earlier burns, priced as far as
+// each stage goes. At launch there are no earlier burns, which leaves the launch mass and the
+// loads.
+//
+// A name that ends in `_scaled` counts hundred-millionths of a gram.
+part of cost
+
+spec fn values(prices: [Integer]) -> [Int] { prices.map(price => price.value()) }
+
+spec fn priced(prices: [Int], masses: [Int]) -> Int {
+  if prices.is_empty() or masses.size != prices.size { return 0 }
+  last = prices.size - 1
+  priced(prices[..last], masses[..last]) + prices[last] * masses[last]
+}
+
+// The whole spacecraft, after the first `at` events.
+spec fn mass_at(route: Route, sized: Sizing, at: Int) -> Int {
+  aboard(route.events, sized.loads, at)
+    + aboard(route.events, sized.tanks, at)
+    + fuel_from(route.events, sized.flight.steps, at)
+}
+
+// For each stage that's there after `at` events, its load and the tanks for the fuel it has burned.
+spec fn least_scaled(stages: [Stage], route: Route, sized: Sizing, at: Int) -> [Int] {
+  claim result.size == stages.size
+
+  range_list(0, stages.size).map(stage => least_of(stages, route, sized, at, stage))
+}
+
+spec fn least_of(stages: [Stage], route: Route, sized: Sizing, at: Int, stage: Int) -> Int {
+  claim result >= 0
+
+  if stage < 0 or stage >= stages.size or stage >= sized.loads.size { return 0 }
+  if is_dropped_before(route.events, stage, at) { return 0 }
+  tank_scale * sized.loads[stage]
+    + tank_rate(stages[stage]) * burned_by(route.events, sized.flight.steps, stage, at)
+}
+
+// The same, with all that rounding can have added to the stage from there on.
+spec fn most_scaled(stages: [Stage], route: Route, sized: Sizing, at: Int) -> [Int] {
+  claim result.size == stages.size
+
+  range_list(0, stages.size).map(stage => most_of(stages, route, sized, at, stage))
+}
+
+spec fn most_of(stages: [Stage], route: Route, sized: Sizing, at: Int, stage: Int) -> Int {
+  if is_dropped_before(route.events, stage, at) { return 0 }
+  least_of(stages, route, sized, at, stage) + tank_scale * rounding(stages, route.events, stage, at)
+}
+
+spec fn are_right(prices: Prices, stages: [Stage], route: Route, at: Int) -> Bool {
+  (here, each_stage) = (prices.here.value(), values(prices.stages))
+  prices.stages.size == stages.size and are_ordered(here, each_stage) and every sized: Sizing {
+    if is_settled(stages, route, sized) { account_for(here, each_stage, stages, route, sized, at) }
+  }
+}
+
+spec fn are_ordered(here: Int, prices: [Int]) -> Bool {
+  here > 0 and every price in prices { price == 0 or price >= here }
+}
+
+// The prices account for this sizing's mass after `at` events.
+spec fn account_for(
+  here: Int,
+  prices: [Int],
+  stages: [Stage],
+  route: Route,
+  sized: Sizing,
+  at: Int,
+) -> Bool {
+  opaque
+
+  mass = tank_scale * here * mass_at(route, sized, at)
+  prices.size == stages.size
+    and priced(prices, least_scaled(stages, route, sized, at)) <= mass
+    and (every stage, price in prices {
+      price != 0 or least_of(stages, route, sized, at, stage) == 0
+    })
+    and if every stage, price in prices {
+      price > 0 or is_dropped_before(route.events, stage, at)
+    } {
+      mass <= priced(prices, most_scaled(stages, route, sized, at))
+    }
+}
+
+// What's left of the price after a burn, once the burn's tanks have been paid for.
+spec fn less_tanks(here: Int, price: Int, fuel: Int, tanks: Int) -> Int {
+  here * rate_scale * tank_scale - price * fuel * tanks
+}
+
+spec fn is_blocked(here: Int, price: Int, fuel: Int, tanks: Int) -> Bool {
+  less_tanks(here, price, fuel, tanks) <= 0 or (price == 0 and fuel > 0 and tanks > 0)
+}
+
+// The price before a burn, rounded up, and so large that the rounding is less than a gram of mass.
+spec fn is_price_before(before: Int, left: Int, fuel: Int) -> Bool {
+  before >= units.max_grams
+    and (before - 1) * (rate_scale + fuel) * tank_scale < left
+    and left <= before * (rate_scale + fuel) * tank_scale
+}
+
+spec fn is_scaled(scaled: [Int], prices: [Int], factor: Int) -> Bool {
+  scaled.size == prices.size and every i in 0..prices.size { scaled[i] == factor * prices[i] }
+}
+
+spec fn undoes_burn(after: Prices, before: Prices, stage: Int, fuel: Int, tanks: Int) -> Bool {
+  0 <= stage < after.stages.size
+    and before.stages.size == after.stages.size
+    and if is_blocked(after.here.value(), after.stages[stage].value(), fuel, tanks) {
+      before.here.value() == 1 and every price in before.stages { price.value() == 0 }
+    } else {
+      divides(after, before, 1, stage, fuel, tanks)
+        or divides(after, before, 1 << spare_bits, stage, fuel, tanks)
+    }
+}
+
+spec fn divides(
+  after: Prices,
+  before: Prices,
+  factor: Int,
+  stage: Int,
+  fuel: Int,
+  tanks: Int,
+) -> Bool {
+  0 <= stage < after.stages.size
+    and is_scaled(values(before.stages), values(after.stages), factor)
+    and is_price_before(
+      before.here.value(),
+      factor * less_tanks(after.here.value(), after.stages[stage].value(), fuel, tanks),
+      fuel,
+    )
+}
+
+proof fn right_at_arrival(prices: Prices, stages: [Stage], route: Route) {
+  require stages.size == route.arrives.size, prices.stages.size == stages.size
+  require prices.here.value() == 1, every price in prices.stages { price.value() == 1 }
+  claim are_right(prices, stages, route, route.events.size)
+
+  prove every sized: Sizing {
+    if is_settled(stages, route, sized) {
+      account_for(1, values(prices.stages), stages, route, sized, route.events.size)
+    }
+  } by {
+    at_arrival(values(prices.stages), stages, route, sized)
+  }
+}
+
+proof fn stay_right(after: Prices, before: Prices, stages: [Stage], route: Route, at: Int) {
+  require stages.size == route.arrives.size, 0 <= at < route.events.size
+  require are_right(after, stages, route, at + 1)
+
+  spec stage = route.events[at].stage
+
+  require match route.events[at].action {
+    :separation =>
+      before.here == after.here and before.stages == after.stages.with_item_at(stage, after.here)
+    :burn(_) => undoes_burn(after, before, stage, route.rates[at], tank_rate(stages[stage]))
+  }
+
+  claim are_right(before, stages, route, at)
+
+  (here, later, earlier) = (after.here.value(), values(after.stages), values(before.stages))
+  (fuel, tanks) = (route.rates[at], tank_rate(stages[stage]))
+  if route.events[at].action is :separation {
+    prove every sized: Sizing {
+      if is_settled(stages, route, sized) { account_for(here, earlier, stages, route, sized, at) }
+    } by {
+      over_a_separation(here, later, earlier, stages, route, sized, at)
+    }
+  } else if is_blocked(here, later[stage], fuel, tanks) {
+    prove every sized: Sizing {
+      if is_settled(stages, route, sized) { account_for(1, earlier, stages, route, sized, at) }
+    } by {
+      over_a_blocked_burn(here, later, earlier, stages, route, sized, at)
+    }
+  } else {
+    factor = if divides(after, before, 1, stage, fuel, tanks) { 1 } else { 1 << spare_bits }
+    prove is_scaled(earlier, later, factor)
+    prove are_ordered(factor * here, earlier) by { cases factor == 1 }
+    multiply_both_sides(earlier[stage], factor * later[stage], fuel * tanks)
+    prove is_price_before(
+      before.here.value(),
+      less_tanks(factor * here, earlier[stage], fuel, tanks),
+      fuel,
+    ) by {
+      cases factor == 1
+    }
+
+    price_falls(factor * here, before.here.value(), earlier[stage], fuel, tanks)
+    prove every sized: Sizing {
+      if is_settled(stages, route, sized) {
+        account_for(before.here.value(), earlier, stages, route, sized, at)
+      }
+    } by {
+      over_a_scaling(here, later, earlier, factor, stages, route, sized, at + 1)
+      over_a_burn(factor * here, before.here.value(), earlier, stages, route, sized, at)
+    }
+  }
+}
+
+proof fn at_arrival(prices: [Int], stages: [Stage], route: Route, sized: Sizing) {
+  require is_settled(stages, route, sized), stages.size == route.arrives.size
+  require prices.size == stages.size, every price in prices { price == 1 }
+  claim account_for(1, prices, stages, route, sized, route.events.size)
+
+  end = route.events.size
+  (least, most) = (least_scaled(stages, route, sized, end), most_scaled(stages, route, sized, end))
+  prove every stage in 0..stages.size {
+    dry = if is_dropped_before(route.events, stage, end) {
+      0
+    } else {
+      sized.loads[stage] + sized.tanks[stage]
+    }
+
+    least[stage] <= tank_scale * dry <= most[stage]
+  } by {
+    tanks_fit(stages[stage], sized.fuels[stage], sized.tanks[stage])
+  }
+
+  arrival_adds_up(prices, least, most, route.events, sized.loads, sized.tanks)
+}
+
+proof fn arrival_adds_up(
+  prices: [Int],
+  least: [Int],
+  most: [Int],
+  events: [Event],
+  loads: [Grams],
+  tanks: [Grams],
+) {
+  require least.size == prices.size, most.size == prices.size
+  require loads.size == prices.size, tanks.size == prices.size
+  require every price in prices { price == 1 }
+  require every stage in 0..prices.size {
+    dry = if is_dropped_before(events, stage, events.size) {
+      0
+    } else {
+      loads[stage] + tanks[stage]
+    }
+
+    least[stage] <= tank_scale * dry <= most[stage]
+  }
+
+  claim priced(prices, least)
+    <= tank_scale * (aboard(events, loads, events.size) + aboard(events, tanks, events.size))
+    <= priced(prices, most)
+
+  if not prices.is_empty() {
+    last = prices.size - 1
+    arrival_adds_up(
+      prices[..last],
+      least[..last],
+      most[..last],
+      events,
+      loads[..last],
+      tanks[..last],
+    )
+  }
+}
+
+proof fn tanks_fit(stage: Stage, fuel: Grams, tanks: Grams) {
+  require tanks == exact_growth(exact_share(fuel, stage.tank_percent), stage.tank_growth_percent)
+  claim tank_rate(stage) * fuel <= tank_scale * tanks <= tank_rate(stage) * fuel + 12 * tank_scale
+
+  (basic, grown) = (exact_share(fuel, stage.tank_percent), 10_000 + stage.tank_growth_percent.units)
+  mul_monotonic(fuel * stage.tank_percent.units, basic * 10_000, grown)
+  mul_monotonic((basic - 1) * 10_000, fuel * stage.tank_percent.units, grown)
+}
+
+proof fn over_a_separation(
+  here: Int,
+  after: [Int],
+  before: [Int],
+  stages: [Stage],
+  route: Route,
+  sized: Sizing,
+  at: Int,
+) {
+  require is_settled(stages, route, sized), stages.size == route.arrives.size
+  require 0 <= at < route.events.size, route.events[at].action is :separation
+  require here > 0, after.size == stages.size, before.size == stages.size
+  require every stage, price in before {
+    price == if stage == route.events[at].stage { here } else { after[stage] }
+  }
+
+  require account_for(here, after, stages, route, sized, at + 1)
+  claim account_for(here, before, stages, route, sized, at)
+
+  stage = route.events[at].stage
+  dry = sized.loads[stage] + sized.tanks[stage]
+  over_an_event(stages, route, sized, at)
+  no_later_burns(route, sized.flight.steps, at, route.events.size)
+  tanks_fit(stages[stage], sized.fuels[stage], sized.tanks[stage])
+  (least, most) =
+    (least_of(stages, route, sized, at, stage), most_of(stages, route, sized, at, stage))
+  prove least <= tank_scale * dry <= most
+  prove is_dropped_before(route.events, stage, at + 1)
+  mul_monotonic(least, tank_scale * dry, here)
+  mul_monotonic(tank_scale * dry, most, here)
+  multiply_both_sides(mass_at(route, sized, at), mass_at(route, sized, at + 1) + dry, here)
+  one_stage_differs(before, after, stages, route, sized, at)
+}
+
+proof fn no_later_burns(route: Route, steps: [Step], at: Int, count: Int) {
+  require steps.size == route.events.size, 0 <= at <= count <= steps.size, at < steps.size
+  require route.events[at].action is :separation
+  decreases count
+  claim burned_by(route.events, steps, route.events[at].stage, count)
+    == burned_by(route.events, steps, route.events[at].stage, at)
+
+  if count > at { no_later_burns(route, steps, at, count - 1) }
+}
+
+// How an event changes the mass.
+proof fn over_an_event(stages: [Stage], route: Route, sized: Sizing, at: Int) {
+  require is_settled(stages, route, sized), stages.size == route.arrives.size
+  require 0 <= at < route.events.size
+  claim mass_at(route, sized, at + 1) == sized.flight.steps[at].mass_after
+  claim mass_at(route, sized, at) <= units.max_grams
+  claim mass_at(route, sized, at)
+    == sized.flight.steps[at].mass_after + match route.events[at].action {
+      :burn(_) => sized.flight.steps[at].shed
+      :separation => sized.loads[route.events[at].stage] + sized.tanks[route.events[at].stage]
+    }
+
+  flight.one_event(route.events, sized.loads, at)
+  flight.one_event(route.events, sized.tanks, at)
+  if at == 0 {
+    all_are_launched(route.events, sized.loads)
+    all_are_launched(route.events, sized.tanks)
+  } else {
+    prove mass_at(route, sized, at) == sized.flight.steps[at - 1].mass_after
+  }
+}
+
+proof fn all_are_launched(events: [Event], masses: [Grams]) {
+  claim aboard(events, masses, 0) == masses.sum()
+}
+
+// An event only changes the share of its own stage.
+proof fn one_stage_differs(
+  before: [Int],
+  after: [Int],
+  stages: [Stage],
+  route: Route,
+  sized: Sizing,
+  at: Int,
+) {
+  require sized.flight.steps.size == route.events.size, stages.size == route.arrives.size
+  require 0 <= at < route.events.size, before.size == stages.size, after.size == stages.size
+  require every other, price in before { other == route.events[at].stage or price == after[other] }
+
+  spec stage = route.events[at].stage
+  claim every other in 0..stages.size {
+    other == stage
+      or (least_of(stages, route, sized, at, other) == least_of(stages, route, sized, at + 1, other)
+        and most_of(stages, route, sized, at, other) == most_of(stages, route, sized, at + 1, other)
+        and is_dropped_before(route.events, other, at)
+          == is_dropped_before(route.events, other, at + 1))
+  } by {
+    if other != stage {
+      prove is_dropped_before(route.events, other, at)
+        == is_dropped_before(route.events, other, at + 1)
+      prove burned_by(route.events, sized.flight.steps, other, at)
+        == burned_by(route.events, sized.flight.steps, other, at + 1)
+      prove rounding(stages, route.events, other, at)
+        == rounding(stages, route.events, other, at + 1)
+    }
+  }
+
+  claim priced(before, least_scaled(stages, route, sized, at))
+        - before[stage] * least_of(stages, route, sized, at, stage)
+      == priced(after, least_scaled(stages, route, sized, at + 1))
+        - after[stage] * least_of(stages, route, sized, at + 1, stage) by {
+    one_term_differs(
+      before,
+      least_scaled(stages, route, sized, at),
+      after,
+      least_scaled(stages, route, sized, at + 1),
+      stage,
+    )
+  }
+
+  claim priced(before, most_scaled(stages, route, sized, at))
+        - before[stage] * most_of(stages, route, sized, at, stage)
+      == priced(after, most_scaled(stages, route, sized, at + 1))
+        - after[stage] * most_of(stages, route, sized, at + 1, stage) by {
+    one_term_differs(
+      before,
+      most_scaled(stages, route, sized, at),
+      after,
+      most_scaled(stages, route, sized, at + 1),
+      stage,
+    )
+  }
+}
+
+proof fn one_term_differs(
+  prices: [Int],
+  masses: [Int],
+  others: [Int],
+  other_masses: [Int],
+  at: Int,
+) {
+  require masses.size == prices.size, others.size == prices.size, other_masses.size == prices.size
+  require every i in 0..prices.size {
+    i == at or (prices[i] == others[i] and masses[i] == other_masses[i])
+  }
+
+  claim priced(prices, masses) - priced(others, other_masses)
+    == if 0 <= at < prices.size {
+      prices[at] * masses[at] - others[at] * other_masses[at]
+    } else {
+      0
+    }
+
+  if not prices.is_empty() {
+    last = prices.size - 1
+    one_term_differs(prices[..last], masses[..last], others[..last], other_masses[..last], at)
+  }
+}
+
+// Going back over a burn takes its tanks off its stage's share, and adds its rounding.
+proof fn shares_before_a_burn(
+  prices: [Int],
+  stages: [Stage],
+  route: Route,
+  sized: Sizing,
+  at: Int,
+) {
+  require is_settled(stages, route, sized),
+    stages.size == route.arrives.size,
+    prices.size == stages.size
+  require 0 <= at < route.events.size, route.events[at].action is :burn(_)
+
+  spec stage = route.events[at].stage
+  spec tanks = tank_rate(stages[stage])
+  spec fuel = sized.flight.steps[at].shed
+  claim every other in 0..stages.size {
+    is_dropped_before(route.events, other, at) == is_dropped_before(route.events, other, at + 1)
+      and least_of(stages, route, sized, at, other) <= least_of(stages, route, sized, at + 1, other)
+  }
+
+  claim least_of(stages, route, sized, at + 1, stage) >= tanks * fuel
+  claim priced(prices, least_scaled(stages, route, sized, at))
+    == priced(prices, least_scaled(stages, route, sized, at + 1)) - prices[stage] * tanks * fuel
+  claim if prices[stage] >= 0 {
+    priced(prices, most_scaled(stages, route, sized, at))
+      >= priced(prices, most_scaled(stages, route, sized, at + 1))
+        - prices[stage] * tanks * fuel
+        + prices[stage] * (2 * tank_scale + tanks)
+  }
+
+  one_stage_differs(prices, prices, stages, route, sized, at)
+  prove not is_dropped_before(route.events, stage, at)
+    and not is_dropped_before(route.events, stage, at + 1)
+  burned = burned_by(route.events, sized.flight.steps, stage, at)
+  multiply_both_sides(
+    burned_by(route.events, sized.flight.steps, stage, at + 1),
+    burned + fuel,
+    tanks,
+  )
+  (least, later) =
+    (least_of(stages, route, sized, at, stage), least_of(stages, route, sized, at + 1, stage))
+  prove later == least + tanks * fuel
+  multiply_both_sides(later, least + tanks * fuel, prices[stage])
+  if prices[stage] >= 0 {
+    prove rounding(stages, route.events, stage, at) * tank_scale
+      >= rounding(stages, route.events, stage, at + 1) * tank_scale + 2 * tank_scale + tanks
+    mul_monotonic(
+      most_of(stages, route, sized, at + 1, stage) - tanks * fuel + 2 * tank_scale + tanks,
+      most_of(stages, route, sized, at, stage),
+      prices[stage],
+    )
+  }
+}
+
+proof fn over_a_burn(
+  after: Int,
+  before: Int,
+  prices: [Int],
+  stages: [Stage],
+  route: Route,
+  sized: Sizing,
+  at: Int,
+) {
+  require is_settled(stages, route, sized),
+    stages.size == route.arrives.size,
+    prices.size == stages.size
+  require 0 <= at < route.events.size, route.events[at].action is :burn(_)
+  require are_ordered(after, prices), account_for(after, prices, stages, route, sized, at + 1)
+  require is_price_before(
+    before,
+    less_tanks(
+      after,
+      prices[route.events[at].stage],
+      route.rates[at],
+      tank_rate(stages[route.events[at].stage]),
+    ),
+    route.rates[at],
+  )
+  claim account_for(before, prices, stages, route, sized, at)
+
+  (stage, step) = (route.events[at].stage, sized.flight.steps[at])
+  over_an_event(stages, route, sized, at)
+  shares_before_a_burn(prices, stages, route, sized, at)
+  price_falls(after, before, prices[stage], route.rates[at], tank_rate(stages[stage]))
+  burn_adds_up(
+    after,
+    before,
+    prices[stage],
+    route.rates[at],
+    tank_rate(stages[stage]),
+    step.mass_after,
+    step.shed,
+  )
+  multiply_both_sides(mass_at(route, sized, at), step.mass_after + step.shed, before)
+  multiply_both_sides(mass_at(route, sized, at + 1), step.mass_after, after)
+  prove not is_dropped_before(route.events, stage, at)
+}
+
+proof fn price_falls(after: Int, before: Int, price: Int, rate: Int, tanks: Int) {
+  require after > 0, price >= 0, rate >= 0, tanks >= 0
+  require is_price_before(before, less_tanks(after, price, rate, tanks), rate)
+  claim before <= after
+
+  mul_nonnegative(price, rate)
+  mul_nonnegative(price * rate, tanks)
+  mul_nonnegative(before - 1, rate)
+}
+
+proof fn burn_adds_up(
+  after: Int,
+  before: Int,
+  price: Int,
+  rate: Int,
+  tanks: Int,
+  mass: Int,
+  fuel: Int,
+) {
+  require price >= 0, rate >= 0, tanks >= 0, mass >= 0, fuel >= 0, mass + fuel <= units.max_grams
+  require is_price_before(before, less_tanks(after, price, rate, tanks), rate),
+    is_fuel_for(fuel, mass, rate)
+
+  spec excess =
+    tank_scale * before * (mass + fuel) - tank_scale * after * mass + price * tanks * fuel
+  claim excess >= 0
+  claim if price >= before { excess <= price * (2 * tank_scale + tanks) }
+
+  extra_fuel = fuel * rate_scale - mass * rate
+  extra_price = before * (rate_scale + rate) * tank_scale - less_tanks(after, price, rate, tanks)
+  fuel_price = tank_scale * before + price * tanks
+  prove excess * rate_scale == extra_price * mass + extra_fuel * fuel_price
+  mul_nonnegative(price, tanks)
+  product_grows(extra_price, mass, (rate_scale + rate) * tank_scale, mass)
+  product_grows(extra_fuel, fuel_price, rate_scale, fuel_price)
+}
+
+// Nothing is flown through a burn that's blocked.
+proof fn over_a_blocked_burn(
+  here: Int,
+  prices: [Int],
+  zeros: [Int],
+  stages: [Stage],
+  route: Route,
+  sized: Sizing,
+  at: Int,
+) {
+  require is_settled(stages, route, sized),
+    stages.size == route.arrives.size,
+    prices.size == stages.size
+  require 0 <= at < route.events.size, route.events[at].action is :burn(_)
+  require are_ordered(here, prices), account_for(here, prices, stages, route, sized, at + 1)
+  require is_blocked(
+    here,
+    prices[route.events[at].stage],
+    route.rates[at],
+    tank_rate(stages[route.events[at].stage]),
+  )
+  require zeros.size == stages.size, every price in zeros { price == 0 }
+  claim account_for(1, zeros, stages, route, sized, at)
+
+  (stage, step) = (route.events[at].stage, sized.flight.steps[at])
+  least = least_scaled(stages, route, sized, at)
+  over_an_event(stages, route, sized, at)
+  shares_before_a_burn(prices, stages, route, sized, at)
+  blocked_adds_up(
+    here,
+    prices[stage],
+    route.rates[at],
+    tank_rate(stages[stage]),
+    step.mass_after,
+    step.shed,
+  )
+  multiply_both_sides(mass_at(route, sized, at + 1), step.mass_after, here)
+  prove priced(prices, least) <= 0
+  prove every other in 0..stages.size { least_of(stages, route, sized, at, other) == 0 } by {
+    has_each_term(prices, least, other)
+    if prices[other] > 0 { mul_monotonic(1, prices[other], least[other]) }
+  }
+
+  scaled_prices(zeros, zeros, 0, least)
+  prove not is_dropped_before(route.events, stage, at) and zeros[stage] == 0
+}
+
+proof fn blocked_adds_up(here: Int, price: Int, rate: Int, tanks: Int, mass: Int, fuel: Int) {
+  require here > 0, price >= 0, rate >= 0, tanks >= 0, mass >= 0, fuel >= 0
+  require is_blocked(here, price, rate, tanks), is_fuel_for(fuel, mass, rate)
+  claim if price > 0 or tanks * fuel <= 0 { tank_scale * here * mass <= price * tanks * fuel }
+
+  if less_tanks(here, price, rate, tanks) <= 0 {
+    mul_nonnegative(price, tanks)
+    mul_monotonic(less_tanks(here, price, rate, tanks), 0, mass)
+    mul_monotonic(mass * rate, fuel * rate_scale, price * tanks)
+  } else {
+    mul_monotonic(1, tanks, fuel)
+    mul_monotonic(1, rate, mass)
+  }
+}
+
+proof fn has_each_term(prices: [Int], masses: [Int], at: Int) {
+  require masses.size == prices.size,
+    every i in 0..prices.size { prices[i] >= 0 and masses[i] >= 0 }
+  claim priced(prices, masses) >= if 0 <= at < prices.size { prices[at] * masses[at] } else { 0 }
+
+  if not prices.is_empty() {
+    last = prices.size - 1
+    has_each_term(prices[..last], masses[..last], at)
+    mul_nonnegative(prices[last], masses[last])
+  }
+}
+
+proof fn scaled_prices(prices: [Int], scaled: [Int], factor: Int, masses: [Int]) {
+  require is_scaled(scaled, prices, factor), masses.size == prices.size
+  claim priced(scaled, masses) == factor * priced(prices, masses)
+
+  if not prices.is_empty() {
+    last = prices.size - 1
+    scaled_prices(prices[..last], scaled[..last], factor, masses[..last])
+    multiply_both_sides(scaled[last], factor * prices[last], masses[last])
+    multiply_both_sides(
+      priced(prices, masses),
+      priced(prices[..last], masses[..last]) + prices[last] * masses[last],
+      factor,
+    )
+  }
+}
+
+// Only the prices' ratios matter.
+proof fn over_a_scaling(
+  here: Int,
+  prices: [Int],
+  scaled: [Int],
+  factor: Int,
+  stages: [Stage],
+  route: Route,
+  sized: Sizing,
+  at: Int,
+) {
+  require factor == 1 or factor == 1 << spare_bits
+  require is_scaled(scaled, prices, factor), account_for(here, prices, stages, route, sized, at)
+  claim account_for(factor * here, scaled, stages, route, sized, at)
+
+  scaled_prices(prices, scaled, factor, least_scaled(stages, route, sized, at))
+  scaled_prices(prices, scaled, factor, most_scaled(stages, route, sized, at))
+}
