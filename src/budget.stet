@@ -4,7 +4,7 @@ import ./design { Design, Event, Part }
 import ./flight { TooHeavy, aboard, fuel_from, in_range }
 import ./rocket { is_fuel_for }
 import ./route { Problem, Route, is_dropped_before }
-import ./sizing { Sizing, Unsettled }
+import ./sizing { Sizing, Unsettled, is_settled }
 import ./units { Grams, Kilograms, exact_growth }
 
 pub data Budget {
@@ -23,6 +23,7 @@ pub type Outcome = settled(Budget) | flagged(Flag)
 
 pub fn work_out(design: Design) -> Outcome {
   claim terminates
+  claim never panics except ["deep recursion"]  // Big numbers are divided by halves.
   claim if result is :settled(budget) { follows_the_rules(design, budget) }
 
   // No burn is short of fuel, or takes it from a stage that has gone.
@@ -42,6 +43,12 @@ pub fn work_out(design: Design) -> Outcome {
       (none, none) => true
       else => false
     }
+  }
+
+  claim if result is :settled(budget) {
+    Route.of(design) returns route
+      and is_settled(design.stages, route, budget.sizing)
+      and cost.are_real(budget.costs, design.stages, route)
   }
 
   route = Route.of(design) catch problem { return :flagged(:impossible(problem)) }
@@ -93,6 +100,37 @@ pub fn Flag.explain(self, design: Design) -> Text {
 }
 
 const settling_advice = "Try lighter tanks, a higher Isp, less speed change or another stage."
+
+// Rule 5 of NOTES.md, as the designer meets it: a new part, in any row, moves the launch mass by
+// its mass with growth times the cost that was shown for its stage.
+pub proof fn a_part_adds_its_cost(before: Design, after: Design, row: Size) {
+  require after.stages == before.stages, after.events == before.events
+  require row < after.parts.size, after.parts.without(row) == before.parts
+  claim if work_out(before) returns :settled(was)
+      and work_out(after) returns :settled(now)
+      and not was.costs.has(none) {
+    was.costs[after.parts[row].stage] is some(shown)
+      and cost.is_gain(
+        now.sizing.flight.launch - was.sizing.flight.launch,
+        grown_once(after.parts[row]),
+        shown,
+        cost.rounding_cost(was.costs, before.stages, before.events),
+      )
+  }
+
+  if work_out(before) returns :settled(was)
+      and work_out(after) returns :settled(now)
+      and Route.of(before) returns route {
+    added = after.parts[row]
+    prove is_settled(before.stages, route, now.sizing)
+    prove cost.are_gained(was.costs, before.stages, before.events, was.sizing, now.sizing)
+    prove every stage, load in now.sizing.loads {
+      load == was.sizing.loads[stage] + if stage == added.stage { grown_once(added) } else { 0 }
+    }
+
+    prove cost.only_grows_at(was.sizing.loads, now.sizing.loads, added.stage)
+  }
+}
 
 // Rules 1 to 4 of NOTES.md, in terms of the parts as they were entered.
 spec fn follows_the_rules(design: Design, budget: Budget) -> Bool {

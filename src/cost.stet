@@ -29,7 +29,7 @@ pub fn of_a_kilogram(stages: [Stage], route: Route) -> List<Kilograms?> {
 
 // Rounds to the nearest gram.
 fn in_kilograms(price: Integer, at_launch: Integer) -> Kilograms? {
-  require price.sign() >= 0, at_launch.sign() > 0
+  proved require price.value() >= 0 and at_launch.value() > 0
   claim is_cost(result, price.value(), at_launch.value())
 
   if price.is_zero() or price.compare(at_launch.mul_int(max_kilograms)) > 0 { return none }
