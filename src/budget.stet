@@ -3,7 +3,7 @@ import ./cost
 import ./design { Design, Event, Part }
 import ./flight { TooHeavy, aboard, fuel_from, in_range }
 import ./rocket { is_fuel_for }
-import ./route { Problem, Route, is_dropped_before }
+import ./route { Problem, Route, are_possible, is_dropped_before, is_first_problem }
 import ./sizing { Sizing, Unsettled, is_settled }
 import ./units { Grams, Kilograms, exact_growth }
 
@@ -50,6 +50,10 @@ pub fn work_out(design: Design) -> Outcome {
       and is_settled(design.stages, route, budget.sizing)
       and cost.are_real(budget.costs, design.stages, route)
   }
+
+  // A sequence is called impossible just when it is, and for its first fault.
+  claim (result is not :flagged(:impossible(_))) == are_possible(design.events, design.events.size)
+  claim if result is :flagged(:impossible(problem)) { is_first_problem(design.events, problem) }
 
   route = Route.of(design) catch problem { return :flagged(:impossible(problem)) }
   loads = loads_by_stage(design) catch TooHeavy(_) { return :flagged(:unsettled(:runs_away)) }

@@ -11,3 +11,27 @@ test "an answer that's out of range is none" {
   expect fuel_rate(Burn { delta_v_m_s: 140, isp_s: 1 }) is none
   expect fuel(units.max_grams, Burn { delta_v_m_s: 9000, isp_s: 300 }) is none
 }
+
+// e^x − 1 by its series, which shares nothing with the library's.
+fn series(x: F64) -> F64 {
+  var total = 0.0, term = 1.0
+  for n in 1..100 {
+    term *= x / F64(n)
+    total += term
+  }
+
+  total
+}
+
+test "the rate is the rocket equation's, rounded up, unless that's over a million" (burn: Burn) {
+  ratio = series(min(F64(burn.delta_v_m_s) / F64(burn.isp_s) / 9.80665, 20))
+  (least, most) = (ratio * (1 - 1e-14), ratio * (1 + 1e-14))
+  match fuel_rate(burn) {
+    some(rate) => expect least * 1e12 <= F64(rate) <= most * 1e12 + 1 and least <= 1_000_000
+    none => expect most > 1_000_000
+  }
+}
+
+// 300 × 9.80665 × ln 1,000,001 is 40,645.17 m/s.
+expect fuel_rate(Burn { delta_v_m_s: 40_645.1, isp_s: 300 }) is not none
+expect fuel_rate(Burn { delta_v_m_s: 40_645.2, isp_s: 300 }) is none

@@ -26,6 +26,32 @@ pub spec fn is_dropped_before(events: [Event], stage: Int, at: Int) -> Bool {
   }
 }
 
+// Each of the first `count` events has its stage aboard, and no burn among them is out of range.
+pub spec fn are_possible(events: [Event], count: Int) -> Bool {
+  every at, event in events {
+    if at < count {
+      not is_dropped_before(events, event.stage, at) and not is_too_large(event)
+    }
+  }
+}
+
+spec fn is_too_large(event: Event) -> Bool {
+  event.action is :burn(burn) and rocket.fuel_rate(burn) is none
+}
+
+// The event that's named has that very fault, and no earlier one has any.
+pub spec fn is_first_problem(events: [Event], problem: Problem) -> Bool {
+  match problem {
+    :stage_is_gone(at) => at < events.size
+      and are_possible(events, at)
+      and is_dropped_before(events, events[at].stage, at)
+    :burn_too_large(at) => at < events.size
+      and are_possible(events, at)
+      and is_too_large(events[at])
+      and not is_dropped_before(events, events[at].stage, at)
+  }
+}
+
 // Fails if a stage burns or separates after it has been dropped.
 pub fn Route.of(design: Design) -> Route {
   claim if succeeds {
@@ -38,12 +64,8 @@ pub fn Route.of(design: Design) -> Route {
     }
   }
 
-  claim if fails {
-    any at, event in design.events {
-      is_dropped_before(design.events, event.stage, at)
-        or (event.action is :burn(burn) and rocket.fuel_rate(burn) is none)
-    }
-  }
+  claim succeeds == are_possible(design.events, design.events.size)
+  claim if fails problem { is_first_problem(design.events, problem) }
 
   var aboard = List.filled(design.stages.size, true), rates = List<FuelRate>()
   for at, event in design.events {
