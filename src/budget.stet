@@ -48,12 +48,20 @@ pub fn work_out(design: Design) -> Outcome {
   claim if result is :settled(budget) {
     Route.of(design) returns route
       and is_settled(design.stages, route, budget.sizing)
+      and sizing.is_lightest(design.stages, route, budget.sizing)
       and cost.are_real(budget.costs, design.stages, route)
   }
 
   // A sequence is called impossible just when it is, and for its first fault.
   claim (result is not :flagged(:impossible(_))) == are_possible(design.events, design.events.size)
   claim if result is :flagged(:impossible(problem)) { is_first_problem(design.events, problem) }
+
+  // A design is only said to run away if no tanks and fuel could carry its parts.
+  claim if result is :flagged(:unsettled(:runs_away)) {
+    Route.of(design) returns route and every sized: Sizing {
+      not (is_settled(design.stages, route, sized) and are_loads(design.parts, sized.loads))
+    }
+  }
 
   route = Route.of(design) catch problem { return :flagged(:impossible(problem)) }
   loads = loads_by_stage(design) catch TooHeavy(_) { return :flagged(:unsettled(:runs_away)) }
@@ -71,8 +79,14 @@ fn loads_by_stage(design: Design) -> List<Grams> {
     result.size == design.stages.size and are_loads(design.parts, result)
   }
 
+  claim if fails {
+    any stage in 0..design.stages.size { load_of(design.parts, stage) > units.max_grams }
+  }
+
   var loads = List<Grams>.filled(design.stages.size, 0)
-  for part in design.parts {
+  for at, part in design.parts {
+    prove load_of(design.parts[..at], part.stage) + grown_once(part)
+      <= load_of(design.parts, part.stage)
     loads[part.stage] = in_range(loads[part.stage] + part.grown())
   }
 

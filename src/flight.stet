@@ -21,13 +21,22 @@ pub fn Step.mass_before(self) -> Int { @mass_after + @shed }
 pub fn fly_backward(route: Route, dry: [Grams]) -> Flight {
   require dry.size == route.arrives.size
   claim if succeeds { is_flight(route, dry, result) }
+  claim fails == (mass_needed(route, dry, 0) > units.max_grams)
+  claim if succeeds { result.launch == mass_needed(route, dry, 0) }
+  claim if succeeds {
+    every at, step in result.steps { step.mass_after == mass_needed(route, dry, at + 1) }
+  }
 
+  proof launch_is_heaviest(route, dry, route.events.size)
   var mass = arrival_mass(route, dry)
   var steps = List.filled(route.events.size, Step { mass_after: 0, shed: 0 })
   for at, event in reverse route.events {
     invariant mass == mass_before(route, dry, steps, at)
     invariant every i in at..steps.size { is_step(route, dry, steps, i) }
+    invariant mass == mass_needed(route, dry, at)
+    invariant every i in at..steps.size { steps[i].mass_after == mass_needed(route, dry, i + 1) }
 
+    proof launch_is_heaviest(route, dry, at)
     shed = match event.action {
       :burn(_) => rocket.fuel_needed(mass, route.rates[at]) else fail TooHeavy {}
       :separation => dry[event.stage]
@@ -50,9 +59,13 @@ pub fn fly_backward(route: Route, dry: [Grams]) -> Flight {
 fn arrival_mass(route: Route, dry: [Grams]) -> Grams {
   require dry.size == route.arrives.size
   claim if succeeds { result == aboard(route.events, dry, route.events.size) }
+  claim if fails {
+    aboard(route.events, dry, route.events.size) > units.max_grams
+  }
 
   var mass: Grams = 0
   for stage, grams in dry {
+    proof more_stages_weigh_more(route.events, dry, stage + 1, route.events.size)
     if route.arrives[stage] { mass = in_range(mass + grams) }
   }
 
@@ -67,9 +80,12 @@ pub fn fuel_by_stage(route: Route, steps: [Step]) -> List<Grams> {
     every stage, fuel in result { fuel == burned_by(route.events, steps, stage, steps.size) }
   }
 
+  claim if fails { fuel_from(route.events, steps, 0) > units.max_grams }
+
   var fuels = List<Grams>.filled(route.arrives.size, 0)
   for at, event in route.events {
     if event.action is :burn(_) {
+      proof fuel_is_shared(route.events, steps, event.stage, at + 1)
       fuels[event.stage] = in_range(fuels[event.stage] + steps[at].shed)
     }
   }
@@ -88,6 +104,22 @@ pub spec fn is_flight(route: Route, dry: [Grams], flight: Flight) -> Bool {
       step.mass_after == aboard(events, dry, at + 1) + fuel_from(events, steps, at + 1)
         and sheds_right(route, dry, step, at)
     }
+}
+
+// The mass that's needed after the first `at` events, however far out of range that is.
+pub spec fn mass_needed(route: Route, dry: [Grams], at: Int) -> Int {
+  decreases route.events.size - at
+  claim result >= 0
+
+  if at < 0 or at >= route.events.size or dry.size != route.arrives.size {
+    return aboard(route.events, dry, route.events.size)
+  }
+
+  after = mass_needed(route, dry, at + 1)
+  after + match route.events[at].action {
+    :burn(_) => (after * route.rates[at]).ceil_div(rocket.rate_scale)
+    :separation => dry[route.events[at].stage]
+  }
 }
 
 // Adds up a mass for each stage, over those that are still there after the first `at` events.
@@ -167,4 +199,30 @@ pub proof fn one_event(events: [Event], dry: [Grams], at: Int) {
       }
 
   if not dry.is_empty() { one_event(events, dry[..dry.size - 1], at) }
+}
+
+proof fn launch_is_heaviest(route: Route, dry: [Grams], at: Int) {
+  require dry.size == route.arrives.size, 0 <= at <= route.events.size
+  decreases at
+  claim mass_needed(route, dry, at) <= mass_needed(route, dry, 0)
+
+  if at > 0 { launch_is_heaviest(route, dry, at - 1) }
+}
+
+proof fn more_stages_weigh_more(events: [Event], dry: [Grams], count: Int, at: Int) {
+  require 0 <= count <= dry.size
+  claim aboard(events, dry[..count], at) <= aboard(events, dry, at)
+
+  if count < dry.size {
+    more_stages_weigh_more(events, dry[..dry.size - 1], count, at)
+  }
+}
+
+pub proof fn fuel_is_shared(events: [Event], steps: [Step], stage: Int, count: Int) {
+  require steps.size == events.size, 0 <= count <= steps.size
+  decreases count
+  claim burned_by(events, steps, stage, count) + fuel_from(events, steps, count)
+    <= fuel_from(events, steps, 0)
+
+  if count > 0 { fuel_is_shared(events, steps, stage, count - 1) }
 }

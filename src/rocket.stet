@@ -19,6 +19,7 @@ pub fn fuel_rate(burn: Burn) -> FuelRate? {
 // Returns the fuel for a burn that ends at this mass, or none if that's out of range.
 pub fn fuel_needed(mass_after: Grams, rate: FuelRate) -> Grams? {
   claim if result is some(fuel) { is_fuel_for(fuel, mass_after, rate) }
+  claim if result is none { mass_after * rate > units.max_grams * rate_scale }
 
   Grams.of((i128(mass_after) * rate + (rate_scale - 1)) / rate_scale)
 }

@@ -1,9 +1,13 @@
 // Sizes the tanks and the fuel, each of which depends on the other.
 import ./design { Event, Stage }
-import ./flight { Flight, TooHeavy, aboard, burned_by, fuel_from, in_range, is_flight }
+import ./flight {
+  Flight, Step, TooHeavy, aboard, burned_by, fuel_from, in_range, is_flight, mass_needed,
+}
 import ./rocket { is_fuel_for }
 import ./route { Route }
 import ./units { Grams, exact_growth, exact_share }
+
+part proofs/lightest
 
 pub const max_passes = 10_000
 
@@ -34,9 +38,17 @@ pub fn settle(stages: [Stage], route: Route, loads: [Grams]) -> Sizing {
   require stages.size == route.arrives.size, loads.size == stages.size
   claim terminates
   claim if succeeds { result.loads == loads and is_settled(stages, route, result) }
+  claim if succeeds { is_lightest(stages, route, result) }
+  claim if fails :runs_away { cannot_settle(stages, route, loads) }
 
   var tanks = List<Grams>.filled(stages.size, 0)
   for passes in 1..=max_passes {
+    invariant tanks.size == stages.size and every other: Sizing {
+      if is_settled(stages, route, other) and other.loads == loads {
+        is_no_heavier(tanks, other.tanks)
+      }
+    }
+
     (flown, fuels, needed) = one_pass(stages, route, loads, tanks) catch TooHeavy(_) {
       fail Unsettled.runs_away
     }
@@ -61,11 +73,22 @@ fn one_pass(
       and fits_fuel(stages, route.events, result.0, result.1, result.2)
   }
 
-  var dry = List<Grams>()
-  for stage, load in loads { dry.push(in_range(load + tanks[stage])) }
+  claim every other: Sizing {
+    if is_above(other, stages, route, loads, tanks) {
+      succeeds and result.0.launch <= other.flight.launch and is_no_heavier(result.2, other.tanks)
+    }
+  }
 
+  var dry = List<Grams>()
+  for stage, load in loads {
+    proof dry_is_in_range(stages, route, loads, tanks, stage)
+    dry.push(in_range(load + tanks[stage]))
+  }
+
+  proof needs_no_more(stages, route, loads, tanks, dry)
   flown = flight.fly_backward(route, dry)
   proof dry_is_loads_and_tanks(route, loads, tanks, dry, flown)
+  proof tanks_are_no_more(stages, route, loads, tanks, dry, flown)
   fuels = flight.fuel_by_stage(route, flown.steps)
 
   var needed = List<Grams>()
@@ -79,6 +102,22 @@ pub spec fn is_settled(stages: [Stage], route: Route, sized: Sizing) -> Bool {
   sized.loads.size == stages.size
     and carries(route, sized.loads, sized.tanks, sized.flight)
     and fits_fuel(stages, route.events, sized.flight, sized.fuels, sized.tanks)
+}
+
+// No other tanks that agree with their fuel give a lighter launch.
+pub spec fn is_lightest(stages: [Stage], route: Route, sized: Sizing) -> Bool {
+  every other: Sizing {
+    if is_settled(stages, route, other) and other.loads == sized.loads {
+      sized.flight.launch <= other.flight.launch
+    }
+  }
+}
+
+// No tanks at all agree with their fuel, in a spacecraft of up to a trillion kilograms.
+pub spec fn cannot_settle(stages: [Stage], route: Route, loads: [Grams]) -> Bool {
+  every sized: Sizing {
+    not (is_settled(stages, route, sized) and sized.loads == loads)
+  }
 }
 
 // Each stage holds the fuel of its own burns. Its tanks are their share of that, grown once.

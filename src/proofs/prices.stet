@@ -14,13 +14,6 @@ spec fn priced(prices: [Int], masses: [Int]) -> Int {
   priced(prices[..last], masses[..last]) + prices[last] * masses[last]
 }
 
-// The whole spacecraft, after the first `at` events.
-spec fn mass_at(route: Route, sized: Sizing, at: Int) -> Int {
-  aboard(route.events, sized.loads, at)
-    + aboard(route.events, sized.tanks, at)
-    + fuel_from(route.events, sized.flight.steps, at)
-}
-
 // For each stage that's there after `at` events, its load and the tanks for the fuel it has burned.
 spec fn least_scaled(stages: [Stage], route: Route, sized: Sizing, at: Int) -> [Int] {
   claim result.size == stages.size
@@ -310,32 +303,6 @@ proof fn no_later_burns(route: Route, steps: [Step], at: Int, count: Int) {
     == burned_by(route.events, steps, route.events[at].stage, at)
 
   if count > at { no_later_burns(route, steps, at, count - 1) }
-}
-
-// How an event changes the mass.
-proof fn over_an_event(stages: [Stage], route: Route, sized: Sizing, at: Int) {
-  require is_settled(stages, route, sized), stages.size == route.arrives.size
-  require 0 <= at < route.events.size
-  claim mass_at(route, sized, at + 1) == sized.flight.steps[at].mass_after
-  claim mass_at(route, sized, at) <= units.max_grams
-  claim mass_at(route, sized, at)
-    == sized.flight.steps[at].mass_after + match route.events[at].action {
-      :burn(_) => sized.flight.steps[at].shed
-      :separation => sized.loads[route.events[at].stage] + sized.tanks[route.events[at].stage]
-    }
-
-  flight.one_event(route.events, sized.loads, at)
-  flight.one_event(route.events, sized.tanks, at)
-  if at == 0 {
-    all_are_launched(route.events, sized.loads)
-    all_are_launched(route.events, sized.tanks)
-  } else {
-    prove mass_at(route, sized, at) == sized.flight.steps[at - 1].mass_after
-  }
-}
-
-proof fn all_are_launched(events: [Event], masses: [Grams]) {
-  claim aboard(events, masses, 0) == masses.sum()
 }
 
 // An event only changes the share of its own stage.
