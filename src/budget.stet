@@ -63,6 +63,15 @@ pub fn work_out(design: Design) -> Outcome {
     }
   }
 
+  // It's only said to be still changing if it is, after all of 10,000 passes.
+  claim if result is :flagged(:unsettled(:still_changing)) {
+    Route.of(design) returns route and any loads: List<Grams> {
+      loads.size == design.stages.size
+        and are_loads(design.parts, loads)
+        and sizing.keeps_changing(design.stages, route, loads, 10_000)
+    }
+  }
+
   route = Route.of(design) catch problem { return :flagged(:impossible(problem)) }
   loads = loads_by_stage(design) catch TooHeavy(_) { return :flagged(:unsettled(:runs_away)) }
   sized = sizing.settle(design.stages, route, loads) catch why { return :flagged(:unsettled(why)) }

@@ -40,9 +40,11 @@ pub fn settle(stages: [Stage], route: Route, loads: [Grams]) -> Sizing {
   claim if succeeds { result.loads == loads and is_settled(stages, route, result) }
   claim if succeeds { is_lightest(stages, route, result) }
   claim if fails :runs_away { cannot_settle(stages, route, loads) }
+  claim if fails :still_changing { keeps_changing(stages, route, loads, 10_000) }
 
   var tanks = List<Grams>.filled(stages.size, 0)
-  for passes in 1..=max_passes {
+  for passes in 1..max_passes + 1 {
+    invariant are_tanks_after(passes - 1, stages, route, loads, tanks)
     invariant tanks.size == stages.size and every other: Sizing {
       if is_settled(stages, route, other) and other.loads == loads {
         is_no_heavier(tanks, other.tanks)
@@ -54,6 +56,7 @@ pub fn settle(stages: [Stage], route: Route, loads: [Grams]) -> Sizing {
     }
 
     if needed == tanks { return Sizing { loads, tanks, fuels, flight: flown, passes } }
+    prove is_pass(stages, route, loads, tanks, needed)
     tanks = needed
   }
 
@@ -117,6 +120,47 @@ pub spec fn is_lightest(stages: [Stage], route: Route, sized: Sizing) -> Bool {
 pub spec fn cannot_settle(stages: [Stage], route: Route, loads: [Grams]) -> Bool {
   every sized: Sizing {
     not (is_settled(stages, route, sized) and sized.loads == loads)
+  }
+}
+
+// Starting from no tanks, each of this many passes stays in range and needs other tanks than it
+// had.
+pub spec fn keeps_changing(stages: [Stage], route: Route, loads: [Grams], passes: Int) -> Bool {
+  any tanks: List<Grams> { are_tanks_after(passes, stages, route, loads, tanks) }
+}
+
+spec fn are_tanks_after(
+  passes: Int,
+  stages: [Stage],
+  route: Route,
+  loads: [Grams],
+  tanks: [Grams],
+) -> Bool {
+  decreases passes
+
+  if passes <= 0 {
+    return tanks.size == stages.size and every grams in tanks { grams == 0 }
+  }
+
+  any earlier: List<Grams> {
+    are_tanks_after(passes - 1, stages, route, loads, earlier)
+      and is_pass(stages, route, loads, earlier, tanks)
+      and earlier != tanks
+  }
+}
+
+// Flying with `tanks` burns fuel that needs the tanks in `needed`.
+spec fn is_pass(
+  stages: [Stage],
+  route: Route,
+  loads: [Grams],
+  tanks: [Grams],
+  needed: [Grams],
+) -> Bool {
+  any flown: Flight {
+    any fuels: List<Grams> {
+      carries(route, loads, tanks, flown) and fits_fuel(stages, route.events, flown, fuels, needed)
+    }
   }
 }
 
