@@ -95,6 +95,11 @@ pub type StageNeeded = only_stage | in_use
 pub fn Design.remove_stage(edit self, at: Size) {
   require at < @stages.size
   claim if succeeds { has_same_stages(self, old self) } else { self == old self }
+  claim succeeds == ((old @stages).size > 1 and not is_in_use(old self, at))
+  claim if succeeds {
+    @stages == (old @stages).without(at)
+      and is_renumbered(self, old self, stage => if stage > at { stage - 1 } else { stage })
+  }
 
   if @stages.size == 1 { fail StageNeeded.only_stage }
   if @parts.any(part => part.stage == at) or @events.any(event => event.stage == at) {
@@ -114,6 +119,12 @@ pub fn Design.remove_stage(edit self, at: Size) {
 pub fn Design.swap_stages(edit self, a: Size, b: Size) {
   require a < @stages.size, b < @stages.size
   claim has_same_stages(self, old self)
+  claim @stages == (old @stages).with_item_at(a, (old @stages)[b]).with_item_at(b, (old @stages)[a])
+  claim is_renumbered(self, old self, stage => if stage == a or stage == b {
+    a + b - stage
+  } else {
+    stage
+  })
 
   @stages.swap(a, b)
   for edit part in @parts { part.stage = swapped(part.stage, a, b) }
@@ -136,7 +147,29 @@ pub fn Design.swap_events(edit self, a: Size, b: Size) {
   @events.swap(a, b)
 }
 
-// Every part and event still belongs to the stage that it did, wherever that now is in the list.
+spec fn is_in_use(design: Design, stage: Int) -> Bool {
+  (any part in design.parts { part.stage == stage })
+    or any event in design.events { event.stage == stage }
+}
+
+// Every part and event has followed its own stage to its `new_position`, and is otherwise as it
+// was.
+spec fn is_renumbered(now: Design, was: Design, new_position: fn(Int) -> Int) -> Bool {
+  now.capacity_kg == was.capacity_kg
+    and now.parts.size == was.parts.size
+    and now.events.size == was.events.size
+    and (every i, part in was.parts {
+      now.parts[i].stage == new_position(part.stage)
+        and Part { ..now.parts[i], stage: part.stage } == part
+    })
+    and (every i, event in was.events {
+      now.events[i].stage == new_position(event.stage)
+        and Event { ..now.events[i], stage: event.stage } == event
+    })
+}
+
+// Every part's and event's stage looks as it did. This can't tell two that look alike apart, but it
+// would show a `new_position` that's wrong.
 spec fn has_same_stages(now: Design, was: Design) -> Bool {
   now.parts.size == was.parts.size
     and now.events.size == was.events.size
