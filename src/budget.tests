@@ -1,6 +1,6 @@
 import ./design { Event, Part, Stage }
 import ./units
-import ./samples { burn, design_of, part, separation, stage }
+import ./samples { Drawn, Position, burn, design_of, drawn_design, part, separation, stage }
 
 fn budget_of(design: Design) -> Budget {
   :settled(budget) = work_out(design) else panic("it was flagged")
@@ -148,38 +148,6 @@ fn solve(take rows: List<List<F64>>) -> List<F64>? {
   }
 
   rows.map(row => row[rows.size])
-}
-
-type Position = Int where 0 <= it <= 2
-type Drawn = burns(Position, u16, u8) | drops(Position)
-
-// Three stages, with speed changes of up to 6,553.5 m/s and tanks of up to 25.5%. Events that need
-// a stage that's gone are left out, since route.tests has those.
-fn drawn_design(tanks: [(u8, u8); 3], parts: [(Position, u32, u8)], drawn: [Drawn]) -> Design {
-  var events = List<Event>(), gone = Set<Int>()
-  for item in drawn.first_items(8) {
-    match item {
-      :burns(by, speed, impulse) => if not gone.has(by) {
-        events.push(burn(by, units.Tenths.units(speed), units.Tenths(200 + Int(impulse))))
-      }
-      :drops(of) => if not gone.has(of) {
-        gone.add(of)
-        events.push(separation(of))
-      }
-    }
-  }
-
-  stages = tanks.map(((tank, growth)) => {
-    stage(units.Percentage.units(Int(tank) * 10), units.Percentage(growth))
-  })
-
-  design_of(
-    stages,
-    [part(0, 1)] + parts.map(((on, grams, growth)) => {
-      part(on, Kilograms.units(grams), units.Percentage(growth))
-    }),
-    events,
-  )
 }
 
 // Floats have rounding of their own.

@@ -1,7 +1,7 @@
 // Short ways to write a design in a test.
 import json { Json }
 import ./design { Burn, Design, Event, Part, Stage }
-import ./units { Impulse, Mass, Percent, Speed }
+import ./units { Impulse, Kilograms, Mass, Percent, Speed }
 
 data Fields { capacity_kg: Mass?, stages: List<Stage>, parts: List<Part>, events: List<Event> }
 Fields is Json
@@ -36,4 +36,71 @@ const uranus_json: [u8] = embed "../examples/uranus.json"
 // An orbiter, a probe and a kick stage.
 pub fn uranus() -> Design {
   Design.from_json(uranus_json) catch e { panic("{e}") }
+}
+
+pub type Position = Int where 0 <= it <= 2
+pub type Drawn = burns(Position, u16, u8) | drops(Position)
+
+// Three stages, with speed changes of up to 6,553.5 m/s and tanks of up to 25.5%. Events that need
+// a stage that's gone are left out, since route.tests has those.
+pub fn drawn_design(tanks: [(u8, u8); 3], parts: [(Position, u32, u8)], drawn: [Drawn]) -> Design {
+  var events = List<Event>(), gone = Set<Int>()
+  for item in drawn.first_items(8) {
+    match item {
+      :burns(by, speed, impulse) => if not gone.has(by) {
+        events.push(burn(by, units.Tenths.units(speed), units.Tenths(200 + Int(impulse))))
+      }
+      :drops(of) => if not gone.has(of) {
+        gone.add(of)
+        events.push(separation(of))
+      }
+    }
+  }
+
+  stages = tanks.map(((tank, growth)) => {
+    stage(units.Percentage.units(Int(tank) * 10), units.Percentage(growth))
+  })
+
+  design_of(
+    stages,
+    [part(0, 1)] + parts.map(((on, grams, growth)) => {
+      part(on, Kilograms.units(grams), units.Percentage(growth))
+    }),
+    events,
+  )
+}
+
+// A drawn design in which each row has its own name. Its last step may be impossible.
+pub data Sketch {
+  tanks: [(u8, u8); 3],
+  parts: List<(Position, u32, u8)>,
+  drawn: List<Drawn>,
+  last_drop: Position?,
+  capacity_kg: Mass?,
+}
+
+pub fn Sketch.design(self) -> Design {
+  plain = drawn_design(@tanks, @parts.first_items(8), @drawn)
+  var events = copy plain.events
+  if @last_drop is some(of) { events.push(separation(of)) }
+
+  design_of(
+    List.filled_by(3, at => Stage { ..plain.stages[at], name: "Stage{letter(at)}" }),
+    List.filled_by(plain.parts.size, at => Part { ..plain.parts[at], name: "Part{letter(at)}" }),
+    List.filled_by(events.size, at => Event { ..events[at], name: "Step{letter(at)}" }),
+    @capacity_kg,
+  )
+}
+
+fn letter(at: Int) -> Char { Char(u8(65 + at)) }
+
+// Writes a count of tenths, hundredths or thousandths, without the program's own formatting.
+pub fn written(count: Int, places: Int) -> Text {
+  one = 10.pow(places)
+  "{if count < 0 { "-" } else { "" }}{count.abs() / one}.{(count.abs() % one).zero_pad(places)}"
+}
+
+// A part's grams with its allowance, from the spec's words.
+pub fn grown_grams(item: Part) -> Int {
+  (item.basic_kg.units * (10_000 + item.growth_percent.units)).ceil_div(10_000)
 }

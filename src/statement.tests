@@ -1,5 +1,5 @@
 import ./design { Part }
-import ./samples { burn, design_of, part, separation, stage, uranus }
+import ./samples { Sketch, burn, design_of, grown_grams, part, separation, stage, uranus, written }
 
 fn lines_of(take design: Design) -> List<Text> {
   to_csv(Worksheet.new(design)).trim_prefix("\u{feff}").lines().map(line => copy line)
@@ -52,4 +52,115 @@ test "a name can't break a row, or run as a formula" {
   lines = lines_of(design_of([stage()], parts, []))
   expect lines.any(line => line.starts_with(`Stage,"Dish, 3""",`))
   expect lines.any(line => line.contains("'=1+1"))
+}
+
+test "a cost that's too high says so" {
+  expect lines_of(design_of([stage(10)], [], [burn(0, 8000)]))
+    .has("Stage,10.00,0.000,0.000,0.000,0.000,too high")
+}
+
+// Returns each table's rows, with their cells joined by spaces.
+fn tables_of(design: Design) -> List<List<Text>> {
+  blocks = lines_of(design).split_where(line => line.is_empty())
+  blocks.map(lines => lines.map(line => line.replace(`"`, "").replace(",", " ")))
+}
+
+fn item_row(on: Str, name: Str, basic: Int, allowance: Percent, grown: Int) -> Text {
+  masses = "{written(grown - basic, 3)} {written(grown, 3)}"
+  "{on} {name} {written(basic, 3)} {written(allowance.units, 2)} {masses}"
+}
+
+fn part_rows(design: Design, on: Size) -> List<Text> {
+  design.parts.filter(item => item.stage == on).map(item => {
+    item_row(
+      design.stages[on].name,
+      item.name,
+      item.basic_kg.units,
+      item.growth_percent,
+      grown_grams(item),
+    )
+  })
+}
+
+test "every figure in a statement is the design's" (sketch: Sketch) {
+  design = sketch.design()
+  tables = tables_of(design)
+  :settled(figures) = budget.work_out(design) else {
+    expect tables.size == 2 and tables[0].size == 2 and tables[0][0].contains("FLAGGED")
+    expect tables[1][1..] == part_rows(design, 0) + part_rows(design, 1) + part_rows(design, 2)
+    return
+  }
+
+  sized = figures.sizing
+  var top: List<Text> = ["Status Settled", "Launch mass kg {written(sized.flight.launch, 3)}"]
+  if design.capacity_kg is some(capacity) {
+    top.push("Launch capacity kg {written(capacity.units, 3)}")
+    top.push("Launch margin kg {written(capacity.units - sized.flight.launch, 3)}")
+  }
+
+  var item_rows = List<Text>(), stage_rows = List<Text>()
+  for at, on in design.stages {
+    (load, tanks, fuel) = (sized.loads[at], sized.tanks[at], sized.fuels[at])
+    item_rows += part_rows(design, at)
+    if fuel > 0 {
+      basic = (fuel * on.tank_percent.units).ceil_div(10_000)
+      item_rows.push(item_row(on.name, "Tanks", basic, on.tank_growth_percent, tanks))
+      item_rows.push(item_row(on.name, "Fuel", fuel, 0, fuel))
+    }
+
+    masses = [load, tanks, fuel, load + tanks + fuel].map(grams => written(grams, 3)).join(" ")
+    cost = figures.costs[at].map(known => written(known.units, 3)) else "too high"
+    stage_rows.push("{on.name} {written(on.tank_percent.units, 2)} {masses} {cost}")
+  }
+
+  var step_rows = List<Text>(), before = sized.flight.launch
+  for at, event in design.events {
+    after = sized.flight.steps[at].mass_after
+    (start, shed) = (written(before, 3), written(before - after, 3))
+    middle = match event.action {
+      :burn(firing) =>
+        "{written(firing.delta_v_m_s.units, 1)} {written(firing.isp_s.units, 1)} {start} {shed} "
+      :separation => "  {start}  {shed}"
+    }
+
+    step_rows.push("{event.name} {design.stages[event.stage].name} {middle} {written(after, 3)}")
+    before = after
+  }
+
+  expect tables.size == 4 and tables[0] == top
+  expect tables[1][1..] == item_rows
+  expect tables[2][1..] == stage_rows
+  expect tables[3][1..] == step_rows
+}
+
+fn grams_in(cell: Str) -> Int {
+  (Kilograms.read(cell) else panic("{cell} isn't a mass")).units
+}
+
+// This reads nothing but the statement, as somebody who built the spacecraft from it would.
+test "a spacecraft that's built from its statement makes every burn" (sketch: Sketch) {
+  [top, item_rows, _, step_rows] = tables_of(sketch.design()) else return
+  var dry = Map<Text, Int>(), fuel = Map<Text, Int>()
+  for row in item_rows[1..] {
+    cells = row.split(' ').list()
+    edit masses = if cells[1] == "Fuel" { fuel } else { dry }
+    masses.get_or_insert(cells[0], 0) += grams_in(cells[5])
+  }
+
+  var mass = dry.values().sum() + fuel.values().sum()
+  expect top[1] == "Launch mass kg {written(mass, 3)}"
+  for row in step_rows[1..] {
+    [_, on, speed, impulse, _, burned, _, _] = row.split(' ').list() else panic("{row}")
+    if speed.to_float() is some(delta_v) and impulse.to_float() is some(isp) {
+      after = mass - grams_in(burned)
+      expect F64(mass) >= F64(after) * (delta_v / isp / 9.80665).exp() * (1 - 1e-14)
+      fuel.get_or_insert(on, 0) -= grams_in(burned)
+      mass = after
+    } else {
+      expect (fuel.get(on) else 0) == 0
+      mass -= dry.swap_remove(on) else 0
+    }
+  }
+
+  expect mass == dry.values().sum() and fuel.values().all(left => left == 0)
 }
