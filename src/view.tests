@@ -1,5 +1,6 @@
+import ./budget
 import ./design { Design }
-import ./samples { burn, design_of, part, stage, uranus }
+import ./samples { Sketch, burn, design_of, grown_grams, part, stage, uranus, written }
 
 // The view with no terminal.
 type Screen { app: App, session: ui.Session }
@@ -185,4 +186,163 @@ test "whatever is typed, on a screen of any size, it can all be undone" (
 test "a narrow screen keeps each stage's name and cost" {
   var screen = Screen.new(uranus(), (60, 18))
   expect row_of(screen.press(""), "Orbiter") == "Orbiter 8 15 797.849 3.465 kg"
+}
+
+// What a table should have in it: each column's heading, and its cell in each row.
+type Columns = List<(Text, List<Text>)>
+
+fn kg(grams: Int) -> Text { written(grams, 3).with_commas() }
+
+fn short(count: Int, places: Int) -> Text {
+  written(count, places).without_trailing_zeros().with_commas()
+}
+
+fn stage_columns(design: Design, figures: budget.Budget?) -> Columns {
+  unknown = List<Text>.filled(design.stages.size, "—")
+  costs =
+    figures.map(known => known.costs.map(cost => cost.map(x => "{kg(x.units)} kg") else "too high"))
+  [
+    ("Stage", design.stages.map(row => row.name)),
+    ("Tank %", design.stages.map(row => short(row.tank_percent.units, 2))),
+    ("Growth %", design.stages.map(row => short(row.tank_growth_percent.units, 2))),
+    ("Parts kg", figures.map(known => known.sizing.loads.map(x => kg(x))) else unknown),
+    ("Tanks kg", figures.map(known => known.sizing.tanks.map(x => kg(x))) else unknown),
+    ("Fuel kg", figures.map(known => known.sizing.fuels.map(x => kg(x))) else unknown),
+    ("+1 kg costs", costs else unknown),
+  ]
+}
+
+fn part_columns(design: Design) -> Columns {
+  [
+    ("Part", design.parts.map(row => row.name)),
+    ("Stage", design.parts.map(row => design.stages[row.stage].name)),
+    ("Basic kg", design.parts.map(row => kg(row.basic_kg.units))),
+    ("Growth %", design.parts.map(row => short(row.growth_percent.units, 2))),
+    ("With growth kg", design.parts.map(row => kg(grown_grams(row)))),
+  ]
+}
+
+fn step_columns(design: Design, figures: budget.Budget?) -> Columns {
+  (events, steps) = (design.events, figures?.sizing.flight.steps)
+  unknown = List<Text>.filled(events.size, "—")
+  [
+    ("Step", List.filled_by(events.size, at => "{at + 1}. {events[at].name}")),
+    ("Stage", events.map(row => design.stages[row.stage].name)),
+    (
+      "Δv m/s",
+      events.map(row => if row.action is :burn(firing) {
+        short(firing.delta_v_m_s.units, 1)
+      } else {
+        "drop"
+      }),
+    ),
+    (
+      "Isp s",
+      events.map(row => if row.action is :burn(firing) {
+        short(firing.isp_s.units, 1)
+      } else {
+        ""
+      }),
+    ),
+    ("Sheds kg", steps.map(known => known.map(step => kg(step.shed))) else unknown),
+    ("Leaves kg", steps.map(known => known.map(step => kg(step.mass_after))) else unknown),
+  ]
+}
+
+fn squeezed(line: Str) -> Text { line.replace("│", " ").words().list().join(" ") }
+
+// Returns the headings, and then each row.
+fn lines_for(columns: Columns) -> List<Text> {
+  rows = List.filled_by(
+    columns[0].1.size,
+    row => squeezed(columns.map(column => column.1[row]).join(" ")),
+  )
+  [columns.map(column => column.0).join(" ")] + rows
+}
+
+fn table_in(text: Str, title: Str) -> List<Text> {
+  below = text.cut_text("╭ {title} ").1 else panic("there's no {title} table")
+  below.cut_text("╰").0.lines()[1..].map(line => squeezed(line)).filter(line => not line.is_empty())
+}
+
+fn figures_of(design: Design) -> budget.Budget? {
+  if budget.work_out(design) is :settled(figures) { figures } else { none }
+}
+
+fn expect_the_summary(text: Str, design: Design) {
+  (first, second) = (text.lines()[0].trim(), text.lines()[1].trim())
+  figures = figures_of(design) else {
+    expect first == "FLAGGED: no launch mass is claimed"
+    expect not ["Launch mass", "Margin", "OVER", "That added", "That took"].any(
+      x => text.contains(x)
+    )
+    return
+  }
+
+  launch = figures.sizing.flight.launch
+  expect first.starts_with("Launch mass {kg(launch)} kg ")
+  capacity = design.capacity_kg?.units else {
+    expect second.starts_with("No margin yet")
+    return
+  }
+
+  // The percentage is rounded toward the worse figure.
+  hundredths = (i128(capacity - launch) * 10_000).floor_div(max(capacity, 1)).abs()
+  percent = if capacity > 0 and Int.of(hundredths) is some(count) {
+    ", {written(count, 2)}%"
+  } else {
+    ""
+  }
+
+  verdict = if launch > capacity { "OVER by" } else { "Margin" }
+  expect second.starts_with(
+    "{verdict} {kg((capacity - launch).abs())} kg{percent} of {kg(capacity)} kg"
+  )
+}
+
+test "whatever is typed, every figure on the screen is that of the design on the screen" (
+  sketch: Sketch,
+  strokes: List<Stroke>,
+) {
+  var screen = Screen.new(sketch.design(), (130, 70))
+  _ = screen.press(strokes.first_items(10).map(stroke => stroke.typed).join(""))
+  text = screen.press("\x1b")
+  design = screen.app.worksheet.design
+
+  expect_the_summary(text, design)
+  expect table_in(text, "Stages") == lines_for(stage_columns(design, figures_of(design)))
+  expect table_in(text, "Parts") == lines_for(part_columns(design))
+  expect table_in(text, "Sequence") == lines_for(step_columns(design, figures_of(design)))
+}
+
+// Names may be cut short, so this starts at the first column of numbers.
+fn expect_whole_numbers(shown: [Text], columns: Columns, first_number: Size) {
+  kept = columns[first_number..].filter(column => shown[0].contains(column.0))
+  expect kept.last() == columns.last()
+
+  expected = lines_for(kept)
+  expect shown.size == expected.size
+  for row, line in shown { expect line.ends_with(" {expected[row]}") }
+}
+
+test "from 60 columns up, a figure is whole or left out, and the cost is never left out" (
+  sketch: Sketch,
+  extra_width: u8,
+) {
+  design = sketch.design()
+  var screen = Screen.new(design, (60 + Int(extra_width) % 40, 40))
+  text = screen.press("")
+  expect_whole_numbers(table_in(text, "Stages"), stage_columns(design, figures_of(design)), 1)
+  expect_whole_numbers(table_in(text, "Parts"), part_columns(design), 2)
+  expect_whole_numbers(table_in(text, "Sequence"), step_columns(design, figures_of(design)), 2)
+}
+
+test "a margin whose percentage is out of range is shown without one" {
+  parts = List.filled(11, part(0, 1_000_000_000, 1000))
+  expect screen_of(design_of([stage()], parts, [burn(0, 6000)], 0.001)).contains(" kg of 0.001 kg")
+}
+
+test "a cost near the design's limit is shown" {
+  text = screen_of(design_of([stage(10)], [part(0, 100)], [burn(0, 7049)]))
+  expect text.contains(" 5,252.410 kg")
 }
