@@ -346,3 +346,14 @@ test "a cost near the design's limit is shown" {
   text = screen_of(design_of([stage(10)], [part(0, 100)], [burn(0, 7049)]))
   expect text.contains(" 5,252.410 kg")
 }
+
+test "a adds a row to whichever table has the cursor" {
+  expect row_of(screen_of(uranus(), "\taTrim\r"), "2.").starts_with("2. Trim Kick stage 0 292 ")
+  expect row_of(screen_of(uranus(), "\t\taLander\r"), "Lander").starts_with("Lander 10 0 ")
+}
+
+test "a dialog opens on the value that's there, so Enter or Esc changes nothing" {
+  var screen = Screen.new(uranus())
+  _ = screen.press(each("c\r", "\tl\r\r", "l\rj\x1b"))
+  expect screen.app.mode == :browsing and screen.app.worksheet.design == uranus()
+}
