@@ -19,21 +19,25 @@ pub data Version { worksheet: Frozen<Worksheet>, sheet: Sheet, cursor: Cursor }
 
 pub type Saving = saved | due | failed(reason: Text)
 
-pub data App {
+pub type App {
   // The screen copies this state for each key, so what's large is frozen.
-  worksheet: Frozen<Worksheet>,
-  sheet: Sheet = :parts,
+  pub readonly worksheet: Frozen<Worksheet>,
+  pub readonly sheet: Sheet = :parts,
   // The one of parts and events that's drawn when there isn't room for both.
-  lower_sheet: Sheet = :parts,
-  cursors: [Cursor; 3] = [Cursor {}; 3],
-  mode: Mode = :browsing,
-  typed: Text = "",
-  notice: Notice? = none,
-  earlier: List<Version> = [],
+  pub readonly lower_sheet: Sheet = :parts,
+  pub cursors: [Cursor; 3] = [Cursor {}; 3],
+  pub mode: Mode = :browsing,
+  pub typed: Text = "",
+  pub notice: Notice? = none,
+  pub readonly earlier: List<Version> = [],
   undone: List<Version> = [],
-  saving: Saving = :saved,
-  is_export_due: Bool = false,
+  pub readonly saving: Saving = :saved,
+  pub is_export_due: Bool = false,
 }
+  // Whatever changes the design asks for a save, and only a save takes that back.
+  claim every method except [record_save] {
+    @saving == :due or (@saving == old @saving and @worksheet.design == old @worksheet.design)
+  }
 
 pub fn App.new(take design: Design) -> App { App { worksheet: Frozen.of(Worksheet.new(design)) } }
 
@@ -184,6 +188,11 @@ fn App.replace_worksheet(edit self, take next: Frozen<Worksheet>) {
 
   @worksheet = next
   @saving = :due
+}
+
+// `failure` is none if the save succeeded.
+pub fn App.record_save(edit self, take failure: Text?) {
+  @saving = if failure is some(reason) { :failed(reason) } else { :saved }
 }
 
 pub fn App.warn(edit self, text: Str) { @notice = Notice { text, is_warning: true } }

@@ -27,6 +27,8 @@ pub fn open(path: Path) -> (DesignFile, Design) {
 
 // Fails, and leaves the file alone, if it holds something that this run hasn't seen.
 pub fn DesignFile.save(edit self, path: Path, design: Design) {
+  claim if succeeds { io.update returned _ }
+
   bytes = Frozen.of(design.to_json().into_bytes())
   @expected.push_unique(bytes)
   io.update(path, wait: max_wait, found => {

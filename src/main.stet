@@ -26,15 +26,18 @@ const time_between_tries = 5s
 // With the mouse off, the terminal can select and copy figures.
 const screen_options = ui.Options { theme: view.theme, uses_mouse: false }
 
+// Nothing else writes a file, so nothing can go around the checks in these two.
+claim never uses files except [files.read, DesignFile.save, export]
+
 type State { app: App, file: DesignFile }
 
 fn State.save(edit self, path: Path) {
-  @file.save(path, @app.worksheet.design) catch e {
-    @app.saving = :failed("{e}")
-    return
-  }
+  // The design only counts as saved once the save of that very design has succeeded.
+  claim if @app.saving == :saved { DesignFile.save(design: @app.worksheet.design) returned _ }
 
-  @app.saving = :saved
+  @file.save(path, @app.worksheet.design) catch e { return @app.record_save("{e}") }
+
+  @app.record_save(none)
 }
 
 fn State.save_if_due(edit self, path: Path) {
@@ -48,6 +51,8 @@ fn State.save_if_due(edit self, path: Path) {
 }
 
 fn export(edit app: App, target: Path, design_path: Path) {
+  claim before io.save(written, _) { io.is_same_file(written, design_path) returned false }
+
   app.is_export_due = false
   {
     if io.is_same_file(target, design_path) {

@@ -1,6 +1,8 @@
 // These tests run the real main on a simulated machine, with a terminal and a disk.
 import extra/tui
-import server/scenarios { HostProcess, becomes_true, read_file, run_command, start_command }
+import server/scenarios {
+  HostProcess, becomes_true, read_file, run_command, start_command, write_file,
+}
 import ./design { Design }
 
 const small_design = `
@@ -159,5 +161,65 @@ test "work that couldn't be saved is printed, even after SIGTERM" with scenarios
     expect program.wait_for_exit(10s) is some(code) and code != 0
     expect program.terminal_output().contains(`"basic_kg": 200.000`)
     expect read_file("small.json") == small_design
+  })
+}
+
+test "what another program writes between two edits is kept, and the later edit is printed"
+    with scenarios {
+  on_machine(() => {
+    program = open("small.json")
+    press(program, "ll200\r", "Launch mass 260.000 kg")
+    theirs = each(small_design, "half a fi", "")
+    write_file("small.json", theirs)
+
+    press(program, "300\r", "NOT SAVED: something else has changed the file")
+    scenarios.wait(11s)  // It's tried again twice in this time.
+    program.type_text("q")
+    expect program.wait_for_exit(5s) == 1
+    expect program.terminal_output().contains(`"basic_kg": 300.000`)
+    expect read_file("small.json") == theirs
+  })
+}
+
+test "whatever fails during a save, the file is a whole design, and no edit is lost silently"
+    with scenarios {
+  on_machine(() => {
+    program = open("small.json")
+    var shown = List<Int>(), was_warned = false
+    simulate(() => {
+      // A panic undoes its key, so that edit is never shown and its dialog stays open. Ctrl-U and
+      // Ctrl-C work there too.
+      program.type_text("ll")
+      for (basic, launch) in [(200, 260), (300, 390)] {
+        program.type_text("\x15{basic}\r")
+        if becomes_true(10s, () => screen(program).contains("Launch mass {launch}")) {
+          shown.push(basic)
+          was_warned = screen(program).contains("NOT SAVED")
+        }
+      }
+
+      program.type_text("\x03")
+      _ = program.wait_for_exit(60s)
+    })
+
+    code = program.wait_for_exit(60s) else panic("it's still running")
+    output = program.terminal_output()
+    scenarios.power_loss()
+    [saved] = saved_parts("small.json") else panic("the design has one part")
+    kept = [100, 200, 300].first_where(basic => saved == "Camera {basic}.000") else panic("{saved}")
+
+    // The last edit that was shown is in the file, unless the screen said that it wasn't.
+    latest = shown.last() else 100
+    is_printed = output.contains("\"basic_kg\": {latest}.000")
+    match code {
+      130 => expect kept >= latest
+      1 => expect is_printed
+      143 => expect kept >= latest or is_printed  // SIGTERM
+      137 => expect kept >= latest or was_warned  // SIGKILL
+      else => panic("it exited with {code}")
+    }
+
+    // A save of its own that half failed isn't taken for somebody else's.
+    if shown.size == 2 { expect not output.contains("something") }
   })
 }
