@@ -58,6 +58,10 @@ def check_statement(path):
     assert items[1][:3] == ["S0", "P0", "77.000"], items[1]
     assert sum(Decimal(item[5]) for item in items[1:]) == launch
 
+    # Each stage's parts at its cost come to the launch mass. A cost is rounded to the gram.
+    priced = sum(Decimal(stage[2]) * Decimal(stage[6]) for stage in stages[1:])
+    assert abs(priced - launch) < sum(Decimal(stage[2]) for stage in stages[1:]) / 2000, priced
+
     dry = {stage[0]: Decimal(stage[2]) + Decimal(stage[3]) for stage in stages[1:]}
     fuel_left = {stage[0]: Decimal(stage[4]) for stage in stages[1:]}
     mass = launch
