@@ -50,6 +50,7 @@ fn Prices.at_launch(stages: [Stage], route: Route) -> Prices {
   var prices = Prices { here: one, stages: List.filled(stages.size, one) }
   proof right_at_arrival(prices, stages, route)
   for at, event in reverse route.events {
+    // The prices account for every settled flight, from here to its arrival.
     invariant are_right(prices, stages, route, at)
 
     spec after = prices
@@ -112,9 +113,7 @@ fn without_fuel(left: Integer, fuel: FuelRate) -> Integer {
   claim if left.value() >= 1 << spare_bits { is_price_before(result.value(), left.value(), fuel) }
 
   divisor = Integer.from_int(rate_scale + fuel).mul_int(tank_scale)
-  before = left.div_rounded(divisor, :up) else panic("the divisor is positive")
-  proof product_grows(before.value(), rate_scale + fuel, units.max_grams, 1 << 60)
-  before
+  left.div_rounded(divisor, :up) else panic("the divisor is positive")
 }
 
 // Rule 5 of NOTES.md. This compares the costs with every way that these stages and events can be

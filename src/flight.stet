@@ -32,6 +32,8 @@ pub fn fly_backward(route: Route, dry: [Grams]) -> Flight {
   var steps = List.filled(route.events.size, Step { mass_after: 0, shed: 0 })
   for at, event in reverse route.events {
     invariant mass == mass_before(route, dry, steps, at)
+
+    // Each step so far starts from the mass that the next one needs.
     invariant every i in at..steps.size { is_step(route, dry, steps, i) }
     invariant mass == mass_needed(route, dry, at)
     invariant every i in at..steps.size { steps[i].mass_after == mass_needed(route, dry, i + 1) }
@@ -65,7 +67,6 @@ fn arrival_mass(route: Route, dry: [Grams]) -> Grams {
 
   var mass: Grams = 0
   for stage, grams in dry {
-    proof more_stages_weigh_more(route.events, dry, stage + 1, route.events.size)
     if route.arrives[stage] { mass = in_range(mass + grams) }
   }
 
@@ -85,7 +86,6 @@ pub fn fuel_by_stage(route: Route, steps: [Step]) -> List<Grams> {
   var fuels = List<Grams>.filled(route.arrives.size, 0)
   for at, event in route.events {
     if event.action is :burn(_) {
-      proof fuel_is_shared(route.events, steps, event.stage, at + 1)
       fuels[event.stage] = in_range(fuels[event.stage] + steps[at].shed)
     }
   }
@@ -207,22 +207,4 @@ proof fn launch_is_heaviest(route: Route, dry: [Grams], at: Int) {
   claim mass_needed(route, dry, at) <= mass_needed(route, dry, 0)
 
   if at > 0 { launch_is_heaviest(route, dry, at - 1) }
-}
-
-proof fn more_stages_weigh_more(events: [Event], dry: [Grams], count: Int, at: Int) {
-  require 0 <= count <= dry.size
-  claim aboard(events, dry[..count], at) <= aboard(events, dry, at)
-
-  if count < dry.size {
-    more_stages_weigh_more(events, dry[..dry.size - 1], count, at)
-  }
-}
-
-pub proof fn fuel_is_shared(events: [Event], steps: [Step], stage: Int, count: Int) {
-  require steps.size == events.size, 0 <= count <= steps.size
-  decreases count
-  claim burned_by(events, steps, stage, count) + fuel_from(events, steps, count)
-    <= fuel_from(events, steps, 0)
-
-  if count > 0 { fuel_is_shared(events, steps, stage, count - 1) }
 }

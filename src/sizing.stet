@@ -56,7 +56,6 @@ pub fn settle(stages: [Stage], route: Route, loads: [Grams]) -> Sizing {
     }
 
     if needed == tanks { return Sizing { loads, tanks, fuels, flight: flown, passes } }
-    prove is_pass(stages, route, loads, tanks, needed)
     tanks = needed
   }
 
@@ -83,10 +82,7 @@ fn one_pass(
   }
 
   var dry = List<Grams>()
-  for stage, load in loads {
-    proof dry_is_in_range(stages, route, loads, tanks, stage)
-    dry.push(in_range(load + tanks[stage]))
-  }
+  for stage, load in loads { dry.push(in_range(load + tanks[stage])) }
 
   proof needs_no_more(stages, route, loads, tanks, dry)
   flown = flight.fly_backward(route, dry)

@@ -30,11 +30,6 @@ proof fn costs_are_real(costs: [Kilograms?], prices: Prices, stages: [Stage], ro
   claim are_real(costs, stages, route)
 
   (here, each_stage) = (prices.here.value(), values(prices.stages))
-  prove every stage, cost in costs {
-    if cost is some(shown) { 1000 <= shown.units <= 1_000_000_000 }
-  } by {
-    if cost is some(shown) { is_in_range(shown, each_stage[stage], here) }
-  }
 
   prove every sized: Sizing {
     if is_settled(stages, route, sized) { are_too_high(costs, sized) }
@@ -50,18 +45,8 @@ proof fn costs_are_real(costs: [Kilograms?], prices: Prices, stages: [Stage], ro
       }
     }
   } by {
-    at_launch(here, each_stage, stages, route, before)
-    at_launch(here, each_stage, stages, route, after)
     each_is_gained(costs, here, each_stage, stages, route.events, before, after)
   }
-}
-
-proof fn is_in_range(cost: Kilograms, price: Int, here: Int) {
-  require 0 < here <= price, is_cost(cost, price, here)
-  claim 1000 <= cost.units <= 1_000_000_000
-
-  scaling_keeps_order(cost.units, 1000, here)
-  scaling_keeps_order(cost.units, 1_000_000_000, here)
 }
 
 spec fn pins_launch(here: Int, prices: [Int], slack: [Int], sized: Sizing) -> Bool {
@@ -78,8 +63,6 @@ proof fn at_launch(here: Int, prices: [Int], stages: [Stage], route: Route, size
   require is_settled(stages, route, sized), account_for(here, prices, stages, route, sized, 0)
   claim pins_launch(here, prices, roundings(stages, route.events), sized)
 
-  all_are_launched(route.events, sized.loads)
-  all_are_launched(route.events, sized.tanks)
   multiply_both_sides(mass_at(route, sized, 0), sized.flight.launch, here)
   prove every stage in 0..stages.size {
     least_of(stages, route, sized, 0, stage) == tank_scale * sized.loads[stage]
@@ -109,8 +92,6 @@ proof fn in_whole_grams(prices: [Int], loads: [Int], slack: [Int], least: [Int],
   if not prices.is_empty() {
     last = prices.size - 1
     in_whole_grams(prices[..last], loads[..last], slack[..last], least[..last], most[..last])
-    multiply_both_sides(least[last], tank_scale * loads[last], prices[last])
-    multiply_both_sides(most[last], tank_scale * (loads[last] + slack[last]), prices[last])
   }
 }
 
@@ -122,10 +103,6 @@ proof fn none_is_too_high(costs: [Kilograms?], here: Int, prices: [Int], sized: 
 
   prove every stage, load in sized.loads {
     if costs[stage] is none { load == 0 or sized.flight.launch > 1_000_000 * load }
-  } by {
-    has_each_term(prices, in_grams(sized.loads), stage)
-    scaling_keeps_order(prices[stage], 1_000_000 * here, load)
-    scaling_keeps_order(sized.flight.launch, 1_000_000 * load, here)
   }
 }
 
@@ -144,7 +121,6 @@ proof fn each_is_gained(
   claim are_gained(costs, stages, events, before, after)
 
   if not costs.has(none) {
-    prove every stage, price in prices { costs[stage] is not none and price > 0 }
     rounding_is_priced(costs, here, prices, roundings(stages, events), stages, events)
     slack = rounding_cost(costs, stages, events)
     gained = after.flight.launch - before.flight.launch
@@ -175,9 +151,6 @@ proof fn gain_adds_up(cost: Kilograms, price: Int, here: Int, gained: Int, added
 
   (error, miss) = (2 * (cost.units * here - 1000 * price), 1000 * gained - cost.units * added)
   mul_monotonic(-here, error, added)
-  mul_monotonic(error, here, added)
-  scaling_keeps_order(2 * miss, added + 2 * slack, here)
-  scaling_keeps_order(-(added + 2 * slack), 2 * miss, here)
 }
 
 proof fn rounding_is_priced(
@@ -196,13 +169,5 @@ proof fn rounding_is_priced(
   if not prices.is_empty() {
     last = prices.size - 1
     rounding_is_priced(costs[..last], here, prices[..last], slack[..last], stages, events)
-    if costs[last] is some(cost) {
-      mul_monotonic(1000 * prices[last], (cost.units + 1) * here, slack[last])
-      multiply_both_sides(
-        rounding_cost(costs, stages, events),
-        rounding_cost(costs[..last], stages, events) + (cost.units + 1) * slack[last],
-        here,
-      )
-    }
   }
 }

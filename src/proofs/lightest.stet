@@ -22,12 +22,9 @@ pub proof fn over_an_event(stages: [Stage], route: Route, sized: Sizing, at: Int
     }
 
   flight.one_event(route.events, sized.loads, at)
-  flight.one_event(route.events, sized.tanks, at)
   if at == 0 {
     all_are_launched(route.events, sized.loads)
     all_are_launched(route.events, sized.tanks)
-  } else {
-    prove mass_at(route, sized, at) == sized.flight.steps[at - 1].mass_after
   }
 }
 
@@ -50,30 +47,6 @@ spec fn is_above(
   is_settled(stages, route, other) and other.loads == loads and is_no_heavier(tanks, other.tanks)
 }
 
-// No stage can be out of range if the launch mass isn't.
-proof fn dry_is_in_range(
-  stages: [Stage],
-  route: Route,
-  loads: [Grams],
-  tanks: [Grams],
-  stage: Int,
-) {
-  require 0 <= stage < loads.size, tanks.size == loads.size
-  claim every other: Sizing {
-    if is_above(other, stages, route, loads, tanks) {
-      loads[stage] + tanks[stage] <= units.max_grams
-    }
-  } by {
-    sum_has_each(other.loads, stage)
-    sum_has_each(other.tanks, stage)
-  }
-}
-
-proof fn sum_has_each(masses: [Grams], stage: Int) {
-  require 0 <= stage < masses.size
-  claim masses[stage] <= masses.sum()
-}
-
 proof fn needs_no_more(
   stages: [Stage],
   route: Route,
@@ -89,7 +62,6 @@ proof fn needs_no_more(
   } by {
     mass_is_no_more(stages, route, tanks, dry, other, 0)
     all_are_launched(route.events, other.loads)
-    all_are_launched(route.events, other.tanks)
   }
 }
 
@@ -111,23 +83,8 @@ proof fn mass_is_no_more(
   if at < route.events.size {
     mass_is_no_more(stages, route, tanks, dry, other, at + 1)
     over_an_event(stages, route, other, at)
-    mul_monotonic(
-      mass_needed(route, dry, at + 1),
-      other.flight.steps[at].mass_after,
-      route.rates[at],
-    )
   } else {
     sums_add(route.events, other.loads, tanks, dry, at)
-    less_is_aboard(route.events, tanks, other.tanks, at)
-  }
-}
-
-proof fn less_is_aboard(events: [Event], masses: [Grams], others: [Grams], at: Int) {
-  require is_no_heavier(masses, others)
-  claim aboard(events, masses, at) <= aboard(events, others, at)
-
-  if not masses.is_empty() {
-    less_is_aboard(events, masses[..masses.size - 1], others[..masses.size - 1], at)
   }
 }
 
@@ -153,7 +110,6 @@ proof fn tanks_are_no_more(
       if route.events[at].action is :burn(_) { step.shed <= other.flight.steps[at].shed }
     } by {
       mass_is_no_more(stages, route, tanks, dry, other, at + 1)
-      mul_monotonic(step.mass_after, other.flight.steps[at].mass_after, route.rates[at])
     }
 
     prove every at, stage in stages {
@@ -161,11 +117,6 @@ proof fn tanks_are_no_more(
         <= other.tanks[at]
     } by {
       less_is_burned(route.events, flown.steps, other.flight.steps, at, route.events.size)
-      tanks_grow_with_fuel(
-        stage,
-        burned_by(route.events, flown.steps, at, route.events.size),
-        other.fuels[at],
-      )
     }
   }
 }
@@ -184,16 +135,4 @@ proof fn less_is_burned(events: [Event], steps: [Step], others: [Step], stage: I
   claim burned_by(events, steps, stage, count) <= burned_by(events, others, stage, count)
 
   if count > 0 { less_is_burned(events, steps, others, stage, count - 1) }
-}
-
-proof fn tanks_grow_with_fuel(stage: Stage, fuel: Int, more: Int) {
-  require fuel <= more
-  claim exact_tanks(stage, fuel) <= exact_tanks(stage, more)
-
-  mul_monotonic(fuel, more, stage.tank_percent.units)
-  mul_monotonic(
-    exact_share(fuel, stage.tank_percent),
-    exact_share(more, stage.tank_percent),
-    10_000 + stage.tank_growth_percent.units,
-  )
 }

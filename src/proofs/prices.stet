@@ -176,11 +176,8 @@ proof fn stay_right(after: Prices, before: Prices, stages: [Stage], route: Route
       before.here.value(),
       less_tanks(factor * here, earlier[stage], fuel, tanks),
       fuel,
-    ) by {
-      cases factor == 1
-    }
+    )
 
-    price_falls(factor * here, before.here.value(), earlier[stage], fuel, tanks)
     prove every sized: Sizing {
       if is_settled(stages, route, sized) {
         account_for(before.here.value(), earlier, stages, route, sized, at)
@@ -255,10 +252,6 @@ proof fn arrival_adds_up(
 proof fn tanks_fit(stage: Stage, fuel: Grams, tanks: Grams) {
   require tanks == exact_growth(exact_share(fuel, stage.tank_percent), stage.tank_growth_percent)
   claim tank_rate(stage) * fuel <= tank_scale * tanks <= tank_rate(stage) * fuel + 12 * tank_scale
-
-  (basic, grown) = (exact_share(fuel, stage.tank_percent), 10_000 + stage.tank_growth_percent.units)
-  mul_monotonic(fuel * stage.tank_percent.units, basic * 10_000, grown)
-  mul_monotonic((basic - 1) * 10_000, fuel * stage.tank_percent.units, grown)
 }
 
 proof fn over_a_separation(
@@ -284,10 +277,8 @@ proof fn over_a_separation(
   dry = sized.loads[stage] + sized.tanks[stage]
   over_an_event(stages, route, sized, at)
   no_later_burns(route, sized.flight.steps, at, route.events.size)
-  tanks_fit(stages[stage], sized.fuels[stage], sized.tanks[stage])
   (least, most) =
     (least_of(stages, route, sized, at, stage), most_of(stages, route, sized, at, stage))
-  prove least <= tank_scale * dry <= most
   prove is_dropped_before(route.events, stage, at + 1)
   mul_monotonic(least, tank_scale * dry, here)
   mul_monotonic(tank_scale * dry, most, here)
@@ -325,15 +316,6 @@ proof fn one_stage_differs(
         and most_of(stages, route, sized, at, other) == most_of(stages, route, sized, at + 1, other)
         and is_dropped_before(route.events, other, at)
           == is_dropped_before(route.events, other, at + 1))
-  } by {
-    if other != stage {
-      prove is_dropped_before(route.events, other, at)
-        == is_dropped_before(route.events, other, at + 1)
-      prove burned_by(route.events, sized.flight.steps, other, at)
-        == burned_by(route.events, sized.flight.steps, other, at + 1)
-      prove rounding(stages, route.events, other, at)
-        == rounding(stages, route.events, other, at + 1)
-    }
   }
 
   claim priced(before, least_scaled(stages, route, sized, at))
@@ -420,26 +402,9 @@ proof fn shares_before_a_burn(
   }
 
   one_stage_differs(prices, prices, stages, route, sized, at)
-  prove not is_dropped_before(route.events, stage, at)
-    and not is_dropped_before(route.events, stage, at + 1)
-  burned = burned_by(route.events, sized.flight.steps, stage, at)
-  multiply_both_sides(
-    burned_by(route.events, sized.flight.steps, stage, at + 1),
-    burned + fuel,
-    tanks,
-  )
-  (least, later) =
-    (least_of(stages, route, sized, at, stage), least_of(stages, route, sized, at + 1, stage))
-  prove later == least + tanks * fuel
-  multiply_both_sides(later, least + tanks * fuel, prices[stage])
   if prices[stage] >= 0 {
     prove rounding(stages, route.events, stage, at) * tank_scale
       >= rounding(stages, route.events, stage, at + 1) * tank_scale + 2 * tank_scale + tanks
-    mul_monotonic(
-      most_of(stages, route, sized, at + 1, stage) - tanks * fuel + 2 * tank_scale + tanks,
-      most_of(stages, route, sized, at, stage),
-      prices[stage],
-    )
   }
 }
 
@@ -472,7 +437,6 @@ proof fn over_a_burn(
   (stage, step) = (route.events[at].stage, sized.flight.steps[at])
   over_an_event(stages, route, sized, at)
   shares_before_a_burn(prices, stages, route, sized, at)
-  price_falls(after, before, prices[stage], route.rates[at], tank_rate(stages[stage]))
   burn_adds_up(
     after,
     before,
@@ -484,17 +448,6 @@ proof fn over_a_burn(
   )
   multiply_both_sides(mass_at(route, sized, at), step.mass_after + step.shed, before)
   multiply_both_sides(mass_at(route, sized, at + 1), step.mass_after, after)
-  prove not is_dropped_before(route.events, stage, at)
-}
-
-proof fn price_falls(after: Int, before: Int, price: Int, rate: Int, tanks: Int) {
-  require after > 0, price >= 0, rate >= 0, tanks >= 0
-  require is_price_before(before, less_tanks(after, price, rate, tanks), rate)
-  claim before <= after
-
-  mul_nonnegative(price, rate)
-  mul_nonnegative(price * rate, tanks)
-  mul_nonnegative(before - 1, rate)
 }
 
 proof fn burn_adds_up(
@@ -520,7 +473,6 @@ proof fn burn_adds_up(
   fuel_price = tank_scale * before + price * tanks
   prove excess * rate_scale == extra_price * mass + extra_fuel * fuel_price
   mul_nonnegative(price, tanks)
-  product_grows(extra_price, mass, (rate_scale + rate) * tank_scale, mass)
   product_grows(extra_fuel, fuel_price, rate_scale, fuel_price)
 }
 
@@ -550,7 +502,6 @@ proof fn over_a_blocked_burn(
 
   (stage, step) = (route.events[at].stage, sized.flight.steps[at])
   least = least_scaled(stages, route, sized, at)
-  over_an_event(stages, route, sized, at)
   shares_before_a_burn(prices, stages, route, sized, at)
   blocked_adds_up(
     here,
@@ -560,7 +511,6 @@ proof fn over_a_blocked_burn(
     step.mass_after,
     step.shed,
   )
-  multiply_both_sides(mass_at(route, sized, at + 1), step.mass_after, here)
   prove priced(prices, least) <= 0
   prove every other in 0..stages.size { least_of(stages, route, sized, at, other) == 0 } by {
     has_each_term(prices, least, other)
@@ -568,7 +518,6 @@ proof fn over_a_blocked_burn(
   }
 
   scaled_prices(zeros, zeros, 0, least)
-  prove not is_dropped_before(route.events, stage, at) and zeros[stage] == 0
 }
 
 proof fn blocked_adds_up(here: Int, price: Int, rate: Int, tanks: Int, mass: Int, fuel: Int) {
@@ -577,12 +526,7 @@ proof fn blocked_adds_up(here: Int, price: Int, rate: Int, tanks: Int, mass: Int
   claim if price > 0 or tanks * fuel <= 0 { tank_scale * here * mass <= price * tanks * fuel }
 
   if less_tanks(here, price, rate, tanks) <= 0 {
-    mul_nonnegative(price, tanks)
     mul_monotonic(less_tanks(here, price, rate, tanks), 0, mass)
-    mul_monotonic(mass * rate, fuel * rate_scale, price * tanks)
-  } else {
-    mul_monotonic(1, tanks, fuel)
-    mul_monotonic(1, rate, mass)
   }
 }
 
@@ -594,7 +538,6 @@ proof fn has_each_term(prices: [Int], masses: [Int], at: Int) {
   if not prices.is_empty() {
     last = prices.size - 1
     has_each_term(prices[..last], masses[..last], at)
-    mul_nonnegative(prices[last], masses[last])
   }
 }
 
@@ -605,12 +548,6 @@ proof fn scaled_prices(prices: [Int], scaled: [Int], factor: Int, masses: [Int])
   if not prices.is_empty() {
     last = prices.size - 1
     scaled_prices(prices[..last], scaled[..last], factor, masses[..last])
-    multiply_both_sides(scaled[last], factor * prices[last], masses[last])
-    multiply_both_sides(
-      priced(prices, masses),
-      priced(prices[..last], masses[..last]) + prices[last] * masses[last],
-      factor,
-    )
   }
 }
 
@@ -629,6 +566,5 @@ proof fn over_a_scaling(
   require is_scaled(scaled, prices, factor), account_for(here, prices, stages, route, sized, at)
   claim account_for(factor * here, scaled, stages, route, sized, at)
 
-  scaled_prices(prices, scaled, factor, least_scaled(stages, route, sized, at))
   scaled_prices(prices, scaled, factor, most_scaled(stages, route, sized, at))
 }
