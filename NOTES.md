@@ -10,6 +10,8 @@ SPEC.md is a short brief. These are the readings that were taken where it's sile
 - **What does a separation drop?** A whole stage. A probe or a heat shield is a stage with no burns.
 - **When have tank and fuel sizes failed to settle?** When they still change after 10,000 passes, or
   the mass passes a trillion kilograms. A design that would settle only later is flagged too.
+- **Does the limit on passes apply to a cost?** No. Very near its limit, a stage shows its true cost,
+  even if adding the kilogram would take too many passes and get the design flagged.
 
 ## Rules that must always hold
 1. A dropped part counts in every burn before its separation, and in none after it.
@@ -26,10 +28,11 @@ SPEC.md is a short brief. These are the readings that were taken where it's sile
 - Worked-out masses are rounded up to a gram, so an edit may move the launch mass by slightly more or
   less than the cost shown.
 - A design is also flagged if a stage burns or separates after it has been dropped, or if one burn
-  needs over a million kilograms of fuel for each that it moves.
+  needs over a million kilograms of fuel for each that it moves. The first such step is named.
 - A design that's over the launcher's capacity isn't flagged. The screen says by how much it's over.
 - The margin's percentage is of the capacity. With no capacity, there's no margin.
-- A cost is "too high" if it's over a million kilograms, or the stage couldn't settle with any load.
+- A cost is rounded to the nearest gram. It's "too high" only if it's over a million kilograms, or
+  the stage couldn't settle with any load, however many passes it had.
 - A flagged design's statement has the reason and the parts. Any export replaces the last one.
 - A mass is 0 to 1,000,000,000 kg, a percentage 0 to 1,000, a speed change 0 to 1,000,000 m/s and an
   Isp 1 to 1,000,000 s. Commas may only separate thousands. Standard gravity is 9.80665 m/s².
@@ -41,4 +44,4 @@ SPEC.md is a short brief. These are the readings that were taken where it's sile
   again every 5 s. If it still fails at the end, the design is printed and the exit code is 1.
 - Undo goes back to the start of this run. Ctrl-C quits with exit code 130.
 - Under 34 rows, the parts and the sequence take turns on the screen. A narrow screen leaves out some
-  worked-out columns, but not the cost.
+  worked-out columns, but not the cost. Under 60 columns, a figure may be cut short with an ellipsis.

@@ -35,19 +35,38 @@ A file that doesn't exist starts a new design. Each edit is saved to the file at
 A stage is everything that separates together, so a probe or a heat shield is a stage with no burns. Its tanks weigh `Tank %` of the fuel that it burns, plus their own growth allowance. `+1 kg costs` is the launch mass that a kilogram adds, counting itself and the extra fuel and tanks.
 
 ## What's proved
-Whenever a launch mass is worked out:
+These hold for every design. They all start from each burn's mass ratio. Getting that ratio from the speed change and the Isp is only tested, and so is deciding that it's too large.
+
+**The launch mass,** whenever there is one:
 - A part, and a stage's tanks, count in every burn before their separation, and in none after it.
 - Each part's and each tank's growth allowance is applied exactly once.
-- Tanks and fuel agree to the gram. Working it out always ends, either so or with a flag and no launch mass.
+- Tanks and fuel agree to the gram, and no other tanks that agree would give a lighter launch.
 - The launch mass is the sum of the parts, the tanks and the fuel, and the margin is the capacity less that.
-- Each burn has just enough fuel for its mass ratio, to the gram, from a stage that's still aboard. Getting that ratio from the speed change and the Isp is only tested.
+- Each burn has just enough fuel for its mass ratio, to the gram, from a stage that's still aboard.
 
-The worksheet's figures are always those of its current design. Reordering or deleting a stage never puts a part or a step on another one.
+**The flags.** Working a design out always ends, with a launch mass or with a flag and none. It can't crash, unless memory or the stack runs out.
+- A sequence is called impossible just when a step needs a stage that has gone, or a burn is too large. The first such step is named, with its own fault.
+- The mass is only said to grow past a trillion kg if no tanks and fuel within that could agree.
+- Tanks and fuel are only said not to settle in 10,000 passes if each of those passes changed them.
+
+**The cost of a kilogram.**
+- If no stage's cost is too high, and the design still settles with a new part, the launch mass gains that part's mass with growth times the cost of its stage. That's give or take half a gram for each kilogram added, and the rounding of fuel and tanks. The rounding is at most 12 g for each stage and usually 3 g for each burn, at that stage's cost, which comes to 125 g in the example.
+- A cost is only "too high" if any load on that stage would take over a million times its mass to launch, or could never settle.
+- While one stage's cost is too high, the figures for the others are only tested.
+
+**Editing and saving.**
+- The worksheet's figures are always those of its current design.
+- When stages are reordered or one is deleted, each part and step stays on its own stage, even among stages that look alike, and keeps its other fields. Deleting one is refused just when it's in use or the only one.
+- Every change to the design, including undo and redo, asks for a save, and a save only counts once it has succeeded. That the save is then made, and what it writes, are only tested.
+- Only saving and exporting write files, and an export first checks that its file isn't the design's.
 
 ## What's only tested
-- That a design that can settle does, and the cost of a kilogram. Both are compared with a separate model, on generated designs.
-- The screen, the keys, undo, and the figures as they're written on the screen and in the statement.
-- Saving, with a full disk, a power cut after a save, and two runs on one file.
+- The mass ratio of generated burns, against a series for the exponential.
+- The launch mass and the costs, against a separate model, on generated designs and right up to their limits. That's also the only check that a design which isn't near its limit needs no more than 10,000 passes.
+- Every figure on the screen and in the statement, on generated designs. The screen is checked after generated keys, and at widths from 60 columns. The statement is also flown forward, from its text alone.
+- What each edit changes, and undo and redo, against a plain model. The keys, the dialogs and the wording of the flags are tested on examples.
+- Saving, with a full or failing disk, a signal or a power cut during a save, two runs on one file, and another program that changes it.
 - The built program with 50 stages, 5,000 parts and 550 steps. Its statement is flown forward to check it.
 
-Numbers are checked against their ranges as they're typed or read from a file.
+## What's checked as it runs
+Numbers are checked against their ranges as they're typed or read from a file, and so is the stage that a part or a step in a file names. Each save first checks that nothing else has changed the file.
