@@ -1,4 +1,6 @@
 // These tests run the real main on a simulated machine, with a terminal and a disk.
+import file_details
+import system { FakeDisk }
 import extra/tui
 import server/scenarios {
   HostProcess, becomes_true, read_file, run_command, start_command, write_file,
@@ -159,6 +161,37 @@ test "an export doesn't take the name of a design that hasn't been saved yet" wi
     program.type_text("aDish\rq")
     expect program.wait_for_exit(5s) == 0 and saved_parts("new.json") == ["Dish 0.000"]
   })
+}
+
+type Way = plain | roundabout | by_linked_folder | by_link
+
+// Returns a path to that file in the folder `work`.
+fn path_to(name: Str, way: Way) -> Path {
+  match way {
+    :plain => "work/{name}"
+    :roundabout => "work/../work/{name}"
+    :by_linked_folder => "shortcut/{name}"
+    :by_link => if name == "design" { "design link" } else { "statement link" }
+  }
+}
+
+test "however the two are named, an export is refused just when it would land on the design"
+    with Fs, Disk, FileInfo, FileControl = FakeDisk.new() {
+  io.make_folders("work")
+  file_details.make_symlink("work", "shortcut")
+  file_details.make_symlink("work/design", "design link")
+  file_details.make_symlink("work/statement", "statement link")
+  if each(false, true) { io.save("work/design", small_design) }
+
+  design_path = path_to("design", each(Way.all))
+  (_, design) = design_file.open(design_path)
+  var app = App.new(design)
+  target = each("design", "statement")
+  export(edit app, path_to(target, each(Way.all)), design_path)
+
+  expect design_file.open(design_path).1 == design
+  expect app.notice?.is_warning == (target == "design")
+  expect io.exists("work/statement") == (target == "statement")
 }
 
 test "work that couldn't be saved is printed, even after SIGTERM" with scenarios {
