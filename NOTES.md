@@ -34,6 +34,7 @@ SPEC.md is a short brief. These are the readings that were taken where it's sile
 - A cost is rounded to the nearest gram. It's "too high" only if it's over a million kilograms, or
   the stage couldn't settle with any load, however many passes it had.
 - A flagged design's statement has the reason and the parts. Any export replaces the last one.
+- An export is refused if it would land on the design's file, even one that hasn't been made yet.
 - A mass is 0 to 1,000,000,000 kg, a percentage 0 to 1,000, a speed change 0 to 1,000,000 m/s and an
   Isp 1 to 1,000,000 s. Commas may only separate thousands. Standard gravity is 9.80665 m/s².
 - A new stage has tanks of 10%. A new burn has the Isp of its stage's first burn, or else 320 s.

@@ -2,6 +2,7 @@
 //
 // A worksheet for a spacecraft's mass and burns.
 import cli
+import file_details
 import io
 import screen_io { ScreenIo }
 import terminal
@@ -52,10 +53,11 @@ fn State.save_if_due(edit self, path: Path) {
 
 fn export(edit app: App, target: Path, design_path: Path) {
   claim before io.save(written, _) { io.is_same_file(written, design_path) returned false }
+  claim before io.save(written, _) { is_same_place(written, design_path) returned false }
 
   app.is_export_due = false
   {
-    if io.is_same_file(target, design_path) {
+    if is_same_place(target, design_path) {
       return app.warn("Not exported: that's the design's own file.")
     }
 
@@ -65,6 +67,12 @@ fn export(edit app: App, target: Path, design_path: Path) {
   }
 
   app.notice = Notice { text: "Exported the mass statement to {target.display()}" }
+}
+
+// A new design has no file yet, so this also compares the names that a save would write to. Both
+// paths are the user's own, so their links are safe to follow.
+fn is_same_place(a: Path, b: Path) -> Bool {
+  io.is_same_file(a, b) or io.is_within(file_details.resolve_link(a), file_details.resolve_link(b))
 }
 
 // Takes over the terminal, runs the view until it ends, and then puts the terminal back.

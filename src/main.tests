@@ -163,35 +163,29 @@ test "an export doesn't take the name of a design that hasn't been saved yet" wi
   })
 }
 
-type Way = plain | roundabout | by_linked_folder | by_link
-
-// Returns a path to that file in the folder `work`.
-fn path_to(name: Str, way: Way) -> Path {
-  match way {
-    :plain => "work/{name}"
-    :roundabout => "work/../work/{name}"
-    :by_linked_folder => "shortcut/{name}"
-    :by_link => if name == "design" { "design link" } else { "statement link" }
-  }
-}
-
 test "however the two are named, an export is refused just when it would land on the design"
     with Fs, Disk, FileInfo, FileControl = FakeDisk.new() {
   io.make_folders("work")
   file_details.make_symlink("work", "shortcut")
-  file_details.make_symlink("work/design", "design link")
-  file_details.make_symlink("work/statement", "statement link")
+  file_details.make_symlink("work/design", "design.link")
+  file_details.make_symlink("work/statement", "statement.link")
   if each(false, true) { io.save("work/design", small_design) }
 
-  design_path = path_to("design", each(Way.all))
+  design_path: Path = each("work/design", "work/../work/design", "shortcut/design", "design.link")
   (_, design) = design_file.open(design_path)
   var app = App.new(design)
-  target = each("design", "statement")
-  export(edit app, path_to(target, each(Way.all)), design_path)
+  is_clash = each(true, false)
+  target: Path = if is_clash {
+    each("work/design", "work/../work/design", "shortcut/design", "design.link")
+  } else {
+    each("work/statement", "work/../work/statement", "shortcut/statement", "statement.link")
+  }
+
+  export(edit app, target, design_path)
 
   expect design_file.open(design_path).1 == design
-  expect app.notice?.is_warning == (target == "design")
-  expect io.exists("work/statement") == (target == "statement")
+  expect app.notice?.is_warning == is_clash
+  expect io.exists("work/statement") != is_clash
 }
 
 test "work that couldn't be saved is printed, even after SIGTERM" with scenarios {
