@@ -19,9 +19,10 @@ fn on_machine(scene: fn()) {
   scenarios.run(main, autostart: false, files: files.map(x => (x.0, x.1.bytes)), scene)
 }
 
+// Returns the last frame that was drawn, even if the program has left the full screen since.
 fn screen(program: HostProcess) -> Text {
   var pane = tui.Pane.new(80, 24, 0)
-  _ = pane.push(program.terminal_output().bytes)
+  _ = pane.push(program.terminal_output().cut_text("\x1b[?1049l").0.bytes)
   pane.frame(0).text()
 }
 
@@ -219,10 +220,20 @@ test "what another program writes between two edits is kept, and the later edit 
 
 test "whatever fails during a save, the file is a whole design, and no edit is lost silently"
     with scenarios {
+  edit_under_faults()
+}
+
+test "an edit that's drawn just as SIGTERM comes is the one that's printed" with scenarios {
+  edit_under_faults(
+    "error(Disk.stat_file, 1, failed(other)), sigterm(write, 2), error(Disk.close, 3, failed(other))"
+  )
+}
+
+fn edit_under_faults(replay: Str = "") {
   on_machine(() => {
     program = open("small.json")
     var shown = List<Int>(), was_warned = false
-    simulate(() => {
+    simulate(replay: replay, () => {
       // A panic undoes its key, so that edit is never shown and its dialog stays open. Ctrl-U and
       // Ctrl-C work there too.
       program.type_text("ll")
