@@ -201,6 +201,15 @@ test "work that couldn't be saved is printed, even after SIGTERM" with scenarios
   })
 }
 
+test "the last message says plainly which file couldn't be saved" with scenarios {
+  on_machine(() => {
+    program = open("missing/new.json")
+    program.type_text("a\rq")
+    expect program.wait_for_exit(5s) == 1
+    expect program.terminal_output().contains(`above: "missing/new.json": no such file or folder`)
+  })
+}
+
 test "what another program writes between two edits is kept, and the later edit is printed"
     with scenarios {
   on_machine(() => {
