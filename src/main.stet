@@ -5,6 +5,7 @@ import cli
 import file_details
 import io
 import screen_io { ScreenIo }
+import system
 import terminal
 import extra/term_ui as ui
 import ./app { App, Notice }
@@ -114,7 +115,10 @@ fn main() -> u8 {
   if state.app.saving != :saved { state.save(path) }
   if state.app.saving is :failed(reason) {
     Console.print(state.app.worksheet.design.to_json())
-    return io.report(1, "burns: can't save the design, so it's printed above: {reason}")
+    return io.report(
+      1,
+      "burns: can't save the design, so it's printed above: {system.unquoted_line(reason)}",
+    )
   }
 
   exit_code
