@@ -116,6 +116,20 @@ test "of two runs that edit one file at once, one saves and the other prints its
   })
 }
 
+test "an edit that was refused isn't mistaken for the other run's, when that one makes it too"
+    with scenarios {
+  on_machine(() => {
+    (mine, theirs) = (open("small.json"), open("small.json"))
+    press(theirs, "ll200\r", "Launch mass 260.000 kg")
+    press(mine, "ll300\ru", "NOT SAVED")
+    theirs.type_text("300\rq")
+    expect theirs.wait_for_exit(5s) == 0
+
+    scenarios.wait(11s)
+    expect saved_parts("small.json") == ["Camera 300.000"] and screen(mine).contains("NOT SAVED")
+  })
+}
+
 test "a save that fails is shown, and is tried again" with scenarios {
   on_machine(() => {
     program = open("small.json")
