@@ -30,12 +30,15 @@ pub fn DesignFile.save(edit self, path: Path, design: Design) {
   claim if succeeds { io.update returned _ }
 
   bytes = Frozen.of(design.to_json().into_bytes())
-  @expected.push_unique(bytes)
   io.update(path, wait: max_wait, found => {
-    if found is some(contents) and not @expected.any(known => known.value == contents) {
+    if found is some(contents)
+        and contents != bytes.value
+        and not @expected.any(known => known.value == contents) {
       fail ChangedElsewhere {}
     }
 
+    // This comes after the check, since bytes that were refused can only get there by another hand.
+    @expected.push_unique(bytes)
     bytes.value
   })
 
