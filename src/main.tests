@@ -241,6 +241,20 @@ test "what another program writes between two edits is kept, and the later edit 
   })
 }
 
+test "a panic during a save doesn't stop later edits from being saved" with scenarios {
+  on_machine(() => {
+    program = open("small.json")
+    press(program, "ll200", "Enter accept")
+    simulate(only: [:task_panic], () => {
+      program.type_text("\r")
+      scenarios.wait(1s)
+    })
+
+    press(program, "\x15300\r", "Launch mass 390.000 kg")
+    expect saved_parts("small.json") == ["Camera 300.000"]
+  })
+}
+
 test "whatever fails during a save, the file is a whole design, and no edit is lost silently"
     with scenarios {
   edit_under_faults()
