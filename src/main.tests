@@ -1,5 +1,6 @@
 // These tests run the real main on a simulated machine, with a terminal and a disk.
 import file_details
+import sim
 import system { FakeDisk }
 import extra/tui
 import server/scenarios {
@@ -260,17 +261,22 @@ test "whatever fails during a save, the file is a whole design, and no edit is l
   edit_under_faults()
 }
 
+// The test above only tries a sample of its faults.
+test "wherever a save panics, the file ends up with the design on the screen" with scenarios {
+  edit_under_faults(only: [:task_panic])
+}
+
 test "an edit that's drawn just as SIGTERM comes is the one that's printed" with scenarios {
   edit_under_faults(
     "error(Disk.stat_file, 1, failed(other)), sigterm(write, 2), error(Disk.close, 3, failed(other))"
   )
 }
 
-fn edit_under_faults(replay: Str = "") {
+fn edit_under_faults(replay: Str = "", only: [sim.FaultKind] = sim.FaultKind.all) {
   on_machine(() => {
     program = open("small.json")
     var shown = List<Int>(), was_warned = false
-    simulate(replay: replay, () => {
+    simulate(only: only, replay: replay, () => {
       // A panic undoes its key, so that edit is never shown and its dialog stays open. Ctrl-U and
       // Ctrl-C work there too.
       program.type_text("ll")
@@ -296,14 +302,14 @@ fn edit_under_faults(replay: Str = "") {
     latest = shown.last() else 100
     is_printed = output.contains("\"basic_kg\": {latest}.000")
     match code {
-      130 => expect kept >= latest
+      130 => expect kept == latest
       1 => expect is_printed
-      143 => expect kept >= latest or is_printed  // SIGTERM
+      143 => expect kept == latest or is_printed  // SIGTERM
       137 => expect kept >= latest or was_warned  // SIGKILL
       else => panic("it exited with {code}")
     }
 
     // A save of its own that half failed isn't taken for somebody else's.
-    if shown.size == 2 { expect not output.contains("something") }
+    expect not output.contains("something")
   })
 }
