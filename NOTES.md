@@ -43,6 +43,7 @@ SPEC.md is a short brief. These are the readings that were taken where it's sile
 - A file that isn't a valid design is refused and left alone, and so is one with unknown fields.
 - If a save fails, or something else has changed the file, the screen says NOT SAVED, and it's tried
   again every 5 s. If it still fails at the end, the design is printed and the exit code is 1.
+- If the file has been moved or deleted, the next save makes it again.
 - Undo goes back to the start of this run. Ctrl-C quits with exit code 130.
 - Under 34 rows, the parts and the sequence take turns on the screen. A narrow screen leaves out some
   worked-out columns, but not the cost. Under 60 columns, a figure may be cut short with an ellipsis.

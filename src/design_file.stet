@@ -2,9 +2,19 @@
 import io
 import ./design { Design }
 
-// What this run has read from the file or written to it. A save that fails may still have gone
-// through, so there can be several candidates.
-pub type DesignFile { expected: List<Frozen<List<u8>>> }
+pub type Expected {
+  // The design that this run last read or set out to write.
+  pub readonly design: Frozen<Design>,
+  // What this run has read from the file or written to it. A save that fails may still have gone
+  // through, so there can be several.
+  candidates: List<Frozen<List<u8>>>,
+}
+
+fn Expected.expected(self) -> Expected { self }
+fn Expected.set_expected(edit self, take next: Expected) { self = next }
+
+// A panic rolls back the screen's state, but not the file. So this is kept apart from that state.
+pub shared port DesignFile = Expected { expected, set_expected }
 
 pub data ChangedElsewhere {}
 
@@ -16,31 +26,37 @@ ChangedElsewhere is Shown {
 const max_wait = 2s
 
 // A file that isn't there yet starts a new design, and isn't made until the first save.
-pub fn open(path: Path) -> (DesignFile, Design) {
+pub fn open(path: Path) -> Expected {
   bytes = io.read(path) catch io.Error { reason: :missing, .. } {
-    return (DesignFile { expected: [] }, Design.new())
+    return Expected { design: Frozen.of(Design.new()), candidates: [] }
   }
 
-  design = Design.from_json(bytes)
-  (DesignFile { expected: [Frozen.of(bytes)] }, design)
+  Expected { design: Frozen.of(Design.from_json(bytes)), candidates: [Frozen.of(bytes)] }
 }
 
 // Fails, and leaves the file alone, if it holds something that this run hasn't seen.
-pub fn DesignFile.save(edit self, path: Path, design: Design) {
+pub fn save(path: Path, design: Design) {
   claim if succeeds { io.update returned _ }
 
   bytes = Frozen.of(design.to_json().into_bytes())
+  before = DesignFile.expected()
+  var during = Expected { ..before, design: Frozen.of(design) }
+  during.candidates.push_unique(bytes)
+  DesignFile.set_expected(during)
+
+  var was_allowed = false
   io.update(path, wait: max_wait, found => {
-    if found is some(contents)
-        and contents != bytes.value
-        and not @expected.any(known => known.value == contents) {
+    if found is some(contents) and not during.candidates.any(known => known.value == contents) {
       fail ChangedElsewhere {}
     }
 
-    // This comes after the check, since bytes that were refused can only get there by another hand.
-    @expected.push_unique(bytes)
+    was_allowed = true
     bytes.value
-  })
+  }) catch e {
+    // Only somebody else could write what was refused.
+    if not was_allowed { DesignFile.set_expected(before) }
+    fail e
+  }
 
-  @expected = [bytes]
+  DesignFile.set_expected(Expected { ..during, candidates: [bytes] })
 }

@@ -8,16 +8,20 @@ fn version(number: Position) -> Design { design_of([stage()], [part(0, Kilograms
 test "a run only replaces the design that it last read or saved" (saves: List<(Position, Position)>)
     with Fs, Disk, FileInfo, FileControl = FakeDisk.new() {
   io.save("design.json", version(0).to_json())
-  var runs = List.filled_by(3, _ => open("design.json").0)
+  var runs = List.filled_by(3, _ => open("design.json"))
   var on_disk: Position = 0, last_seen = List<Position>.filled(3, 0)
   for (run, wanted) in saves.first_items(20) {
-    if on_disk == last_seen[run] or on_disk == wanted {
-      runs[run].save("design.json", version(wanted))
-      (on_disk, last_seen[run]) = (wanted, wanted)
-    } else {
-      expect runs[run].save("design.json", version(wanted)) fails ChangedElsewhere {}
+    with DesignFile = copy runs[run] {
+      if on_disk == last_seen[run] or on_disk == wanted {
+        save("design.json", version(wanted))
+        (on_disk, last_seen[run]) = (wanted, wanted)
+      } else {
+        expect save("design.json", version(wanted)) fails ChangedElsewhere {}
+      }
+
+      runs[run] = DesignFile.expected()
     }
 
-    expect open("design.json").1 == version(on_disk)
+    expect open("design.json").design.value == version(on_disk)
   }
 }

@@ -29,27 +29,33 @@ const time_between_tries = 5s
 const screen_options = ui.Options { theme: view.theme, uses_mouse: false }
 
 // Nothing else writes a file, so nothing can go around the checks in these two.
-claim never uses files except [files.read, DesignFile.save, export]
+claim never uses files except [files.read, design_file.save, export]
 
-type State { app: App, file: DesignFile }
-
-fn State.save(edit self, path: Path) {
+fn save(edit app: App, path: Path) {
   // The design only counts as saved once the save of that very design has succeeded.
-  claim if @app.saving == :saved { DesignFile.save(design: @app.worksheet.design) returned _ }
+  claim if app.saving == :saved { design_file.save(design: app.worksheet.design) returned _ }
 
-  @file.save(path, @app.worksheet.design) catch e { return @app.record_save("{e}") }
+  design_file.save(path, app.worksheet.design) catch e { return app.record_save("{e}") }
 
-  @app.record_save(none)
+  app.record_save(none)
 }
 
-fn State.save_if_due(edit self, path: Path) {
-  is_due = match @app.saving {
+// A panic takes back its key's edit, which may be in the file by then.
+fn check_last_save(edit app: App) {
+  if app.saving == :saved and DesignFile.expected().design.value != app.worksheet.design {
+    app.record_save("the last save was cut short")
+  }
+}
+
+fn save_if_due(edit app: App, path: Path) {
+  check_last_save(edit app)
+  is_due = match app.saving {
     :saved => false
     :due => true
     :failed(_) => ui.every("save again", time_between_tries)
   }
 
-  if is_due { @save(path) }
+  if is_due { save(edit app, path) }
 }
 
 fn export(edit app: App, target: Path, design_path: Path) {
@@ -77,18 +83,41 @@ fn is_same_place(a: Path, b: Path) -> Bool {
 }
 
 // Takes over the terminal, runs the view until it ends, and then puts the terminal back.
-fn run_on_screen(edit state: State, path: Path, statement_path: Path) -> ui.Ending {
+fn run_on_screen(edit app: App, path: Path, statement_path: Path) -> ui.Ending {
   (ending, received) = terminal.full_screen(time_to_stop, screen => with ScreenIo = screen.io() {
-    ui.run(edit state, screen_options, (edit draft, edit provider) => with ui.View = edit provider {
-      view.show(edit draft.app)
-      draft.save_if_due(path)
-      if draft.app.is_export_due { export(edit draft.app, statement_path, path) }
+    ui.run(edit app, screen_options, (edit draft, edit provider) => with ui.View = edit provider {
+      view.show(edit draft)
+      save_if_due(edit draft, path)
+      if draft.is_export_due { export(edit draft, statement_path, path) }
     })
   })
 
   // If a signal stopped the program, it exits by that signal once main has returned.
   if received is some(signal) { Signals.exit_with_signal(signal) }
   ending
+}
+
+// Returns the exit code.
+fn work_on(path: Path, statement_path: Path) -> u8 {
+  var app = App.new(DesignFile.expected().design.value)
+  exit_code: u8 = match run_on_screen(edit app, path, statement_path) {
+    :quit => 0
+    :interrupted => 130  // as a shell reports Ctrl-C
+  } catch e {
+    io.report(1, "burns: can't use the terminal: {e}")
+  }
+
+  check_last_save(edit app)
+  if app.saving != :saved { save(edit app, path) }
+  if app.saving is :failed(reason) {
+    Console.print(app.worksheet.design.to_json())
+    return io.report(
+      1,
+      "burns: can't save the design, so it's printed above: {system.unquoted_line(reason)}",
+    )
+  }
+
+  exit_code
 }
 
 fn main() -> u8 {
@@ -100,26 +129,9 @@ fn main() -> u8 {
     "mass-statement.csv"
   }
 
-  (file, design) = design_file.open(path) catch e {
+  expected = design_file.open(path) catch e {
     return io.report(1, "burns: can't open the design: {e}")
   }
 
-  var state = State { app: App.new(design), file }
-  exit_code: u8 = match run_on_screen(edit state, path, statement_path) {
-    :quit => 0
-    :interrupted => 130  // as a shell reports Ctrl-C
-  } catch e {
-    io.report(1, "burns: can't use the terminal: {e}")
-  }
-
-  if state.app.saving != :saved { state.save(path) }
-  if state.app.saving is :failed(reason) {
-    Console.print(state.app.worksheet.design.to_json())
-    return io.report(
-      1,
-      "burns: can't save the design, so it's printed above: {system.unquoted_line(reason)}",
-    )
-  }
-
-  exit_code
+  with DesignFile = expected { work_on(path, statement_path) }
 }

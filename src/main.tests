@@ -188,7 +188,7 @@ test "however the two are named, an export is refused just when it would land on
   if each(false, true) { io.save("work/design", small_design) }
 
   design_path: Path = each("work/design", "work/../work/design", "shortcut/design", "design.link")
-  (_, design) = design_file.open(design_path)
+  design = design_file.open(design_path).design.value
   var app = App.new(design)
   is_clash = each(true, false)
   target: Path = if is_clash {
@@ -199,7 +199,7 @@ test "however the two are named, an export is refused just when it would land on
 
   export(edit app, target, design_path)
 
-  expect design_file.open(design_path).1 == design
+  expect design_file.open(design_path).design.value == design
   expect app.notice?.is_warning == is_clash
   expect io.exists("work/statement") != is_clash
 }
