@@ -21,6 +21,7 @@ test "what doesn't fit a cell is refused" {
   expect shown_after(field, typed) fails Refusal { .. }
 }
 
+expect shown_after(:basic_mass, "+0,500") fails Refusal { .. }
 expect shown_after(:isp, "0") fails Refusal { .. }
 expect shown_after(:part_name, "  ") fails Refusal { .. }
 

@@ -110,6 +110,12 @@ test "a number that's refused can be mended" {
   expect screen.cursor_after("\x7f\r") == "200"
 }
 
+test "a sign or a comma that starts a number isn't dropped" {
+  var screen = Screen.new(uranus())
+  text = screen.press("ll{each("-5", ",5")}\r")
+  expect screen.app.worksheet.design == uranus() and text.contains("Enter 0 to 1,000,000,000 kg")
+}
+
 test "a part is moved to a stage that's chosen from a list" {
   text = screen_of(uranus(), each("l\rj\r", "l\r\x1b[B\r", "l\rjjjk\r"))
   expect row_of(text, "Structure").starts_with("Structure Probe") and text.contains("That took")
