@@ -25,6 +25,17 @@ expect shown_after(:basic_mass, "+0,500") fails Refusal { .. }
 expect shown_after(:isp, "0") fails Refusal { .. }
 expect shown_after(:part_name, "  ") fails Refusal { .. }
 
+test "a number with a comma is accepted just when the comma separates thousands" {
+  (sign, fraction) = (each("", "+", "-"), each("", ".", ".5"))
+  (high, low) = (each("", "0", "00", "01", "1", "120", "1200"), each("", "5", "50", "500", "5000"))
+  taken = number<Kilograms>("{sign}{high},{low}{fraction}")
+  if high is "1" | "120" and low == "500" {
+    expect taken.map(value => F64(value)) == "{sign}{high}{low}{fraction}".to_float()
+  } else {
+    expect taken is none
+  }
+}
+
 test "a separation takes no speed change" {
   var design = uranus()
   expect enter(edit design, :delta_v, 1, "5") fails Refusal { .. }

@@ -116,6 +116,11 @@ test "a sign or a comma that starts a number isn't dropped" {
   expect screen.app.worksheet.design == uranus() and text.contains("Enter 0 to 1,000,000,000 kg")
 }
 
+test "typing a number straight into a cell is the same as opening the cell first" {
+  typed = each("", "+", "-", ",", ".", "0", "7") + each("", ",", ".", "0") + "500\r"
+  expect screen_of(uranus(), "ll{typed}") == screen_of(uranus(), "ll\r\x15{typed}")
+}
+
 test "a part is moved to a stage that's chosen from a list" {
   text = screen_of(uranus(), each("l\rj\r", "l\r\x1b[B\r", "l\rjjjk\r"))
   expect row_of(text, "Structure").starts_with("Structure Probe") and text.contains("That took")
