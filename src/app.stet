@@ -62,11 +62,11 @@ pub fn App.move_cursor(edit self, down: Int, right: Int) {
   @cursors[Int(@sheet)] = Cursor { row, column }
 }
 
-// Starts to edit the cell at the cursor. As in a spreadsheet, `digit` replaces a number.
-pub fn App.open_cell(edit self, digit: Char? = none) {
+// Starts to edit the cell at the cursor. As in a spreadsheet, `key` replaces a number.
+pub fn App.open_cell(edit self, key: Char? = none) {
   field = @field()
   row = @cursor().row
-  if @row_count() == 0 or (digit is not none and not field.is_number) { return }
+  if @row_count() == 0 or (key is not none and not field.is_number) { return }
 
   match field {
     :part_stage => @mode = :stage_list(@worksheet.design.parts[row].stage)
@@ -75,7 +75,7 @@ pub fn App.open_cell(edit self, digit: Char? = none) {
     else => {
       @mode = :cell
       shown = field.shown(@worksheet.design, row)
-      @typed = if digit is some(first) {
+      @typed = if key is some(first) {
         "{first}"
       } else if field.is_number {
         editable(shown)

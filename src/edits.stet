@@ -142,6 +142,7 @@ fn impulse(typed: Str) -> Impulse {
 fn number<D: Decimal>(typed: Str) -> D? {
   text = typed.trim()
   digits = text.replace(",", "")
-  if text != digits and (text != digits.with_commas() or text.starts_with("0")) { return none }
+  starts_with_zero = text.trim_prefix("+").trim_prefix("-").starts_with("0")
+  if text != digits and (text != digits.with_commas() or starts_with_zero) { return none }
   D.read(digits)
 }

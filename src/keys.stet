@@ -26,7 +26,8 @@ fn press(edit app: App, key: Key) -> Bool {
     :left | :char('h') => app.move_cursor(0, -1)
     :right | :char('l') => app.move_cursor(0, 1)
     :enter => app.open_cell()
-    :char(digit) if digit is '0'..='9' | '.' => app.open_cell(digit)
+    // If a minus or a comma were ignored, the digits after it would be taken for the number.
+    :char(first) if first is '0'..='9' | '.' | ',' | '-' | '+' => app.open_cell(first)
     :char('a') => app.add_row(match app.sheet {
       :stages => :stage
       :parts => :part
