@@ -368,3 +368,12 @@ test "a dialog opens on the value that's there, so Enter or Esc changes nothing"
   _ = screen.press(each("c\r", "\tl\r\r", "l\rj\x1b"))
   expect screen.app.mode == :browsing and screen.app.worksheet.design == uranus()
 }
+
+test "at 40 columns the launch mass is whole, and at 60 so is a large capacity" {
+  var narrow = Screen.new(uranus(), (40, 24))
+  expect narrow.press("").contains("Launch mass 3,881.360 kg")
+
+  heavy = design_of([stage()], [part(0, 1_000_000_000, 1000)], [], 1_000_000_000)
+  var wider = Screen.new(heavy, (60, 24))
+  expect wider.press("").cut_text("╭").0.contains("1,000,000,000.000")
+}
