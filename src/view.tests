@@ -377,3 +377,20 @@ test "at 40 columns the launch mass is whole, and at 60 so is a large capacity" 
   var wider = Screen.new(heavy, (60, 24))
   expect wider.press("").cut_text("╭").0.contains("1,000,000,000.000")
 }
+
+// Returns the words above the tables, without the margin's bar or the count of passes.
+fn headline(design: Design, width: Int) -> Text {
+  var screen = Screen.new(design, (width, 40))
+  text = screen.press("")
+  lines = text.cut_text("╭").0.lines().map(line => copy line.cut_text("settled in").0)
+  lines.join(" ").words().filter(word => word.is_ascii()).join(" ")
+}
+
+// The longest figure, a trillion kg, takes 23 columns with the padding.
+test "the summary says the same on any screen that's as wide as one figure" (
+  sketch: Sketch,
+  extra_width: u8,
+) {
+  design = sketch.design()
+  expect headline(design, 23 + Int(extra_width) % 80) == headline(design, 200)
+}
