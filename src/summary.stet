@@ -7,39 +7,44 @@ import ./worksheet { Worksheet }
 
 pub const alarm = Style { color: :red, bold: true }
 const strong = Style { bold: true }
+const gap = 2
 
-pub fn show(worksheet: Worksheet) {
+pub fn show(worksheet: Worksheet, screen_width: Size) {
   ui.column(padding: (1, 0), () => match worksheet.outcome {
-    :settled(budget) => show_budget(budget)
+    :settled(budget) => show_budget(budget, screen_width - 2)
     :flagged(flag) => {
-      ui.label("FLAGGED: no launch mass is claimed", style: alarm)
+      ui.text("FLAGGED: no launch mass is claimed", style: alarm)
       ui.text(flag.explain(worksheet.design))
     }
   })
 }
 
-fn show_budget(budget: Budget) {
+// If a line is wider than `width`, its figures wrap, and the passes or the bar are left out.
+fn show_budget(budget: Budget, width: Int) {
   launch = budget.sizing.flight.launch
-  ui.row(gap: 2, () => {
-    ui.label("Launch mass {kilograms(launch)} kg", style: strong)
-    ui.spacer()
-    ui.label(
-      "settled in {budget.sizing.passes.with_noun("pass", "passes")}",
-      style: ui.theme().muted,
-    )
-  })
+  mass = "Launch mass {kilograms(launch)} kg"
+  passes = "settled in {budget.sizing.passes.with_noun("pass", "passes")}"
+  if mass.size + gap + passes.size <= width {
+    ui.row(() => {
+      ui.label(mass, style: strong)
+      ui.spacer()
+      ui.label(passes, style: ui.theme().muted)
+    })
+  } else {
+    ui.text(mass, style: strong)
+  }
 
-  margin = budget.margin else return ui.label("No margin yet: press c for the launcher's capacity")
+  margin = budget.margin else return ui.text("No margin yet: press c for the launcher's capacity")
   capacity = launch + margin
   style = if margin < 0 { alarm } else { Style { color: :green, bold: true } }
-  ui.row(gap: 2, () => {
-    ui.styled_text(
-      [
-        Run { text: margin_text(margin, capacity), style },
-        Run { text: " of {kilograms(capacity)} kg" },
-      ],
-      wraps: false,
-    )
+  runs: List<Run> = [
+    Run { text: margin_text(margin, capacity), style },
+    Run { text: " of {kilograms(capacity)} kg" },
+  ]
+
+  if tui.row_width(runs) + gap >= width { return ui.styled_text(runs) }
+  ui.row(gap: gap, () => {
+    ui.styled_text(runs, wraps: false)
     ui.progress_bar(launch, max(launch, capacity), style: style)
   })
 }

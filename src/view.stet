@@ -20,7 +20,7 @@ const sheet_trim = 3
 pub fn show(edit app: App) {
   keys.listen(edit app)
   ui.with_size((width, rows) => {
-    summary.show(app.worksheet.value)
+    summary.show(app.worksheet.value, width)
 
     stage_rows = min(app.worksheet.design.stages.size, max(rows / 4, 1))
     show_sheet(edit app, :stages, width, :fixed(stage_rows + sheet_trim))
