@@ -394,3 +394,10 @@ test "the summary says the same on any screen that's as wide as one figure" (
   design = sketch.design()
   expect headline(design, 23 + Int(extra_width) % 80) == headline(design, 200)
 }
+
+test "on a short screen, the row that x would delete and NOT SAVED are in sight" {
+  var screen = Screen.new(uranus(), (80, each(12, 9)))
+  screen.app.record_save("the disk is full")
+  expect screen.cursor_after("j") == "Power"
+  expect screen.press("").contains("NOT SAVED")
+}
