@@ -401,3 +401,18 @@ test "on a short screen, the row that x would delete and NOT SAVED are in sight"
   expect screen.cursor_after("j") == "Power"
   expect screen.press("").contains("NOT SAVED")
 }
+
+test "from 10 rows up, whatever is typed, the cursor's cell and NOT SAVED are in sight" (
+  sketch: Sketch,
+  strokes: List<Stroke>,
+  extra_rows: u8,
+) {
+  var screen = Screen.new(sketch.design(), (80, 10 + Int(extra_rows) % 30))
+  var tall = Screen.new(sketch.design(), (80, 70))
+  typed = strokes.first_items(10).map(stroke => stroke.typed).join("")
+  _ = (screen.press(typed), tall.press(typed))
+
+  screen.app.record_save("the disk is full")
+  expect screen.cursor_after("\x1b") == tall.cursor_after("\x1b")
+  expect screen.press("").contains("NOT SAVED")
+}
