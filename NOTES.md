@@ -45,6 +45,7 @@ SPEC.md is a short brief. These are the readings that were taken where it's sile
   again every 5 s. If it still fails at the end, the design is printed and the exit code is 1.
 - If the file has been moved or deleted, the next save makes it again.
 - Undo goes back to the start of this run. Ctrl-C quits with exit code 130.
-- Under 34 rows, the parts and the sequence take turns on the screen. A narrow screen leaves out some
-  worked-out columns, but not the cost. Under 60 columns, a figure in a table may be cut short with an
-  ellipsis. The launch mass and the margin wrap instead.
+- Under 34 rows, the parts and the sequence take turns on the screen. With no room for two tables,
+  only the one with the cursor is shown.
+- A narrow screen leaves out some worked-out columns, but not the cost. Under 60 columns, a figure in
+  a table may be cut short with an ellipsis. The launch mass and the margin wrap instead.

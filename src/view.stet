@@ -21,20 +21,25 @@ pub fn show(edit app: App) {
   keys.listen(edit app)
   ui.with_size((width, rows) => {
     summary.show(app.worksheet.value, width)
-
-    stage_rows = min(app.worksheet.design.stages.size, max(rows / 4, 1))
-    show_sheet(edit app, :stages, width, :fixed(stage_rows + sheet_trim))
-    for sheet in [Sheet.parts, Sheet.events] {
-      if rows >= tall_screen or sheet == app.lower_sheet {
-        show_sheet(edit app, sheet, width, :fill)
-      }
-    }
-
+    ui.with_size((_, room) => show_sheets(edit app, width, rows, room))
     ui.column(padding: (1, 0), () => show_footer(app))
   })
 
   if app.mode == :browsing and not ui.has_focus(app.sheet.name) { ui.focus(app.sheet.name) }
   dialogs.show(edit app)
+}
+
+// `room` is how many of the screen's rows the summary and the footer have left.
+fn show_sheets(edit app: App, width: Size, rows: Size, room: Size) {
+  // The stages have to leave a row for the sheet below them.
+  most_stage_rows = min(rows / 4, room - 2 * sheet_trim - 1)
+  if most_stage_rows < 1 { return show_sheet(edit app, app.sheet, width, :fill) }
+
+  stage_rows = min(app.worksheet.design.stages.size, most_stage_rows)
+  show_sheet(edit app, :stages, width, :fixed(stage_rows + sheet_trim))
+  for sheet in [Sheet.parts, Sheet.events] {
+    if rows >= tall_screen or sheet == app.lower_sheet { show_sheet(edit app, sheet, width, :fill) }
+  }
 }
 
 table sheet_keys(sheet: Sheet) -> Str {
