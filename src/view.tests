@@ -103,6 +103,20 @@ test "letters that are typed in a dialog aren't commands" {
   expect not screen.session.has_quit()
 }
 
+test "however long a name is, each of its dialogs says what to enter, and in what unit" {
+  (to_row, to_cell, question) = each(
+    ("", "ll", "before growth in kg"),
+    ("", "lll", "allowance in %"),
+    ("\t", "ll", "change in m/s"),
+    ("\t", "lll", "impulse in s"),
+    ("\t\t", "l", "as % of its fuel"),
+    ("\t\t", "ll", "allowance in %"),
+  )
+
+  longer = " and its bracket".repeat(each(0..5))
+  expect screen_of(uranus(), "{to_row}\r{longer}\r{to_cell}\r").contains(question)
+}
+
 test "a number that's refused can be mended" {
   var screen = Screen.new(uranus())
   expect screen.press("lll2000\r").contains("Enter 0 to 1,000 percent")
