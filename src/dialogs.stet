@@ -12,7 +12,9 @@ pub fn show(edit app: App) {
     :cell => {
       (field, row) = (app.field(), app.cursor().row)
       name = app.sheet.fields()[0].shown(app.worksheet.design, row)
-      ask(edit app, "{name}: {field.question}", field.shown(app.worksheet.design, row))
+
+      // The name comes last, since a long title is cut short.
+      ask(edit app, "{field.question}: {name}", field.shown(app.worksheet.design, row))
     }
     :capacity => ask(edit app, "Launcher's capacity in kg", "not set")
     :stage_list(selected) => choose_stage(edit app, selected)

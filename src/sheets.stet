@@ -11,17 +11,17 @@ pub table Sheet | title: Str {
 
 // A column that the designer fills in.
 pub table Field | title: Str | is_number: Bool | question: Str {
-  stage_name    | "Stage"    | false           | "name"
-  tank          | "Tank %"   | true            | "tank mass as % of its fuel"
-  tank_growth   | "Growth %" | true            | "tanks' growth allowance in %"
-  part_name     | "Part"     | false           | "name"
-  part_stage    | "Stage"    | false           | "stage"
-  basic_mass    | "Basic kg" | true            | "mass before growth in kg"
-  growth        | "Growth %" | true            | "growth allowance in %"
-  event_name    | "Step"     | false           | "name"
-  event_stage   | "Stage"    | false           | "stage"
-  delta_v       | "Δv m/s"   | true            | "speed change in m/s"
-  isp           | "Isp s"    | true            | "specific impulse in s"
+  stage_name    | "Stage"    | false           | "Name"
+  tank          | "Tank %"   | true            | "Tank mass as % of its fuel"
+  tank_growth   | "Growth %" | true            | "Tanks' growth allowance in %"
+  part_name     | "Part"     | false           | "Name"
+  part_stage    | "Stage"    | false           | "Stage"
+  basic_mass    | "Basic kg" | true            | "Mass before growth in kg"
+  growth        | "Growth %" | true            | "Growth allowance in %"
+  event_name    | "Step"     | false           | "Name"
+  event_stage   | "Stage"    | false           | "Stage"
+  delta_v       | "Δv m/s"   | true            | "Speed change in m/s"
+  isp           | "Isp s"    | true            | "Specific impulse in s"
 }
 
 // A column that's worked out.
