@@ -145,6 +145,11 @@ test "keeping the probe through a burn costs fuel" {
   expect row_of(text, "5.").starts_with("5. Release probe") and text.contains("That added")
 }
 
+test "a new separation says what it took off the launch mass" {
+  design = design_of([stage(), stage()], [part(1, 100)], [burn(1, 0), burn(0, 1000)])
+  expect screen_of(design, "s").contains("That took 40.482 kg off the launch mass.")
+}
+
 test "dropping a stage before its burn is flagged, until that's put right" {
   expect screen_of(uranus(), "\tJ").contains("Step 2, Earth departure, needs Kick stage")
   expect screen_of(uranus(), "\tJK").contains("Launch mass 3,881.360 kg")
