@@ -213,6 +213,19 @@ test "whatever is typed, on a screen of any size, it can all be undone" (
   expect screen.app.worksheet.design == start
 }
 
+test "whichever key moves the launch mass, the screen says by how much" (strokes: List<Stroke>) {
+  events = [burn(1, 500), burn(0, 1000)]
+  var screen = Screen.new(design_of([stage(10), stage(10)], [part(0, 50), part(1, 100)], events))
+  for stroke in strokes.first_items(20) {
+    before = screen.app.worksheet.outcome.launch()
+    text = screen.press(stroke.typed)
+    if before is some(was) and screen.app.worksheet.outcome.launch() is some(now) and now != was {
+      verb = if now > was { "added" } else { "took" }
+      expect text.contains("That {verb} {kg((now - was).abs())} kg")
+    }
+  }
+}
+
 test "a narrow screen keeps each stage's name and cost" {
   var screen = Screen.new(uranus(), (60, 18))
   expect row_of(screen.press(""), "Orbiter") == "Orbiter 8 15 797.849 3.465 kg"
