@@ -109,7 +109,11 @@ pub fn App.accept(edit self) {
   if is_applied { @mode = :browsing }
 }
 
-pub fn App.cancel(edit self) { (@mode, @notice) = (:browsing, none) }
+// A dialog's warning closes with it.
+pub fn App.cancel(edit self) {
+  @mode = :browsing
+  if @notice?.is_warning == true { @notice = none }
+}
 
 // Adds a row, and asks for a name to replace its stock one.
 pub fn App.add_row(edit self, kind: NewRow) {

@@ -51,7 +51,8 @@ table sheet_keys(sheet: Sheet) -> Str {
 fn show_footer(app: App) {
   if app.saving is :failed(reason) { ui.text("NOT SAVED: {reason}", style: summary.alarm) }
 
-  if app.mode == :browsing and app.notice is some(notice) {
+  // A dialog shows its own warnings.
+  if app.notice is some(notice) and (app.mode == :browsing or not notice.is_warning) {
     ui.label(
       notice.text,
       style: if notice.is_warning { summary.alarm } else { Style { color: :yellow } },
