@@ -31,6 +31,9 @@ const screen_options = ui.Options { theme: view.theme, uses_mouse: false }
 // Nothing else writes a file, so nothing can go around the checks in these two.
 claim never uses files except [files.read, design_file.save, export]
 
+// Nothing else can say that the design has been saved.
+claim never uses App.record_save except [save, check_last_save]
+
 fn save(edit app: App, path: Path) {
   // The design only counts as saved once the save of that very design has succeeded.
   claim if app.saving == :saved { design_file.save(design: app.worksheet.design) returned _ }
@@ -42,6 +45,8 @@ fn save(edit app: App, path: Path) {
 
 // A panic takes back its key's edit, which may be in the file by then.
 fn check_last_save(edit app: App) {
+  claim if app.saving == :saved { old app.saving == :saved }
+
   if app.saving == :saved and DesignFile.expected().design.value != app.worksheet.design {
     app.record_save("the last save was cut short")
   }
