@@ -75,6 +75,13 @@ test "parts that add up to too much are flagged" {
   expect work_out(design_of([stage()], parts, [])) == :flagged(:unsettled(:runs_away))
 }
 
+// The claims take this limit from the code.
+test "a trillion kilograms settle, and a gram more is flagged" {
+  parts = List.filled(100, part(0, 1_000_000_000, 900))
+  expect work_out(design_of([stage()], parts, [])).launch() == 1_000_000_000_000_000
+  expect explanation(design_of([stage()], parts + [part(0, 0.001)], [])).contains("past a trillion")
+}
+
 // A model, from the spec's words. It has no backward pass and no repeating: each burn gives a
 // linear equation in all the burns' fuel, and those are solved together, in floats.
 
