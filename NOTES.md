@@ -12,6 +12,12 @@ SPEC.md is a short brief. These are the readings that were taken where it's sile
   the mass passes a trillion kilograms. A design that would settle only later is flagged too.
 - **Does the limit on passes apply to a cost?** No. Very near its limit, a stage shows its true cost,
   even if adding the kilogram would take too many passes and get the design flagged.
+- **Should Esc take back a new row?** It only cancels the naming, and `u` removes the row. So `s` and
+  Esc leave a separation in the design. The alternative is to add nothing until it's named.
+- **Where should work go if it can't be saved?** It's printed at the end, so it's lost if the terminal
+  is closed while the screen says NOT SAVED. The alternative is a rescue file.
+- **Is Esc with another key within 50 ms one key or two?** One, Alt and that key, so a slow link can
+  leave a dialog open. As two, Alt-B in a dialog would close it and add a burn.
 
 ## Rules that must always hold
 1. A dropped part counts in every burn before its separation, and in none after it.

@@ -46,7 +46,7 @@ These hold for every design. They all start from each burn's mass ratio. Getting
 
 **The flags.** Working a design out always ends, with a launch mass or with a flag and none. It can't crash, unless memory or the stack runs out.
 - A sequence is called impossible just when a step needs a stage that has gone, or a burn is too large. The first such step is named, with its own fault.
-- The mass is only said to grow past a trillion kg if no tanks and fuel within that could agree.
+- The mass is only said to grow past a trillion kg if no tanks and fuel within that could agree. That the limit is a trillion is only tested.
 - Tanks and fuel are only said not to settle in 10,000 passes if each of those passes changed them.
 
 **The cost of a kilogram.**
@@ -58,14 +58,14 @@ These hold for every design. They all start from each burn's mass ratio. Getting
 - The worksheet's figures are always those of its current design.
 - When stages are reordered or one is deleted, each part and step stays on its own stage, even among stages that look alike, and keeps its other fields. Deleting one is refused just when it's in use or the only one.
 - Every change to the design, including undo and redo, asks for a save, and a save only counts once it has succeeded. That the save is then made, and what it writes, are only tested.
-- Only saving and exporting write files, and an export first checks that its file isn't the design's.
+- Only saving and exporting write files, and an export first checks that its file isn't the design's. That the check knows every name for that file is only tested.
 
 ## What's only tested
 - The mass ratio of generated burns, against a series for the exponential.
 - The launch mass and the costs, against a separate model, on generated designs and right up to their limits. That's also the only check that a design which isn't near its limit needs no more than 10,000 passes.
-- Every figure on the screen and in the statement, on generated designs. The screen is checked after generated keys, and at widths from 60 columns. The statement is also flown forward, from its text alone.
+- Every figure on the screen and in the statement, on generated designs. The screen is checked after generated keys, the tables from 60 columns, the summary from 23, and the cursor and NOT SAVED from 10 rows. The statement is also flown forward, from its text alone.
 - What each edit changes, and undo and redo, against a plain model. The keys, the dialogs and the wording of the flags are tested on examples.
-- Saving, with a full or failing disk, a signal or a power cut during a save, two runs on one file, and another program that changes it.
+- Saving, with a full or failing disk, a signal, a panic or a power cut during a save, several runs on one file, and another program that changes it.
 - The built program with 50 stages, 5,000 parts and 550 steps. Its statement is flown forward to check it.
 
 ## What's checked as it runs
