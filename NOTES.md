@@ -1,42 +1,53 @@
 # Notes
 
 ## Open questions
-SPEC.md is a short brief. These are the readings that were taken where it's silent.
+- **How many stages' costs must be in sight while I edit a margin?** All of them if they fit, which is
+  up to 13 at 80 by 24. With more, the stages scroll as usual.
 
-- **Is "an extra kilogram" before or after its growth allowance?** After. A 1 kg instrument with a
-  30% allowance costs 1.3 times the figure shown.
-- **How big is a tank?** It weighs a percentage of the fuel that its stage burns, and has a growth
-  allowance of its own. Fixed hardware, reserves and unusable fuel are entered as parts.
-- **What does a separation drop?** A whole stage. A probe or a heat shield is a stage with no burns.
-- **When have tank and fuel sizes failed to settle?** When they still change after 10,000 passes, or
-  the mass passes a trillion kilograms. A design that would settle only later is flagged too.
-- **Does the limit on passes apply to a cost?** No. Very near its limit, a stage shows its true cost,
-  even if adding the kilogram would take too many passes and get the design flagged.
-- **Should Esc take back a new row?** It only cancels the naming, and `u` removes the row. So `s` and
-  Esc leave a separation in the design. The alternative is to add nothing until it's named.
-- **Where should work go if it can't be saved?** It's printed at the end, so it's lost if the terminal
-  is closed while the screen says NOT SAVED. The alternative is a rescue file.
-- **Is Esc with another key within 50 ms one key or two?** One, Alt and that key, so a slow link can
-  leave a dialog open. As two, Alt-B in a dialog would close it and add a burn.
+The owner has settled the eight earlier questions. Their answers are the first eight other rules.
 
 ## Rules that must always hold
-1. A dropped part counts in every burn before its separation, and in none after it.
-2. Each part's growth allowance is applied exactly once, and so is each tank's.
-3. If tank and fuel sizes fail to settle, the design is flagged, and no launch mass, margin or cost
-   is claimed, on the screen or in the mass statement.
-4. The launch mass is all the parts, tanks and fuel, and nothing else. No burn is short of fuel, and
-   no tank is too small for its fuel.
+1. A dropped part counts in every burn before its separation, and in none after it. So do a stage's
+   reserve and system margin.
+2. Each part's growth allowance is applied exactly once, and so is each tank's, and each speed margin,
+   reserve and system margin.
+3. If tanks, fuel, reserves and system margins fail to settle, the design is flagged. No launch mass,
+   launch margin, dry mass, cost, or reserve or system margin in kg is then claimed, on the screen or
+   in the mass statement.
+4. The launch mass is all the parts, tanks, system margins, fuel and reserves, and nothing else. No
+   burn is short of fuel or needs its reserve, and no tank is too small for both.
 5. The cost of a kilogram on a stage is what the launch mass really gains when I add one there.
 6. The figures that I see are those of the design that I see.
 7. My edits aren't lost silently, and neither are anybody else's.
 
 ## Other rules
+- An extra kilogram is one after growth, so a 1 kg instrument with a 30% allowance costs 1.3 times the
+  figure shown. Its cost includes the system margin and the reserves that it brings.
+- A stage's tanks weigh a percentage of its fuel and its reserve together, and have a growth allowance
+  of their own. Fixed hardware and unusable fuel are entered as parts, but reserves aren't.
+- A separation drops a whole stage. A probe or a heat shield is a stage with no burns.
+- A design has failed to settle when its masses still change after 10,000 passes, or pass a trillion
+  kilograms. One that would settle only later is flagged too.
+- The limit on passes doesn't apply to a cost. Very near its limit, a stage shows its true cost, even
+  if adding the kilogram would take too many passes and get the design flagged.
+- Esc only cancels the naming of a new row, and `u` removes the row.
+- Work that can't be saved is printed at the end. There's no rescue file, so it's lost if the terminal
+  is closed while the screen says NOT SAVED.
+- Esc with another key within 50 ms is one key, Alt and that key.
+- A burn is flown at its speed change plus its speed margin, unrounded, and is judged too large at
+  that speed. Its cell, and the statement, keep the speed change that was typed.
+- A reserve is a percentage of the fuel that the stage's own burns use, and is never burned. A system
+  margin is a percentage of the stage's parts and tanks after growth. Each is rounded up once for the
+  stage, and is no part of the figures for fuel, parts or tanks.
+- Each margin starts at 0, and is 0 if a file leaves it out.
+- The statement's dry mass is all the parts, tanks and system margins. Its items only list a system
+  margin or a reserve whose mass isn't zero.
 - Worked-out masses are rounded up to a gram, so an edit may move the launch mass by slightly more or
   less than the cost shown.
 - A design is also flagged if a stage burns or separates after it has been dropped, or if one burn
   needs over a million kilograms of fuel for each that it moves. The first such step is named.
 - A design that's over the launcher's capacity isn't flagged. The screen says by how much it's over.
-- The margin's percentage is of the capacity. With no capacity, there's no margin.
+- The launch margin's percentage is of the capacity. With no capacity, there's no launch margin.
 - A cost is rounded to the nearest gram. It's "too high" only if it's over a million kilograms, or
   the stage couldn't settle with any load, however many passes it had.
 - A flagged design's statement has the reason and the parts. Any export replaces the last one.
