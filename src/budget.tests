@@ -1,6 +1,8 @@
 import ./design { Event, Part, Stage }
 import ./units
-import ./samples { Drawn, Position, burn, design_of, drawn_design, part, separation, stage }
+import ./samples {
+  Drawn, Margins, Position, burn, design_of, drawn_design, part, separation, stage, tug,
+}
 
 fn budget_of(design: Design) -> Budget {
   :settled(budget) = work_out(design) else panic("it was flagged")
@@ -82,6 +84,21 @@ test "a trillion kilograms settle, and a gram more is flagged" {
   expect explanation(design_of([stage()], parts + [part(0, 0.001)], [])).contains("past a trillion")
 }
 
+test "a burn with a speed margin is flown as if it were that much larger" {
+  expect work_out(tug()).launch() == 1_464_084
+
+  sized = budget_of(tug(margin: 5)).sizing
+  expect sized.fuels == [448_114] and sized.tanks == [44_812] and sized.flight.launch == 1_492_926
+  expect work_out(tug(margin: 5)) == work_out(tug(1050))
+}
+
+test "a burn is judged too large with its speed margin" {
+  parts = [part(0, 1)]
+  expect work_out(design_of([stage()], parts, [burn(0, 40_000)])) is :settled(_)
+  expect explanation(design_of([stage()], parts, [burn(0, 40_000, margin: 5)]))
+    == "Step 1, Burn, needs over 1,000,000 kg of fuel for each kg it moves."
+}
+
 // A model, from the spec's words. It has no backward pass and no repeating: each burn gives a
 // linear equation in all the burns' fuel, and those are solved together, in floats.
 
@@ -116,8 +133,10 @@ fn model_launch(design: Design, slack: F64 = 0, tank_scale: F64 = 1) -> F64? {
   var equations = List<List<F64>>()
   for at, event in design.events {
     ratio = match event.action {
-      :burn(firing) =>
-        (F64(firing.delta_v_m_s) / F64(firing.isp_s) / 9.80665).exp() - 1 + slack * 1e-12
+      :burn(firing) => {
+        speed = F64(firing.delta_v_m_s) * (1 + F64(firing.margin_percent) / 100)
+        (speed / F64(firing.isp_s) / 9.80665).exp() - 1 + slack * 1e-12
+      }
       :separation => 0.0
     }
 
@@ -164,8 +183,9 @@ test "the launch mass is the model's, rounded up, and only a hopeless design is 
   tanks: [(u8, u8); 3],
   parts: List<(Position, u32, u8)>,
   drawn: List<Drawn>,
+  margins: Margins?,
 ) {
-  design = drawn_design(tanks, parts, drawn)
+  design = drawn_design(tanks, parts, drawn, margins)
   if work_out(design).launch() is some(launch) {
     exact = model_launch(design)
     if exact is some(least) { expect F64(launch) >= least * (1 - float_error) }
@@ -221,8 +241,9 @@ test "a kilogram costs what the model's launch mass gains by it" (
   tanks: [(u8, u8); 3],
   parts: List<(Position, u32, u8)>,
   drawn: List<Drawn>,
+  margins: Margins?,
 ) {
-  design = drawn_design(tanks, parts, drawn)
+  design = drawn_design(tanks, parts, drawn, margins)
   for on in 0..3 {
     expect_the_models_cost(emptied(design), on)
     if work_out(design) is :settled(_) { expect_the_models_cost(design, on) }
@@ -232,11 +253,12 @@ test "a kilogram costs what the model's launch mass gains by it" (
 test "the cost is the model's all the way up to a design's limit" (
   tanks: [(u8, u8); 3],
   drawn: List<Drawn>,
+  margins: Margins?,
   by: Position,
   on: Position,
 ) {
   // This searches for the largest first burn that leaves the stage a cost, and checks each try.
-  design = drawn_design(tanks, [], drawn)
+  design = drawn_design(tanks, [], drawn, margins)
   var low = 0, high = 400_000
   while high - low > 1 {
     middle = (low + high) / 2

@@ -11,7 +11,8 @@ pub data Stage { name: Name, tank_percent: Percent = 0, tank_growth_percent: Per
 // `stage` is a position in the design's stages.
 pub data Part { name: Name, stage: Size, basic_kg: Mass = 0, growth_percent: Percent = 0 }
 
-pub data Burn { delta_v_m_s: Speed, isp_s: Impulse }
+// It's flown at its speed change plus `margin_percent` of that.
+pub data Burn { delta_v_m_s: Speed, isp_s: Impulse, margin_percent: Percent = 0 }
 
 // A burn takes its fuel from the event's stage, and a separation drops that stage.
 pub type Action = burn(Burn) | separation

@@ -9,10 +9,18 @@ pub const rate_scale = 1_000_000_000_000
 pub const max_fuel_ratio = 1_000_000
 pub type FuelRate = Int where 0 <= it <= max_fuel_ratio * rate_scale
 
+// Meters a second, with enough places for any percentage of a speed change.
+type ExactSpeed = Decimal(5)
+
+// Returns the speed change with its margin. This is the one place where that's applied.
+fn flown_speed(burn: Burn) -> ExactSpeed {
+  ExactSpeed.units(burn.delta_v_m_s.units * (units.whole + burn.margin_percent.units))
+}
+
 // Returns none if the rate would be out of range. This is the only float arithmetic in a mass.
 pub fn fuel_rate(burn: Burn) -> FuelRate? {
   exhaust_speed = F64(burn.isp_s) * standard_gravity
-  ratio = (F64(burn.delta_v_m_s) / exhaust_speed).expm1()
+  ratio = (F64(flown_speed(burn)) / exhaust_speed).expm1()
   FuelRate.of(try (ratio * F64(rate_scale)).ceil().to_int())
 }
 

@@ -25,8 +25,9 @@ pub fn part(on: Size, basic_kg: Mass, growth_percent: Percent = 0) -> Part {
   Part { name: "Part", stage: on, basic_kg, growth_percent }
 }
 
-pub fn burn(by: Size, delta_v_m_s: Speed, isp_s: Impulse = 300) -> Event {
-  Event { name: "Burn", stage: by, action: :burn(Burn { delta_v_m_s, isp_s }) }
+pub fn burn(by: Size, delta_v_m_s: Speed, isp_s: Impulse = 300, margin: Percent = 0) -> Event {
+  firing = Burn { delta_v_m_s, isp_s, margin_percent: margin }
+  Event { name: "Burn", stage: by, action: :burn(firing) }
 }
 
 pub fn separation(of: Size) -> Event { Event { name: "Drop", stage: of, action: :separation } }
@@ -38,17 +39,34 @@ pub fn uranus() -> Design {
   Design.from_json(uranus_json) catch e { panic("{e}") }
 }
 
+// One stage that pushes 1,000 kg through one burn.
+pub fn tug(delta_v_m_s: Speed = 1000, margin: Percent = 0) -> Design {
+  design_of([stage(10)], [part(0, 1000)], [burn(0, delta_v_m_s, margin: margin)])
+}
+
+// A speed margin for each step.
+pub data Margins { speeds: [u8; 8] }
+
+// That's up to 33.15%, and uses both decimals.
+fn drawn_margin(drawn: u8?) -> Percent { units.Percentage.units(Int(drawn else 0) * 13) }
+
 pub type Position = Int where 0 <= it <= 2
 pub type Drawn = burns(Position, u16, u8) | drops(Position)
 
 // Three stages, with speed changes of up to 6,553.5 m/s and tanks of up to 25.5%. Events that need
 // a stage that's gone are left out, since route.tests has those.
-pub fn drawn_design(tanks: [(u8, u8); 3], parts: [(Position, u32, u8)], drawn: [Drawn]) -> Design {
+pub fn drawn_design(
+  tanks: [(u8, u8); 3],
+  parts: [(Position, u32, u8)],
+  drawn: [Drawn],
+  margins: Margins?,
+) -> Design {
   var events = List<Event>(), gone = Set<Int>()
-  for item in drawn.first_items(8) {
+  for at, item in drawn.first_items(8) {
     match item {
       :burns(by, speed, impulse) => if not gone.has(by) {
-        events.push(burn(by, units.Tenths.units(speed), units.Tenths(200 + Int(impulse))))
+        margin = drawn_margin(margins.map(all => all.speeds[at]))
+        events.push(burn(by, units.Tenths.units(speed), units.Tenths(200 + Int(impulse)), margin))
       }
       :drops(of) => if not gone.has(of) {
         gone.add(of)
@@ -75,12 +93,13 @@ pub data Sketch {
   tanks: [(u8, u8); 3],
   parts: List<(Position, u32, u8)>,
   drawn: List<Drawn>,
+  margins: Margins?,
   last_drop: Position?,
   capacity_kg: Mass?,
 }
 
 pub fn Sketch.design(self) -> Design {
-  plain = drawn_design(@tanks, @parts.first_items(8), @drawn)
+  plain = drawn_design(@tanks, @parts.first_items(8), @drawn, @margins)
   var events = copy plain.events
   if @last_drop is some(of) { events.push(separation(of)) }
 

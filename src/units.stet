@@ -17,7 +17,7 @@ pub const max_grams = 1_000_000_000_000_000
 pub type Grams = Int where 0 <= it <= max_grams
 
 // A Percent counts hundredths of one percent.
-const whole = 10_000
+pub const whole = 10_000
 
 // Returns that percentage of a mass, rounded up to a gram.
 pub fn share(grams: Int, percent: Percent) -> Int {
