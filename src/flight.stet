@@ -17,31 +17,31 @@ pub fn in_range(grams: Int) -> Grams { Grams.of(grams) else fail TooHeavy {} }
 
 pub fn Step.mass_before(self) -> Int { @mass_after + @shed }
 
-// `dry` has each stage's mass without its fuel.
-pub fn fly_backward(route: Route, dry: [Grams]) -> Flight {
-  require dry.size == route.arrives.size
-  claim if succeeds { is_flight(route, dry, result) }
-  claim fails == (mass_needed(route, dry, 0) > units.max_grams)
-  claim if succeeds { result.launch == mass_needed(route, dry, 0) }
+// `inert` has each stage's mass without its fuel.
+pub fn fly_backward(route: Route, inert: [Grams]) -> Flight {
+  require inert.size == route.arrives.size
+  claim if succeeds { is_flight(route, inert, result) }
+  claim fails == (mass_needed(route, inert, 0) > units.max_grams)
+  claim if succeeds { result.launch == mass_needed(route, inert, 0) }
   claim if succeeds {
-    every at, step in result.steps { step.mass_after == mass_needed(route, dry, at + 1) }
+    every at, step in result.steps { step.mass_after == mass_needed(route, inert, at + 1) }
   }
 
-  proof launch_is_heaviest(route, dry, route.events.size)
-  var mass = arrival_mass(route, dry)
+  proof launch_is_heaviest(route, inert, route.events.size)
+  var mass = arrival_mass(route, inert)
   var steps = List.filled(route.events.size, Step { mass_after: 0, shed: 0 })
   for at, event in reverse route.events {
-    invariant mass == mass_before(route, dry, steps, at)
+    invariant mass == mass_before(route, inert, steps, at)
 
     // Each step so far starts from the mass that the next one needs.
-    invariant every i in at..steps.size { is_step(route, dry, steps, i) }
-    invariant mass == mass_needed(route, dry, at)
-    invariant every i in at..steps.size { steps[i].mass_after == mass_needed(route, dry, i + 1) }
+    invariant every i in at..steps.size { is_step(route, inert, steps, i) }
+    invariant mass == mass_needed(route, inert, at)
+    invariant every i in at..steps.size { steps[i].mass_after == mass_needed(route, inert, i + 1) }
 
-    proof launch_is_heaviest(route, dry, at)
+    proof launch_is_heaviest(route, inert, at)
     shed = match event.action {
       :burn(_) => rocket.fuel_needed(mass, route.rates[at]) else fail TooHeavy {}
-      :separation => dry[event.stage]
+      :separation => inert[event.stage]
     }
 
     steps[at] = Step { mass_after: mass, shed }
@@ -49,24 +49,24 @@ pub fn fly_backward(route: Route, dry: [Grams]) -> Flight {
   }
 
   // The loop only links each step to the next. This turns that chain into a total at every event.
-  proof all_is_counted(route, dry, steps, 0)
+  proof all_is_counted(route, inert, steps, 0)
   prove every at in 0..=steps.size {
-    mass_before(route, dry, steps, at)
-      == aboard(route.events, dry, at) + fuel_from(route.events, steps, at)
+    mass_before(route, inert, steps, at)
+      == aboard(route.events, inert, at) + fuel_from(route.events, steps, at)
   }
 
   Flight { launch: mass, steps }
 }
 
-fn arrival_mass(route: Route, dry: [Grams]) -> Grams {
-  require dry.size == route.arrives.size
-  claim if succeeds { result == aboard(route.events, dry, route.events.size) }
+fn arrival_mass(route: Route, inert: [Grams]) -> Grams {
+  require inert.size == route.arrives.size
+  claim if succeeds { result == aboard(route.events, inert, route.events.size) }
   claim if fails {
-    aboard(route.events, dry, route.events.size) > units.max_grams
+    aboard(route.events, inert, route.events.size) > units.max_grams
   }
 
   var mass: Grams = 0
-  for stage, grams in dry {
+  for stage, grams in inert {
     if route.arrives[stage] { mass = in_range(mass + grams) }
   }
 
@@ -95,30 +95,30 @@ pub fn fuel_by_stage(route: Route, steps: [Step]) -> List<Grams> {
 
 // The mass after each event is that of the stages that haven't been dropped, and the fuel of the
 // burns to come. The launch mass is all the stages and all the fuel.
-pub spec fn is_flight(route: Route, dry: [Grams], flight: Flight) -> Bool {
+pub spec fn is_flight(route: Route, inert: [Grams], flight: Flight) -> Bool {
   (events, steps) = (route.events, flight.steps)
   steps.size == events.size
-    and dry.size == route.arrives.size
-    and flight.launch == dry.sum() + fuel_from(events, steps, 0)
+    and inert.size == route.arrives.size
+    and flight.launch == inert.sum() + fuel_from(events, steps, 0)
     and every at, step in steps {
-      step.mass_after == aboard(events, dry, at + 1) + fuel_from(events, steps, at + 1)
-        and sheds_right(route, dry, step, at)
+      step.mass_after == aboard(events, inert, at + 1) + fuel_from(events, steps, at + 1)
+        and sheds_right(route, inert, step, at)
     }
 }
 
 // The mass that's needed after the first `at` events, however far out of range that is.
-pub spec fn mass_needed(route: Route, dry: [Grams], at: Int) -> Int {
+pub spec fn mass_needed(route: Route, inert: [Grams], at: Int) -> Int {
   decreases route.events.size - at
   claim result >= 0
 
-  if at < 0 or at >= route.events.size or dry.size != route.arrives.size {
-    return aboard(route.events, dry, route.events.size)
+  if at < 0 or at >= route.events.size or inert.size != route.arrives.size {
+    return aboard(route.events, inert, route.events.size)
   }
 
-  after = mass_needed(route, dry, at + 1)
+  after = mass_needed(route, inert, at + 1)
   after + match route.events[at].action {
     :burn(_) => (after * route.rates[at]).ceil_div(rocket.rate_scale)
-    :separation => dry[route.events[at].stage]
+    :separation => inert[route.events[at].stage]
   }
 }
 
@@ -152,59 +152,61 @@ pub spec fn burned_by(events: [Event], steps: [Step], stage: Int, count: Int) ->
   burned_by(events, steps, stage, last) + if is_its_burn { steps[last].shed } else { 0 }
 }
 
-pub spec fn sheds_right(route: Route, dry: [Grams], step: Step, at: Int) -> Bool {
-  0 <= at < route.events.size and dry.size == route.arrives.size and match route.events[at].action {
-    :burn(_) => is_fuel_for(step.shed, step.mass_after, route.rates[at])
-    :separation => step.shed == dry[route.events[at].stage]
-  }
+pub spec fn sheds_right(route: Route, inert: [Grams], step: Step, at: Int) -> Bool {
+  0 <= at < route.events.size
+    and inert.size == route.arrives.size
+    and match route.events[at].action {
+      :burn(_) => is_fuel_for(step.shed, step.mass_after, route.rates[at])
+      :separation => step.shed == inert[route.events[at].stage]
+    }
 }
 
 // Past the last event, this is the mass at arrival.
-spec fn mass_before(route: Route, dry: [Grams], steps: [Step], at: Int) -> Int {
+spec fn mass_before(route: Route, inert: [Grams], steps: [Step], at: Int) -> Int {
   if 0 <= at < steps.size {
     steps[at].mass_after + steps[at].shed
   } else {
-    aboard(route.events, dry, route.events.size)
+    aboard(route.events, inert, route.events.size)
   }
 }
 
-spec fn is_step(route: Route, dry: [Grams], steps: [Step], at: Int) -> Bool {
+spec fn is_step(route: Route, inert: [Grams], steps: [Step], at: Int) -> Bool {
   0 <= at < steps.size
-    and steps[at].mass_after == mass_before(route, dry, steps, at + 1)
-    and sheds_right(route, dry, steps[at], at)
+    and steps[at].mass_after == mass_before(route, inert, steps, at + 1)
+    and sheds_right(route, inert, steps[at], at)
 }
 
 // A stage is dropped only once, so adding it back at its separation counts it just once.
-proof fn all_is_counted(route: Route, dry: [Grams], steps: [Step], at: Int) {
-  require steps.size == route.events.size, dry.size == route.arrives.size, 0 <= at <= steps.size
-  require every i in 0..steps.size { is_step(route, dry, steps, i) }
+proof fn all_is_counted(route: Route, inert: [Grams], steps: [Step], at: Int) {
+  require steps.size == route.events.size, inert.size == route.arrives.size, 0 <= at <= steps.size
+  require every i in 0..steps.size { is_step(route, inert, steps, i) }
   decreases steps.size - at
-  claim mass_before(route, dry, steps, at)
-    == aboard(route.events, dry, at) + fuel_from(route.events, steps, at)
+  claim mass_before(route, inert, steps, at)
+    == aboard(route.events, inert, at) + fuel_from(route.events, steps, at)
 
   if at < steps.size {
-    all_is_counted(route, dry, steps, at + 1)
-    one_event(route.events, dry, at)
+    all_is_counted(route, inert, steps, at + 1)
+    one_event(route.events, inert, at)
   }
 }
 
-pub proof fn one_event(events: [Event], dry: [Grams], at: Int) {
+pub proof fn one_event(events: [Event], inert: [Grams], at: Int) {
   require 0 <= at < events.size, not is_dropped_before(events, events[at].stage, at)
-  claim aboard(events, dry, at)
-    == aboard(events, dry, at + 1)
-      + if events[at].action is :separation and events[at].stage < dry.size {
-        dry[events[at].stage]
+  claim aboard(events, inert, at)
+    == aboard(events, inert, at + 1)
+      + if events[at].action is :separation and events[at].stage < inert.size {
+        inert[events[at].stage]
       } else {
         0
       }
 
-  if not dry.is_empty() { one_event(events, dry[..dry.size - 1], at) }
+  if not inert.is_empty() { one_event(events, inert[..inert.size - 1], at) }
 }
 
-proof fn launch_is_heaviest(route: Route, dry: [Grams], at: Int) {
-  require dry.size == route.arrives.size, 0 <= at <= route.events.size
+proof fn launch_is_heaviest(route: Route, inert: [Grams], at: Int) {
+  require inert.size == route.arrives.size, 0 <= at <= route.events.size
   decreases at
-  claim mass_needed(route, dry, at) <= mass_needed(route, dry, 0)
+  claim mass_needed(route, inert, at) <= mass_needed(route, inert, 0)
 
-  if at > 0 { launch_is_heaviest(route, dry, at - 1) }
+  if at > 0 { launch_is_heaviest(route, inert, at - 1) }
 }

@@ -81,13 +81,13 @@ fn one_pass(
     }
   }
 
-  var dry = List<Grams>()
-  for stage, load in loads { dry.push(in_range(load + tanks[stage])) }
+  var inert = List<Grams>()
+  for stage, load in loads { inert.push(in_range(load + tanks[stage])) }
 
-  proof needs_no_more(stages, route, loads, tanks, dry)
-  flown = flight.fly_backward(route, dry)
-  proof dry_is_loads_and_tanks(route, loads, tanks, dry, flown)
-  proof tanks_are_no_more(stages, route, loads, tanks, dry, flown)
+  proof needs_no_more(stages, route, loads, tanks, inert)
+  flown = flight.fly_backward(route, inert)
+  proof inert_is_loads_and_tanks(route, loads, tanks, inert, flown)
+  proof tanks_are_no_more(stages, route, loads, tanks, inert, flown)
   fuels = flight.fuel_by_stage(route, flown.steps)
 
   var needed = List<Grams>()
@@ -175,7 +175,7 @@ pub spec fn fits_fuel(
   }
 }
 
-// This is `is_flight`, with the dry masses in two parts.
+// This is `is_flight`, with the inert masses in two parts.
 pub spec fn carries(route: Route, loads: [Grams], tanks: [Grams], flown: Flight) -> Bool {
   (events, steps) = (route.events, flown.steps)
   steps.size == events.size
@@ -191,37 +191,37 @@ pub spec fn carries(route: Route, loads: [Grams], tanks: [Grams], flown: Flight)
     }
 }
 
-proof fn dry_is_loads_and_tanks(
+proof fn inert_is_loads_and_tanks(
   route: Route,
   loads: [Grams],
   tanks: [Grams],
-  dry: [Grams],
+  inert: [Grams],
   flown: Flight,
 ) {
-  require is_sum(loads, tanks, dry), is_flight(route, dry, flown)
+  require is_sum(loads, tanks, inert), is_flight(route, inert, flown)
   claim carries(route, loads, tanks, flown)
 
   prove every at in 0..=route.events.size {
-    aboard(route.events, dry, at)
+    aboard(route.events, inert, at)
       == aboard(route.events, loads, at) + aboard(route.events, tanks, at)
   } by {
-    sums_add(route.events, loads, tanks, dry, at)
+    sums_add(route.events, loads, tanks, inert, at)
   }
 }
 
-spec fn is_sum(loads: [Grams], tanks: [Grams], dry: [Grams]) -> Bool {
-  loads.size == dry.size
-    and tanks.size == dry.size
-    and every i in 0..dry.size { dry[i] == loads[i] + tanks[i] }
+spec fn is_sum(loads: [Grams], tanks: [Grams], inert: [Grams]) -> Bool {
+  loads.size == inert.size
+    and tanks.size == inert.size
+    and every i in 0..inert.size { inert[i] == loads[i] + tanks[i] }
 }
 
-proof fn sums_add(events: [Event], loads: [Grams], tanks: [Grams], dry: [Grams], at: Int) {
-  require is_sum(loads, tanks, dry)
-  claim aboard(events, dry, at) == aboard(events, loads, at) + aboard(events, tanks, at)
-  claim dry.sum() == loads.sum() + tanks.sum()
+proof fn sums_add(events: [Event], loads: [Grams], tanks: [Grams], inert: [Grams], at: Int) {
+  require is_sum(loads, tanks, inert)
+  claim aboard(events, inert, at) == aboard(events, loads, at) + aboard(events, tanks, at)
+  claim inert.sum() == loads.sum() + tanks.sum()
 
-  if not dry.is_empty() {
-    last = dry.size - 1
-    sums_add(events, loads[..last], tanks[..last], dry[..last], at)
+  if not inert.is_empty() {
+    last = inert.size - 1
+    sums_add(events, loads[..last], tanks[..last], inert[..last], at)
   }
 }

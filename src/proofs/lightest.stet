@@ -52,15 +52,15 @@ proof fn needs_no_more(
   route: Route,
   loads: [Grams],
   tanks: [Grams],
-  dry: [Grams],
+  inert: [Grams],
 ) {
-  require stages.size == route.arrives.size, is_sum(loads, tanks, dry)
+  require stages.size == route.arrives.size, is_sum(loads, tanks, inert)
   claim every other: Sizing {
     if is_above(other, stages, route, loads, tanks) {
-      mass_needed(route, dry, 0) <= other.flight.launch
+      mass_needed(route, inert, 0) <= other.flight.launch
     }
   } by {
-    mass_is_no_more(stages, route, tanks, dry, other, 0)
+    mass_is_no_more(stages, route, tanks, inert, other, 0)
     all_are_launched(route.events, other.loads)
   }
 }
@@ -69,22 +69,22 @@ proof fn mass_is_no_more(
   stages: [Stage],
   route: Route,
   tanks: [Grams],
-  dry: [Grams],
+  inert: [Grams],
   other: Sizing,
   at: Int,
 ) {
   require stages.size == route.arrives.size,
-    is_sum(other.loads, tanks, dry),
+    is_sum(other.loads, tanks, inert),
     0 <= at <= route.events.size
   require is_settled(stages, route, other), is_no_heavier(tanks, other.tanks)
   decreases route.events.size - at
-  claim mass_needed(route, dry, at) <= mass_at(route, other, at)
+  claim mass_needed(route, inert, at) <= mass_at(route, other, at)
 
   if at < route.events.size {
-    mass_is_no_more(stages, route, tanks, dry, other, at + 1)
+    mass_is_no_more(stages, route, tanks, inert, other, at + 1)
     over_an_event(stages, route, other, at)
   } else {
-    sums_add(route.events, other.loads, tanks, dry, at)
+    sums_add(route.events, other.loads, tanks, inert, at)
   }
 }
 
@@ -93,11 +93,13 @@ proof fn tanks_are_no_more(
   route: Route,
   loads: [Grams],
   tanks: [Grams],
-  dry: [Grams],
+  inert: [Grams],
   flown: Flight,
 ) {
-  require stages.size == route.arrives.size, is_sum(loads, tanks, dry), is_flight(route, dry, flown)
-  require every at, step in flown.steps { step.mass_after == mass_needed(route, dry, at + 1) }
+  require stages.size == route.arrives.size,
+    is_sum(loads, tanks, inert),
+    is_flight(route, inert, flown)
+  require every at, step in flown.steps { step.mass_after == mass_needed(route, inert, at + 1) }
   claim every other: Sizing {
     if is_above(other, stages, route, loads, tanks) {
       every at, stage in stages {
@@ -109,7 +111,7 @@ proof fn tanks_are_no_more(
     prove every at, step in flown.steps {
       if route.events[at].action is :burn(_) { step.shed <= other.flight.steps[at].shed }
     } by {
-      mass_is_no_more(stages, route, tanks, dry, other, at + 1)
+      mass_is_no_more(stages, route, tanks, inert, other, at + 1)
     }
 
     prove every at, stage in stages {

@@ -197,13 +197,13 @@ proof fn at_arrival(prices: [Int], stages: [Stage], route: Route, sized: Sizing)
   end = route.events.size
   (least, most) = (least_scaled(stages, route, sized, end), most_scaled(stages, route, sized, end))
   prove every stage in 0..stages.size {
-    dry = if is_dropped_before(route.events, stage, end) {
+    inert = if is_dropped_before(route.events, stage, end) {
       0
     } else {
       sized.loads[stage] + sized.tanks[stage]
     }
 
-    least[stage] <= tank_scale * dry <= most[stage]
+    least[stage] <= tank_scale * inert <= most[stage]
   } by {
     tanks_fit(stages[stage], sized.fuels[stage], sized.tanks[stage])
   }
@@ -223,13 +223,13 @@ proof fn arrival_adds_up(
   require loads.size == prices.size, tanks.size == prices.size
   require every price in prices { price == 1 }
   require every stage in 0..prices.size {
-    dry = if is_dropped_before(events, stage, events.size) {
+    inert = if is_dropped_before(events, stage, events.size) {
       0
     } else {
       loads[stage] + tanks[stage]
     }
 
-    least[stage] <= tank_scale * dry <= most[stage]
+    least[stage] <= tank_scale * inert <= most[stage]
   }
 
   claim priced(prices, least)
@@ -274,15 +274,15 @@ proof fn over_a_separation(
   claim account_for(here, before, stages, route, sized, at)
 
   stage = route.events[at].stage
-  dry = sized.loads[stage] + sized.tanks[stage]
+  inert = sized.loads[stage] + sized.tanks[stage]
   over_an_event(stages, route, sized, at)
   no_later_burns(route, sized.flight.steps, at, route.events.size)
   (least, most) =
     (least_of(stages, route, sized, at, stage), most_of(stages, route, sized, at, stage))
   prove is_dropped_before(route.events, stage, at + 1)
-  mul_monotonic(least, tank_scale * dry, here)
-  mul_monotonic(tank_scale * dry, most, here)
-  multiply_both_sides(mass_at(route, sized, at), mass_at(route, sized, at + 1) + dry, here)
+  mul_monotonic(least, tank_scale * inert, here)
+  mul_monotonic(tank_scale * inert, most, here)
+  multiply_both_sides(mass_at(route, sized, at), mass_at(route, sized, at + 1) + inert, here)
   one_stage_differs(before, after, stages, route, sized, at)
 }
 
