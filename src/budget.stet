@@ -45,7 +45,7 @@ pub fn work_out(design: Design) -> Outcome {
     }
   }
 
-  // The tanks are no heavier than they have to be, and the costs are what more load would add.
+  // The stages are no heavier than they have to be, and the costs are what more load would add.
   claim if result is :settled(budget) {
     Route.of(design) returns route
       and is_settled(design.stages, route, budget.sizing)
@@ -166,14 +166,18 @@ spec fn follows_the_rules(design: Design, budget: Budget) -> Bool {
     and launch
       == design.parts.sum(part => grown_once(part))
         + sized.tanks.sum()
+        + sized.system_margins.sum()
         + fuel_from(events, steps, 0)
+        + sized.reserves.sum()
     and are_loads(design.parts, sized.loads)
-    and sizing.fits_fuel(design.stages, events, sized.flight, sized.fuels, sized.tanks)
+    and sizing.fits_fuel(design.stages, events, sized)
     and every at, step in steps {
       step.mass_after
         == parts_aboard(design.parts, events, at + 1)
           + aboard(events, sized.tanks, at + 1)
+          + aboard(events, sized.system_margins, at + 1)
           + fuel_from(events, steps, at + 1)
+          + aboard(events, sized.reserves, at + 1)
     }
 }
 

@@ -1,7 +1,8 @@
 import ./design { Event, Part, Stage }
 import ./units
 import ./samples {
-  Drawn, Margins, Position, burn, design_of, drawn_design, part, separation, stage, tug,
+  Drawn, Margins, Position, burn, design_of, drawn_design, part, separation, stage, tug, uranus,
+  uranus_with_margins,
 }
 
 fn budget_of(design: Design) -> Budget {
@@ -99,6 +100,73 @@ test "a burn is judged too large with its speed margin" {
     == "Step 1, Burn, needs over 1,000,000 kg of fuel for each kg it moves."
 }
 
+test "a file with no margins has the figures that it had before there were any" {
+  budget = budget_of(uranus())
+  expect budget.sizing.flight.launch == 3_881_360 and budget.sizing.passes == 7
+  expect budget.costs == [3.465, 2.068, 1.769]
+  expect budget.sizing.reserves == [0, 0, 0] and budget.sizing.system_margins == [0, 0, 0]
+}
+
+test "a reserve has tanks, and is still aboard after the burn" {
+  budget = budget_of(tug(reserve: 3))
+  sized = budget.sizing
+  expect sized.fuels == [427_851] and sized.reserves == [12_836] and sized.tanks == [44_069]
+  expect sized.flight.steps[0].mass_after == 1_056_905 and sized.flight.launch == 1_484_756
+  expect budget.costs == [1.485]
+}
+
+test "a system margin is taken after growth, and a stage that burns nothing has no reserve" {
+  budget = budget_of(design_of([stage(reserve: 3, system_margin: 20)], [part(0, 100, 20)], []))
+  sized = budget.sizing
+  expect sized.loads == [120_000] and sized.system_margins == [24_000] and sized.reserves == [0]
+  expect sized.flight.launch == 144_000 and budget.costs == [1.2]
+}
+
+test "a reserve and a system margin are rounded up once for the stage" {
+  (parts, burns) = (List.filled(5, part(0, 0.001)), List.filled(5, burn(0, 1)))
+  sized = budget_of(design_of([stage(reserve: 1, system_margin: 1)], parts, burns)).sizing
+  expect sized.fuels == [5] and sized.reserves == [1] and sized.system_margins == [1]
+}
+
+test "with ordinary margins, the example has under 5 kg to spare" {
+  budget = budget_of(uranus_with_margins())
+  (sized, steps) = (budget.sizing, budget.sizing.flight.steps)
+  expect sized.flight.launch == 5_195_358 and budget.margin == 4642
+  expect steps[1].shed == 379_829 and steps[3].shed == 394_740 and steps[5].mass_after == 1_185_599
+  expect sized.loads == [851_540, 328_950, 141_750]
+  expect sized.tanks == [107_973, 0, 200_031]
+  expect sized.system_margins == [191_903, 65_790, 17_090]
+  expect sized.fuels == [1_139_429, 0, 2_095_761]
+  expect sized.reserves == [34_183, 0, 20_958]
+  expect budget.costs == [4.779, 2.603, 1.902]
+}
+
+test "with those margins, 10 kg more on the probe is too much" {
+  var design = uranus_with_margins()
+  design.insert_part(0, part(1, 10))
+  expect work_out(design).launch() == 5_221_400 and budget_of(design).margin == -21_400
+}
+
+test "a reserve can keep a design from settling, even with weightless tanks" {
+  expect work_out(tug(6000)).launch() == 23_194_983
+  expect work_out(tug(6000, reserve: 3)).launch() == 69_414_729
+  expect work_out(tug(6000, reserve: 5)) is :flagged(:unsettled(_))
+
+  (stages, events) = ([stage(reserve: 20)], [burn(0, 6000)])
+  expect work_out(design_of(stages, [part(0, 1)], events)) is :flagged(:unsettled(_))
+  expect budget_of(design_of(stages, [], events)).costs == [none]
+}
+
+test "a system margin counts toward the limits on mass and on cost" {
+  stages = [stage(system_margin: 100)]
+  parts = List.filled(50, part(0, 1_000_000_000, 900))
+  expect work_out(design_of(stages, parts, [])).launch() == 1_000_000_000_000_000
+  expect explanation(design_of(stages, parts + [part(0, 0.001)], [])).contains("past a trillion")
+
+  expect budget_of(design_of([stage()], [], [burn(0, 40_000)])).costs != [none]
+  expect budget_of(design_of(stages, [], [burn(0, 40_000)])).costs == [none]
+}
+
 // A model, from the spec's words. It has no backward pass and no repeating: each burn gives a
 // linear equation in all the burns' fuel, and those are solved together, in floats.
 
@@ -106,12 +174,20 @@ fn has_left(design: Design, on: Size, at: Size) -> Bool {
   design.events[..at].any(event => event.action is :separation and event.stage == on)
 }
 
+fn plus(percent: units.Percent) -> F64 { 1 + F64(percent) / 100 }
+
+// Returns the tanks that hold a gram, with their growth and their system margin.
+fn model_tanks(of: Stage) -> F64 {
+  F64(of.tank_percent) / 100 * plus(of.tank_growth_percent) * plus(of.system_margin_percent)
+}
+
 // Returns the launch mass in grams, or none if no amount of fuel is enough. `slack` is added
-// wherever the program may round, and `tank_scale` makes every tank heavier.
+// wherever the program may round, and `tank_scale` makes every tank and reserve heavier.
 fn model_launch(design: Design, slack: F64 = 0, tank_scale: F64 = 1) -> F64? {
-  tank_ratios = design.stages.map(each_stage => {
-    growth = 1 + F64(each_stage.tank_growth_percent) / 100
-    F64(each_stage.tank_percent) / 100 * growth * tank_scale
+  // What a stage keeps aboard for each gram that it burns.
+  kept_ratios = design.stages.map(each_stage => {
+    reserve = F64(each_stage.reserve_percent) / 100
+    (reserve + (1 + reserve) * model_tanks(each_stage)) * tank_scale
   })
 
   // The mass just before event `at` that doesn't depend on the fuel.
@@ -119,12 +195,15 @@ fn model_launch(design: Design, slack: F64 = 0, tank_scale: F64 = 1) -> F64? {
     var grams = 0.0
     for item in design.parts {
       if has_left(design, item.stage, at) { continue }
-      grams += F64(item.basic_kg) * 1000 * (1 + F64(item.growth_percent) / 100) + slack
+      grown = F64(item.basic_kg) * 1000 * plus(item.growth_percent) + slack
+      grams += grown * plus(design.stages[item.stage].system_margin_percent)
     }
 
     for on, item in design.stages {
       if has_left(design, on, at) { continue }
-      grams += slack * (2 + F64(item.tank_growth_percent) / 100)
+      grams += slack * (1 + plus(item.tank_growth_percent)) * plus(item.system_margin_percent)
+      if item.system_margin_percent > 0 { grams += slack }
+      if item.reserve_percent > 0 { grams += slack * (1 + model_tanks(item)) }
     }
 
     grams
@@ -134,7 +213,7 @@ fn model_launch(design: Design, slack: F64 = 0, tank_scale: F64 = 1) -> F64? {
   for at, event in design.events {
     ratio = match event.action {
       :burn(firing) => {
-        speed = F64(firing.delta_v_m_s) * (1 + F64(firing.margin_percent) / 100)
+        speed = F64(firing.delta_v_m_s) * plus(firing.margin_percent)
         (speed / F64(firing.isp_s) / 9.80665).exp() - 1 + slack * 1e-12
       }
       :separation => 0.0
@@ -142,8 +221,8 @@ fn model_launch(design: Design, slack: F64 = 0, tank_scale: F64 = 1) -> F64? {
 
     var row = List.filled_by(design.events.size, other => {
       owner = design.events[other].stage
-      tank = if has_left(design, owner, at) { 0.0 } else { tank_ratios[owner] }
-      -ratio * (tank + if other > at { 1.0 } else { 0.0 })
+      kept = if has_left(design, owner, at) { 0.0 } else { kept_ratios[owner] }
+      -ratio * (kept + if other > at { 1.0 } else { 0.0 })
     })
 
     row[at] += 1
@@ -153,7 +232,7 @@ fn model_launch(design: Design, slack: F64 = 0, tank_scale: F64 = 1) -> F64? {
 
   var launch = fixed[0]
   for at, fuel in try solve(equations) {
-    launch += fuel * (1 + tank_ratios[design.events[at].stage])
+    launch += fuel * (1 + kept_ratios[design.events[at].stage])
   }
 
   launch
@@ -204,13 +283,14 @@ test "the launch mass is the model's, rounded up, and only a hopeless design is 
 
 // Returns the model's launch mass for each kilogram on a stage, with nothing else aboard.
 fn model_cost(design: Design, on: Size, slack: F64 = 0) -> F64? {
-  // A stage's tanks only matter if it has to push the load, or the tanks of one that does.
+  // A stage's tanks and reserve only matter if it has to push the load, or those of one that does.
   var heavier = Set.of([on])
   for _ in design.stages {
     for at, event in design.events {
       if event.action is :burn(firing)
           and firing.delta_v_m_s > 0
-          and design.stages[event.stage].tank_percent > 0
+          and (design.stages[event.stage].tank_percent > 0
+            or design.stages[event.stage].reserve_percent > 0)
           and heavier.any(other => not has_left(design, other, at)) {
         heavier.add(event.stage)
       }
@@ -266,4 +346,14 @@ test "the cost is the model's all the way up to a design's limit" (
     expect_the_models_cost(tried, on)
     if budget_of(tried).costs[on] is none { high = middle } else { low = middle }
   }
+}
+
+test "the launch mass and the cost are the model's with each percentage at either end" {
+  ends: [units.Percent; 3] = [0, 0.01, 1000]
+  stages = [stage(each(ends), each(ends), each(ends), each(ends))]
+  design = design_of(stages, [part(0, 1000)], [burn(0, 0.1, 3000, each(ends))])
+  launch = F64(budget_of(design).sizing.flight.launch)
+  expect model_launch(design) is some(least) and launch >= least * (1 - float_error)
+  expect model_launch(design, slack: 1) is some(most) and launch <= most * (1 + float_error)
+  expect_the_models_cost(design, 0)
 }

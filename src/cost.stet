@@ -1,15 +1,15 @@
 // What one more kilogram on each stage adds to the launch mass.
 //
-// Fuel and tanks are in proportion to what they carry, so a kilogram costs the same whatever else
-// is aboard, and one pass backward gives every stage's cost. Settling a trial load wouldn't do,
-// because near a stage's limit that takes millions of passes.
+// Fuel, tanks and margins are in proportion to what they carry, so a kilogram costs the same
+// whatever else is aboard, and one pass backward gives every stage's cost. Settling a trial load
+// wouldn't do, because near a stage's limit that takes millions of passes.
 import big { Integer }
 import ./design { Event, Stage }
 import ./flight { Step, aboard, burned_by, fuel_from }
 import ./rocket { FuelRate, is_fuel_for, rate_scale }
 import ./route { Route, is_dropped_before }
 import ./sizing { Sizing, all_are_launched, is_settled, mass_at, over_an_event }
-import ./units { Grams, Kilograms, exact_growth, exact_share }
+import ./units { Grams, Kilograms, exact_growth, exact_share, whole }
 
 part proofs/prices, proofs/costs
 
@@ -22,7 +22,13 @@ pub fn of_a_kilogram(stages: [Stage], route: Route) -> List<Kilograms?> {
   claim are_real(result, stages, route)
 
   prices = Prices.at_launch(stages, route)
-  costs = prices.stages.map(price => in_kilograms(price, prices.here))
+  launch_price = prices.here.mul_int(whole)
+
+  // A part's system margin has to be carried as far as the part is.
+  costs = List.filled_by(stages.size, at => {
+    in_kilograms(prices.stages[at].mul_int(load_rate(stages[at])), launch_price)
+  })
+
   proof costs_are_real(costs, prices, stages, route)
   costs
 }
@@ -56,7 +62,7 @@ fn Prices.at_launch(stages: [Stage], route: Route) -> Prices {
     spec after = prices
     match event.action {
       :separation => prices.stages[event.stage] = prices.here
-      :burn(_) => prices.undo_burn(event.stage, route.rates[at], tank_rate(stages[event.stage]))
+      :burn(_) => prices.undo_burn(event.stage, route.rates[at], kept_rate(stages[event.stage]))
     }
 
     proof stay_right(after, prices, stages, route, at)
@@ -65,31 +71,44 @@ fn Prices.at_launch(stages: [Stage], route: Route) -> Prices {
   prices
 }
 
-// The tanks that a stage needs for each unit of fuel, with their growth, in hundred-millionths.
-const tank_scale = 100_000_000
-type TankRate = Int where 0 <= it <= 110 * tank_scale
+// What a stage keeps aboard for each unit of fuel that it burns: the reserve, the tanks for both,
+// and the tanks' growth and system margin. The scale is that of four percentages, so it's exact.
+const kept_scale = 10_000_000_000_000_000
+type KeptRate = i128 where 0 <= it <= 13_320 * i128(kept_scale)
+
+fn kept_rate(stage: Stage) -> KeptRate {
+  reserve = i128(stage.reserve_percent.units)
+  reserve * tank_scale + (whole + reserve) * tank_rate(stage)
+}
+
+// The tanks for each unit that they hold, with their growth and system margin, in trillionths.
+const tank_scale = 1_000_000_000_000
+type TankRate = Int where 0 <= it <= 1210 * tank_scale
 
 fn tank_rate(stage: Stage) -> TankRate {
-  stage.tank_percent.units * (10_000 + stage.tank_growth_percent.units)
+  stage.tank_percent.units * (whole + stage.tank_growth_percent.units) * load_rate(stage)
 }
+
+// A unit of parts or tanks with its system margin, in ten-thousandths.
+fn load_rate(stage: Stage) -> Int { whole + stage.system_margin_percent.units }
 
 // A number has at least this many bits before it's divided, so that rounding it can't show.
 const spare_bits = 192
 
 // Moves `here` from just after a burn to just before it. To carry a gram through the burn, the gram
-// and its fuel have to get this far, and the fuel's tanks have to go as far as their stage does:
+// and its fuel have to get this far, and what's kept for that fuel as far as its stage goes:
 //
-//     after = before × (1 + fuel) + the stage's price × fuel × tanks
-fn Prices.undo_burn(edit self, stage: Size, fuel: FuelRate, tanks: TankRate) {
+//     after = before × (1 + fuel) + the stage's price × fuel × kept
+fn Prices.undo_burn(edit self, stage: Size, fuel: FuelRate, kept: KeptRate) {
   require stage < @stages.size
-  claim undoes_burn(old self, self, stage, fuel, tanks)
+  claim undoes_burn(old self, self, stage, fuel, kept)
 
-  for_tanks = @stages[stage].mul_int(fuel).mul_int(tanks)
-  var left = @here.mul_int(rate_scale).mul_int(tank_scale).sub(for_tanks)
+  for_kept = @stages[stage].mul_int(fuel).mul(Integer.from_i128(kept))
+  var left = @here.mul_int(rate_scale).mul_int(kept_scale).sub(for_kept)
 
-  // The tanks outweigh what they move, or they're on a stage that can't carry them. Nothing can be
+  // What's kept outweighs what's moved, or it's on a stage that can't carry it. Nothing can be
   // flown through this burn, but what's dropped before it may still have a price.
-  if left.sign() <= 0 or (@stages[stage].is_zero() and fuel > 0 and tanks > 0) {
+  if left.sign() <= 0 or (@stages[stage].is_zero() and fuel > 0 and kept > 0) {
     self = Prices {
       here: Integer.from_int(1),
       stages: List.filled(@stages.size, Integer.from_int(0)),
@@ -105,14 +124,14 @@ fn Prices.undo_burn(edit self, stage: Size, fuel: FuelRate, tanks: TankRate) {
   }
 
   @here = without_fuel(left, fuel)
-  prove divides(old self, self, factor, stage, fuel, tanks) by { cases factor == 1 }
+  prove divides(old self, self, factor, stage, fuel, kept) by { cases factor == 1 }
 }
 
 // Rounding up means that a burn is never taken for blocked when it isn't.
 fn without_fuel(left: Integer, fuel: FuelRate) -> Integer {
   claim if left.value() >= 1 << spare_bits { is_price_before(result.value(), left.value(), fuel) }
 
-  divisor = Integer.from_int(rate_scale + fuel).mul_int(tank_scale)
+  divisor = Integer.from_int(rate_scale + fuel).mul_int(kept_scale)
   left.div_rounded(divisor, :up) else panic("the divisor is positive")
 }
 
@@ -191,15 +210,25 @@ pub spec fn rounding_cost(costs: [Kilograms?], stages: [Stage], events: [Event])
     }
 }
 
-// The most, in grams, that rounding can amount to on a stage, from event `at` on. Its tanks are
-// rounded twice, and a gram of them may grow to eleven. Each of its burns rounds its fuel, which
-// needs tanks, and its price.
+// The most, in grams, that rounding can amount to on a stage, from event `at` on. Each of its burns
+// rounds its fuel, for which more is kept, and its price.
 pub spec fn rounding(stages: [Stage], events: [Event], stage: Int, at: Int) -> Int {
   decreases events.size - at
-  claim result >= 12
+  claim result >= 0
 
-  if at < 0 or at >= events.size or stage < 0 or stage >= stages.size { return 12 }
+  if stage < 0 or stage >= stages.size { return 0 }
+  if at < 0 or at >= events.size { return inert_rounding(stages[stage]) }
   is_its_burn = events[at].action is :burn(_) and events[at].stage == stage
   rounding(stages, events, stage, at + 1)
-    + if is_its_burn { 2 + tank_rate(stages[stage]).ceil_div(tank_scale) } else { 0 }
+    + if is_its_burn { 2 + Int(kept_rate(stages[stage])).ceil_div(kept_scale) } else { 0 }
+}
+
+// A stage's tanks are rounded twice, and a gram of them may grow to eleven, before their system
+// margin. If there's such a margin, it's rounded too. So is a reserve, which needs tanks.
+spec fn inert_rounding(stage: Stage) -> Int {
+  claim result >= 12
+
+  exact_growth(12, stage.system_margin_percent)
+    + (if stage.system_margin_percent > 0 { 1 } else { 0 })
+    + if stage.reserve_percent > 0 { 1 + tank_rate(stage).ceil_div(tank_scale) } else { 0 }
 }

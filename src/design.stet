@@ -4,9 +4,17 @@ import ./units { Impulse, Mass, Percent, Speed }
 
 pub type Name = Text where not it.is_blank(), "can't be blank"
 
-// A stage is everything that separates together. Its tanks weigh `tank_percent` of the fuel that it
-// burns, before their own growth allowance.
-pub data Stage { name: Name, tank_percent: Percent = 0, tank_growth_percent: Percent = 0 }
+// A stage is everything that separates together.
+pub data Stage {
+  name: Name,
+  // Its tanks weigh this much of its fuel and its reserve, before their own growth allowance.
+  tank_percent: Percent = 0,
+  tank_growth_percent: Percent = 0,
+  // It carries this much more fuel than it burns.
+  reserve_percent: Percent = 0,
+  // This is taken on its parts and its tanks, after their growth allowances.
+  system_margin_percent: Percent = 0,
+}
 
 // `stage` is a position in the design's stages.
 pub data Part { name: Name, stage: Size, basic_kg: Mass = 0, growth_percent: Percent = 0 }

@@ -17,8 +17,19 @@ pub fn design_of(
   }
 }
 
-pub fn stage(tank_percent: Percent = 0, tank_growth_percent: Percent = 0) -> Stage {
-  Stage { name: "Stage", tank_percent, tank_growth_percent }
+pub fn stage(
+  tank_percent: Percent = 0,
+  tank_growth_percent: Percent = 0,
+  reserve: Percent = 0,
+  system_margin: Percent = 0,
+) -> Stage {
+  Stage {
+    name: "Stage",
+    tank_percent,
+    tank_growth_percent,
+    reserve_percent: reserve,
+    system_margin_percent: system_margin,
+  }
 }
 
 pub fn part(on: Size, basic_kg: Mass, growth_percent: Percent = 0) -> Part {
@@ -39,13 +50,28 @@ pub fn uranus() -> Design {
   Design.from_json(uranus_json) catch e { panic("{e}") }
 }
 
-// One stage that pushes 1,000 kg through one burn.
-pub fn tug(delta_v_m_s: Speed = 1000, margin: Percent = 0) -> Design {
-  design_of([stage(10)], [part(0, 1000)], [burn(0, delta_v_m_s, margin: margin)])
+// The same, with the margins that a design review would ask for.
+pub fn uranus_with_margins() -> Design {
+  var design = uranus()
+  for (at, margin) in [(0, 2), (2, 5), (4, 5), (5, 25)] {
+    var event = copy design.events[at]
+    if edit event.action is :burn(firing) { firing.margin_percent = units.Percentage(margin) }
+    design.set_event(at, event)
+  }
+
+  design.set_stage(0, Stage { ..design.stages[0], reserve_percent: 3, system_margin_percent: 20 })
+  design.set_stage(1, Stage { ..design.stages[1], system_margin_percent: 20 })
+  design.set_stage(2, Stage { ..design.stages[2], reserve_percent: 1, system_margin_percent: 5 })
+  design
 }
 
-// A speed margin for each step.
-pub data Margins { speeds: [u8; 8] }
+// One stage that pushes 1,000 kg through one burn.
+pub fn tug(delta_v_m_s: Speed = 1000, margin: Percent = 0, reserve: Percent = 0) -> Design {
+  design_of([stage(10, reserve: reserve)], [part(0, 1000)], [burn(0, delta_v_m_s, margin: margin)])
+}
+
+// A speed margin for each step, and a reserve and a system margin for each stage.
+pub data Margins { speeds: [u8; 8], reserves: [u8; 3], systems: [u8; 3] }
 
 // That's up to 33.15%, and uses both decimals.
 fn drawn_margin(drawn: u8?) -> Percent { units.Percentage.units(Int(drawn else 0) * 13) }
@@ -75,9 +101,15 @@ pub fn drawn_design(
     }
   }
 
-  stages = tanks.map(((tank, growth)) => {
-    stage(units.Percentage.units(Int(tank) * 10), units.Percentage(growth))
-  })
+  stages = List.filled_by(
+    3,
+    at => stage(
+      units.Percentage.units(Int(tanks[at].0) * 10),
+      units.Percentage(tanks[at].1),
+      drawn_margin(margins.map(all => all.reserves[at])),
+      drawn_margin(margins.map(all => all.systems[at])),
+    ),
+  )
 
   design_of(
     stages,

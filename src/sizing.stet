@@ -1,9 +1,8 @@
-// Sizes the tanks and the fuel, each of which depends on the other.
+// Sizes the fuel, and the tanks, reserves and system margins that both depend on it and add to it.
 import ./design { Event, Stage }
 import ./flight {
   Flight, Step, TooHeavy, aboard, burned_by, fuel_from, in_range, is_flight, mass_needed,
 }
-import ./rocket { is_fuel_for }
 import ./route { Route }
 import ./units { Grams, exact_growth, exact_share }
 
@@ -17,23 +16,24 @@ pub type Unsettled = runs_away | still_changing
 pub data Sizing {
   loads: List<Grams>,
   tanks: List<Grams>,
+  system_margins: List<Grams>,
+  reserves: List<Grams>,
+  // The four above together, which is all that the stage has but the fuel that it burns.
+  inert: List<Grams>,
   fuels: List<Grams>,
   flight: Flight,
   passes: Size,
 }
 
-// Returns the mass of the tanks that hold this fuel, before their growth allowance.
-pub fn basic_tank(stage: Stage, fuel: Grams) -> Int { units.share(fuel, stage.tank_percent) }
-
-// A tank is sized afresh from its fuel in each pass, so its allowance never compounds.
-fn grown_tank(stage: Stage, fuel: Grams) -> Int {
-  units.with_growth(basic_tank(stage, fuel), stage.tank_growth_percent)
+// Returns the mass of the tanks that hold this fuel and reserve, before their growth allowance.
+pub fn basic_tank(stage: Stage, fuel: Grams, reserve: Grams) -> Int {
+  units.share(fuel + reserve, stage.tank_percent)
 }
 
 // `loads` has the mass of each stage's parts.
 //
-// The first pass has no tanks, and each later one has those that the last pass needed. They only
-// grow, so this stops at the lightest tanks that agree with their fuel, to the gram.
+// The first pass flies the parts alone, and each later one adds what the last pass needed. That
+// only grows, so this stops at the lightest masses that agree with their fuel, to the gram.
 pub fn settle(stages: [Stage], route: Route, loads: [Grams]) -> Sizing {
   require stages.size == route.arrives.size, loads.size == stages.size
   claim terminates
@@ -42,68 +42,67 @@ pub fn settle(stages: [Stage], route: Route, loads: [Grams]) -> Sizing {
   claim if fails :runs_away { cannot_settle(stages, route, loads) }
   claim if fails :still_changing { keeps_changing(stages, route, loads, 10_000) }
 
-  var tanks = List<Grams>.filled(stages.size, 0)
+  var inert = copy loads
   for passes in 1..max_passes + 1 {
-    invariant are_tanks_after(passes - 1, stages, route, loads, tanks)
-    invariant tanks.size == stages.size and every other: Sizing {
+    invariant is_inert_after(passes - 1, stages, route, loads, inert)
+    invariant inert.size == stages.size and every other: Sizing {
       if is_settled(stages, route, other) and other.loads == loads {
-        is_no_heavier(tanks, other.tanks)
+        is_no_heavier(inert, other.inert)
       }
     }
 
-    (flown, fuels, needed) = one_pass(stages, route, loads, tanks) catch TooHeavy(_) {
+    needed = one_pass(stages, route, loads, inert, passes) catch TooHeavy(_) {
       fail Unsettled.runs_away
     }
 
-    if needed == tanks { return Sizing { loads, tanks, fuels, flight: flown, passes } }
-    tanks = needed
+    if needed.inert == inert { return needed }
+    inert = needed.inert
   }
 
   fail Unsettled.still_changing
 }
 
-// Returns the flight with these tanks, each stage's fuel, and the tanks that the fuel needs.
-fn one_pass(
-  stages: [Stage],
-  route: Route,
-  loads: [Grams],
-  tanks: [Grams],
-) -> (Flight, List<Grams>, List<Grams>) {
-  require stages.size == route.arrives.size, loads.size == stages.size, tanks.size == stages.size
-  claim if succeeds {
-    carries(route, loads, tanks, result.0)
-      and fits_fuel(stages, route.events, result.0, result.1, result.2)
-  }
-
+// Returns the flight with these inert masses, and all that its fuel needs. That's sized afresh in
+// each pass, so no allowance or margin compounds.
+fn one_pass(stages: [Stage], route: Route, loads: [Grams], inert: [Grams], passes: Size) -> Sizing {
+  require stages.size == route.arrives.size, loads.size == stages.size, inert.size == stages.size
+  claim if succeeds { is_pass(stages, route, loads, inert, result) }
   claim every other: Sizing {
-    if is_above(other, stages, route, loads, tanks) {
-      succeeds and result.0.launch <= other.flight.launch and is_no_heavier(result.2, other.tanks)
+    if is_above(other, stages, route, loads, inert) {
+      succeeds
+        and result.flight.launch <= other.flight.launch
+        and is_no_heavier(result.inert, other.inert)
     }
   }
 
-  var inert = List<Grams>()
-  for stage, load in loads { inert.push(in_range(load + tanks[stage])) }
-
-  proof needs_no_more(stages, route, loads, tanks, inert)
+  proof needs_no_more(stages, route, loads, inert)
   flown = flight.fly_backward(route, inert)
-  proof inert_is_loads_and_tanks(route, loads, tanks, inert, flown)
-  proof tanks_are_no_more(stages, route, loads, tanks, inert, flown)
+  proof burns_no_more(stages, route, loads, inert, flown)
   fuels = flight.fuel_by_stage(route, flown.steps)
 
+  var tanks = List<Grams>(), system_margins = List<Grams>(), reserves = List<Grams>()
   var needed = List<Grams>()
-  for stage, fuel in fuels { needed.push(in_range(grown_tank(stages[stage], fuel))) }
+  for at, stage in stages {
+    reserve = in_range(units.share(fuels[at], stage.reserve_percent))
+    basic = basic_tank(stage, fuels[at], reserve)
+    tank = in_range(units.with_growth(basic, stage.tank_growth_percent))
+    system_margin = in_range(units.share(loads[at] + tank, stage.system_margin_percent))
 
-  (flown, fuels, needed)
+    reserves.push(reserve)
+    tanks.push(tank)
+    system_margins.push(system_margin)
+    needed.push(in_range(loads[at] + tank + system_margin + reserve))
+  }
+
+  Sizing { loads, tanks, system_margins, reserves, inert: needed, fuels, flight: flown, passes }
 }
 
-// The tanks that were flown are exactly those that the flight's fuel needs.
+// The masses that were flown are exactly those that the flight's fuel needs.
 pub spec fn is_settled(stages: [Stage], route: Route, sized: Sizing) -> Bool {
-  sized.loads.size == stages.size
-    and carries(route, sized.loads, sized.tanks, sized.flight)
-    and fits_fuel(stages, route.events, sized.flight, sized.fuels, sized.tanks)
+  is_flight(route, sized.inert, sized.flight) and fits_fuel(stages, route.events, sized)
 }
 
-// No other tanks that agree with their fuel give a lighter launch.
+// No other masses that agree with their fuel give a lighter launch.
 pub spec fn is_lightest(stages: [Stage], route: Route, sized: Sizing) -> Bool {
   every other: Sizing {
     if is_settled(stages, route, other) and other.loads == sized.loads {
@@ -112,116 +111,72 @@ pub spec fn is_lightest(stages: [Stage], route: Route, sized: Sizing) -> Bool {
   }
 }
 
-// No tanks at all agree with their fuel, in a spacecraft of up to a trillion kilograms.
+// No masses at all agree with their fuel, in a spacecraft of up to a trillion kilograms.
 pub spec fn cannot_settle(stages: [Stage], route: Route, loads: [Grams]) -> Bool {
   every sized: Sizing {
     not (is_settled(stages, route, sized) and sized.loads == loads)
   }
 }
 
-// Starting from no tanks, each of this many passes stays in range and needs other tanks than it
-// had.
+// Starting from the parts alone, each of this many passes stays in range and needs other masses
+// than it flew.
 pub spec fn keeps_changing(stages: [Stage], route: Route, loads: [Grams], passes: Int) -> Bool {
-  any tanks: List<Grams> { are_tanks_after(passes, stages, route, loads, tanks) }
+  any inert: List<Grams> { is_inert_after(passes, stages, route, loads, inert) }
 }
 
-spec fn are_tanks_after(
+spec fn is_inert_after(
   passes: Int,
   stages: [Stage],
   route: Route,
   loads: [Grams],
-  tanks: [Grams],
+  inert: [Grams],
 ) -> Bool {
   decreases passes
 
-  if passes <= 0 {
-    return tanks.size == stages.size and every grams in tanks { grams == 0 }
-  }
+  if passes <= 0 { return inert == loads }
 
   any earlier: List<Grams> {
-    are_tanks_after(passes - 1, stages, route, loads, earlier)
-      and is_pass(stages, route, loads, earlier, tanks)
-      and earlier != tanks
+    is_inert_after(passes - 1, stages, route, loads, earlier)
+      and earlier != inert
+      and any needed: Sizing {
+        is_pass(stages, route, loads, earlier, needed) and needed.inert == inert
+      }
   }
 }
 
-// Flying with `tanks` burns fuel that needs the tanks in `needed`.
+// Flying with `inert` burns fuel that needs the masses in `needed`.
 spec fn is_pass(
   stages: [Stage],
   route: Route,
   loads: [Grams],
-  tanks: [Grams],
-  needed: [Grams],
-) -> Bool {
-  any flown: Flight {
-    any fuels: List<Grams> {
-      carries(route, loads, tanks, flown) and fits_fuel(stages, route.events, flown, fuels, needed)
-    }
-  }
-}
-
-// Each stage holds the fuel of its own burns. Its tanks are their share of that, grown once.
-pub spec fn fits_fuel(
-  stages: [Stage],
-  events: [Event],
-  flown: Flight,
-  fuels: [Grams],
-  tanks: [Grams],
-) -> Bool {
-  fuels.size == stages.size and tanks.size == stages.size and every at, stage in stages {
-    fuels[at] == burned_by(events, flown.steps, at, events.size)
-      and tanks[at]
-        == exact_growth(exact_share(fuels[at], stage.tank_percent), stage.tank_growth_percent)
-  }
-}
-
-// This is `is_flight`, with the inert masses in two parts.
-pub spec fn carries(route: Route, loads: [Grams], tanks: [Grams], flown: Flight) -> Bool {
-  (events, steps) = (route.events, flown.steps)
-  steps.size == events.size
-    and flown.launch == loads.sum() + tanks.sum() + fuel_from(events, steps, 0)
-    and every at, step in steps {
-      step.mass_after
-          == aboard(events, loads, at + 1)
-            + aboard(events, tanks, at + 1)
-            + fuel_from(events, steps, at + 1)
-        and if events[at].action is :burn(_) {
-          is_fuel_for(step.shed, step.mass_after, route.rates[at])
-        }
-    }
-}
-
-proof fn inert_is_loads_and_tanks(
-  route: Route,
-  loads: [Grams],
-  tanks: [Grams],
   inert: [Grams],
-  flown: Flight,
-) {
-  require is_sum(loads, tanks, inert), is_flight(route, inert, flown)
-  claim carries(route, loads, tanks, flown)
-
-  prove every at in 0..=route.events.size {
-    aboard(route.events, inert, at)
-      == aboard(route.events, loads, at) + aboard(route.events, tanks, at)
-  } by {
-    sums_add(route.events, loads, tanks, inert, at)
-  }
+  needed: Sizing,
+) -> Bool {
+  needed.loads == loads
+    and is_flight(route, inert, needed.flight)
+    and fits_fuel(stages, route.events, needed)
 }
 
-spec fn is_sum(loads: [Grams], tanks: [Grams], inert: [Grams]) -> Bool {
-  loads.size == inert.size
-    and tanks.size == inert.size
-    and every i in 0..inert.size { inert[i] == loads[i] + tanks[i] }
+// Each stage holds the fuel of its own burns, and a share more in reserve. Its tanks are their
+// share of both, grown once, and its system margin is a share of its parts and those tanks.
+pub spec fn fits_fuel(stages: [Stage], events: [Event], sized: Sizing) -> Bool {
+  sized.loads.size == stages.size
+    and sized.tanks.size == stages.size
+    and sized.system_margins.size == stages.size
+    and sized.reserves.size == stages.size
+    and sized.inert.size == stages.size
+    and sized.fuels.size == stages.size
+    and every at, stage in stages {
+      (load, tank, fuel) = (sized.loads[at], sized.tanks[at], sized.fuels[at])
+      (reserve, system_margin) = (sized.reserves[at], sized.system_margins[at])
+      fuel == burned_by(events, sized.flight.steps, at, events.size)
+        and reserve == exact_share(fuel, stage.reserve_percent)
+        and tank == exact_tanks(stage, fuel + reserve)
+        and system_margin == exact_share(load + tank, stage.system_margin_percent)
+        and sized.inert[at] == load + tank + system_margin + reserve
+    }
 }
 
-proof fn sums_add(events: [Event], loads: [Grams], tanks: [Grams], inert: [Grams], at: Int) {
-  require is_sum(loads, tanks, inert)
-  claim aboard(events, inert, at) == aboard(events, loads, at) + aboard(events, tanks, at)
-  claim inert.sum() == loads.sum() + tanks.sum()
-
-  if not inert.is_empty() {
-    last = inert.size - 1
-    sums_add(events, loads[..last], tanks[..last], inert[..last], at)
-  }
+spec fn exact_tanks(stage: Stage, held: Int) -> Int {
+  exact_growth(exact_share(held, stage.tank_percent), stage.tank_growth_percent)
 }

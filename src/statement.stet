@@ -1,7 +1,7 @@
 // The mass statement: a CSV file of several tables, with a blank line between them.
 import csv
 import ./budget { Budget }
-import ./design { Design }
+import ./design { Design, Stage }
 import ./sizing { Sizing }
 import ./units { Kilograms, Percent }
 import ./worksheet { Worksheet }
@@ -51,12 +51,24 @@ fn items(design: Design, sized: Sizing?) -> Rows {
       rows.push(item(stage.name, part.name, part.basic_kg.units, part.growth_percent, part.grown()))
     }
 
-    if sized is some(masses) and masses.fuels[at] > 0 {
-      fuel = masses.fuels[at]
-      tank = sizing.basic_tank(stage, fuel)
-      rows.push(item(stage.name, "Tanks", tank, stage.tank_growth_percent, masses.tanks[at]))
-      rows.push(item(stage.name, "Fuel", fuel, 0, fuel))
-    }
+    if sized is some(masses) { rows += sized_items(stage, masses, at) }
+  }
+
+  rows
+}
+
+// Returns the items that were worked out for the stage, whose position is `at`.
+fn sized_items(stage: Stage, sized: Sizing, at: Size) -> Rows {
+  (fuel, reserve) = (sized.fuels[at], sized.reserves[at])
+  var rows: Rows = []
+  if fuel > 0 {
+    tank = sizing.basic_tank(stage, fuel, reserve)
+    rows.push(item(stage.name, "Tanks", tank, stage.tank_growth_percent, sized.tanks[at]))
+  }
+
+  others = [("System margin", sized.system_margins[at]), ("Fuel", fuel), ("Reserve fuel", reserve)]
+  for (name, grams) in others {
+    if grams > 0 { rows.push(item(stage.name, name, grams, 0, grams)) }
   }
 
   rows
@@ -74,7 +86,7 @@ fn stages(design: Design, budget: Budget) -> Rows {
   for at, stage in design.stages {
     (load, tank, fuel) = (sized.loads[at], sized.tanks[at], sized.fuels[at])
     cost = if budget.costs[at] is some(known) { known.text() } else { "too high" }
-    total = kg(load + tank + fuel)
+    total = kg(sized.inert[at] + fuel)
     rows.push([stage.name, stage.tank_percent.text(), kg(load), kg(tank), kg(fuel), total, cost])
   }
 

@@ -101,14 +101,24 @@ test "every figure in a statement is the design's" (sketch: Sketch) {
   var item_rows = List<Text>(), stage_rows = List<Text>()
   for at, on in design.stages {
     (load, tanks, fuel) = (sized.loads[at], sized.tanks[at], sized.fuels[at])
+    (reserve, system) = (sized.reserves[at], sized.system_margins[at])
     item_rows += part_rows(design, at)
+    basic = ((fuel + reserve) * on.tank_percent.units).ceil_div(10_000)
     if fuel > 0 {
-      basic = (fuel * on.tank_percent.units).ceil_div(10_000)
       item_rows.push(item_row(on.name, "Tanks", basic, on.tank_growth_percent, tanks))
-      item_rows.push(item_row(on.name, "Fuel", fuel, 0, fuel))
     }
 
-    masses = [load, tanks, fuel, load + tanks + fuel].map(grams => written(grams, 3)).join(" ")
+    if system > 0 {
+      item_rows.push(item_row(on.name, "System margin", system, 0, system))
+    }
+
+    if fuel > 0 { item_rows.push(item_row(on.name, "Fuel", fuel, 0, fuel)) }
+    if reserve > 0 {
+      item_rows.push(item_row(on.name, "Reserve fuel", reserve, 0, reserve))
+    }
+
+    total = load + tanks + system + fuel + reserve
+    masses = [load, tanks, fuel, total].map(grams => written(grams, 3)).join(" ")
     cost = figures.costs[at].map(known => written(known.units, 3)) else "too high"
     stage_rows.push("{on.name} {written(on.tank_percent.units, 2)} {masses} {cost}")
   }
@@ -140,14 +150,16 @@ fn grams_in(cell: Str) -> Int {
 // This reads nothing but the statement, as somebody who built the spacecraft from it would.
 test "a spacecraft that's built from its statement makes every burn" (sketch: Sketch) {
   [top, item_rows, _, step_rows] = tables_of(sketch.design()) else return
-  var dry = Map<Text, Int>(), fuel = Map<Text, Int>()
+
+  // A reserve counts as inert, so no burn may draw on it.
+  var inert = Map<Text, Int>(), fuel = Map<Text, Int>()
   for row in item_rows[1..] {
     cells = row.split(' ').list()
-    edit masses = if cells[1] == "Fuel" { fuel } else { dry }
-    masses.get_or_insert(cells[0], 0) += grams_in(cells[5])
+    edit masses = if cells[1] == "Fuel" { fuel } else { inert }
+    masses.get_or_insert(cells[0], 0) += grams_in(cells[cells.size - 1])
   }
 
-  var mass = dry.values().sum() + fuel.values().sum()
+  var mass = inert.values().sum() + fuel.values().sum()
   expect top[1] == "Launch mass kg {written(mass, 3)}"
   for row in step_rows[1..] {
     [_, on, speed, impulse, _, burned, _, _] = row.split(' ').list() else panic("{row}")
@@ -158,9 +170,9 @@ test "a spacecraft that's built from its statement makes every burn" (sketch: Sk
       mass = after
     } else {
       expect (fuel.get(on) else 0) == 0
-      mass -= dry.swap_remove(on) else 0
+      mass -= inert.swap_remove(on) else 0
     }
   }
 
-  expect mass == dry.values().sum() and fuel.values().all(left => left == 0)
+  expect mass == inert.values().sum() and fuel.values().all(left => left == 0)
 }

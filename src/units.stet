@@ -21,7 +21,7 @@ pub const whole = 10_000
 
 // Returns that percentage of a mass, rounded up to a gram.
 pub fn share(grams: Int, percent: Percent) -> Int {
-  require 0 <= grams <= 10 * max_grams
+  require 0 <= grams <= 20 * max_grams
   claim result == exact_share(grams, percent)
 
   Int((i128(grams) * percent.units + (whole - 1)) / whole)
@@ -29,7 +29,7 @@ pub fn share(grams: Int, percent: Percent) -> Int {
 
 // Returns a basic mass with its growth allowance added.
 pub fn with_growth(grams: Int, allowance: Percent) -> Int {
-  require 0 <= grams <= 10 * max_grams
+  require 0 <= grams <= 20 * max_grams
   claim result == exact_growth(grams, allowance)
 
   grams + share(grams, allowance)

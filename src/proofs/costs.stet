@@ -65,7 +65,7 @@ proof fn at_launch(here: Int, prices: [Int], stages: [Stage], route: Route, size
 
   multiply_both_sides(mass_at(route, sized, 0), sized.flight.launch, here)
   prove every stage in 0..stages.size {
-    least_of(stages, route, sized, 0, stage) == tank_scale * sized.loads[stage]
+    least_of(stages, route, sized, 0, stage) == kept_scale * sized.loads[stage]
   }
 
   in_whole_grams(
@@ -83,11 +83,11 @@ proof fn in_whole_grams(prices: [Int], loads: [Int], slack: [Int], least: [Int],
     least.size == prices.size,
     most.size == prices.size
   require every i in 0..prices.size {
-    least[i] == tank_scale * loads[i] and most[i] == tank_scale * (loads[i] + slack[i])
+    least[i] == kept_scale * loads[i] and most[i] == kept_scale * (loads[i] + slack[i])
   }
 
-  claim priced(prices, least) == tank_scale * priced(prices, loads)
-  claim priced(prices, most) == tank_scale * (priced(prices, loads) + priced(prices, slack))
+  claim priced(prices, least) == kept_scale * priced(prices, loads)
+  claim priced(prices, most) == kept_scale * (priced(prices, loads) + priced(prices, slack))
 
   if not prices.is_empty() {
     last = prices.size - 1

@@ -1,12 +1,11 @@
-// Why no pass overshoots. Lighter tanks need no more fuel in any burn, and so no heavier tanks. The
-// first pass has none, so every pass stays at or below any sizing that's settled.
+// Why no pass overshoots. Lighter stages need no more fuel in any burn, and so no heavier reserves,
+// tanks or system margins. The first pass has none of those, so every pass stays at or below any
+// sizing that's settled.
 part of sizing
 
 // The whole spacecraft, after the first `at` events.
 pub spec fn mass_at(route: Route, sized: Sizing, at: Int) -> Int {
-  aboard(route.events, sized.loads, at)
-    + aboard(route.events, sized.tanks, at)
-    + fuel_from(route.events, sized.flight.steps, at)
+  aboard(route.events, sized.inert, at) + fuel_from(route.events, sized.flight.steps, at)
 }
 
 // How an event changes the mass.
@@ -18,14 +17,11 @@ pub proof fn over_an_event(stages: [Stage], route: Route, sized: Sizing, at: Int
   claim mass_at(route, sized, at)
     == sized.flight.steps[at].mass_after + match route.events[at].action {
       :burn(_) => sized.flight.steps[at].shed
-      :separation => sized.loads[route.events[at].stage] + sized.tanks[route.events[at].stage]
+      :separation => sized.inert[route.events[at].stage]
     }
 
-  flight.one_event(route.events, sized.loads, at)
-  if at == 0 {
-    all_are_launched(route.events, sized.loads)
-    all_are_launched(route.events, sized.tanks)
-  }
+  flight.one_event(route.events, sized.inert, at)
+  if at == 0 { all_are_launched(route.events, sized.inert) }
 }
 
 pub proof fn all_are_launched(events: [Event], masses: [Grams]) {
@@ -36,95 +32,101 @@ spec fn is_no_heavier(masses: [Grams], others: [Grams]) -> Bool {
   masses.size == others.size and every stage, grams in masses { grams <= others[stage] }
 }
 
-// This sizing is settled with the same loads, and has at least these tanks.
+// This sizing is settled with the same loads, and has at least these inert masses.
 spec fn is_above(
   other: Sizing,
   stages: [Stage],
   route: Route,
   loads: [Grams],
-  tanks: [Grams],
+  inert: [Grams],
 ) -> Bool {
-  is_settled(stages, route, other) and other.loads == loads and is_no_heavier(tanks, other.tanks)
+  is_settled(stages, route, other) and other.loads == loads and is_no_heavier(inert, other.inert)
 }
 
-proof fn needs_no_more(
-  stages: [Stage],
-  route: Route,
-  loads: [Grams],
-  tanks: [Grams],
-  inert: [Grams],
-) {
-  require stages.size == route.arrives.size, is_sum(loads, tanks, inert)
+proof fn needs_no_more(stages: [Stage], route: Route, loads: [Grams], inert: [Grams]) {
+  require stages.size == route.arrives.size
   claim every other: Sizing {
-    if is_above(other, stages, route, loads, tanks) {
+    if is_above(other, stages, route, loads, inert) {
       mass_needed(route, inert, 0) <= other.flight.launch
     }
   } by {
-    mass_is_no_more(stages, route, tanks, inert, other, 0)
-    all_are_launched(route.events, other.loads)
+    mass_is_no_more(stages, route, inert, other, 0)
+    all_are_launched(route.events, other.inert)
   }
 }
 
-proof fn mass_is_no_more(
-  stages: [Stage],
-  route: Route,
-  tanks: [Grams],
-  inert: [Grams],
-  other: Sizing,
-  at: Int,
-) {
-  require stages.size == route.arrives.size,
-    is_sum(other.loads, tanks, inert),
-    0 <= at <= route.events.size
-  require is_settled(stages, route, other), is_no_heavier(tanks, other.tanks)
+proof fn mass_is_no_more(stages: [Stage], route: Route, inert: [Grams], other: Sizing, at: Int) {
+  require stages.size == route.arrives.size, 0 <= at <= route.events.size
+  require is_settled(stages, route, other), is_no_heavier(inert, other.inert)
   decreases route.events.size - at
   claim mass_needed(route, inert, at) <= mass_at(route, other, at)
 
   if at < route.events.size {
-    mass_is_no_more(stages, route, tanks, inert, other, at + 1)
+    mass_is_no_more(stages, route, inert, other, at + 1)
     over_an_event(stages, route, other, at)
   } else {
-    sums_add(route.events, other.loads, tanks, inert, at)
+    less_is_aboard(route.events, inert, other.inert, at)
   }
 }
 
-proof fn tanks_are_no_more(
+proof fn less_is_aboard(events: [Event], masses: [Grams], others: [Grams], at: Int) {
+  require is_no_heavier(masses, others)
+  claim aboard(events, masses, at) <= aboard(events, others, at)
+
+  if not masses.is_empty() {
+    last = masses.size - 1
+    less_is_aboard(events, masses[..last], others[..last], at)
+  }
+}
+
+proof fn burns_no_more(
   stages: [Stage],
   route: Route,
   loads: [Grams],
-  tanks: [Grams],
   inert: [Grams],
   flown: Flight,
 ) {
-  require stages.size == route.arrives.size,
-    is_sum(loads, tanks, inert),
-    is_flight(route, inert, flown)
+  require stages.size == route.arrives.size, is_flight(route, inert, flown)
   require every at, step in flown.steps { step.mass_after == mass_needed(route, inert, at + 1) }
   claim every other: Sizing {
-    if is_above(other, stages, route, loads, tanks) {
+    if is_above(other, stages, route, loads, inert) {
       every at, stage in stages {
-        exact_tanks(stage, burned_by(route.events, flown.steps, at, route.events.size))
-          <= other.tanks[at]
+        exact_inert(stage, loads[at], burned_by(route.events, flown.steps, at, route.events.size))
+          <= other.inert[at]
       }
     }
   } by {
     prove every at, step in flown.steps {
       if route.events[at].action is :burn(_) { step.shed <= other.flight.steps[at].shed }
     } by {
-      mass_is_no_more(stages, route, tanks, inert, other, at + 1)
+      mass_is_no_more(stages, route, inert, other, at + 1)
     }
 
     prove every at, stage in stages {
-      exact_tanks(stage, burned_by(route.events, flown.steps, at, route.events.size))
-        <= other.tanks[at]
+      exact_inert(stage, loads[at], burned_by(route.events, flown.steps, at, route.events.size))
+        <= other.inert[at]
     } by {
       less_is_burned(route.events, flown.steps, other.flight.steps, at, route.events.size)
+      less_fuel_needs_less(
+        stage,
+        loads[at],
+        burned_by(route.events, flown.steps, at, route.events.size),
+        other.fuels[at],
+      )
     }
   }
 }
 
-spec fn exact_tanks(stage: Stage, fuel: Int) -> Int {
-  exact_growth(exact_share(fuel, stage.tank_percent), stage.tank_growth_percent)
+// The inert mass of a stage that has this load and burns this fuel.
+pub spec fn exact_inert(stage: Stage, load: Int, fuel: Int) -> Int {
+  reserve = exact_share(fuel, stage.reserve_percent)
+  tanks = exact_tanks(stage, fuel + reserve)
+  load + tanks + exact_share(load + tanks, stage.system_margin_percent) + reserve
+}
+
+proof fn less_fuel_needs_less(stage: Stage, load: Int, less: Int, more: Int) {
+  require less <= more
+  claim exact_inert(stage, load, less) <= exact_inert(stage, load, more)
 }
 
 proof fn less_is_burned(events: [Event], steps: [Step], others: [Step], stage: Int, count: Int) {

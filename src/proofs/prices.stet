@@ -26,8 +26,8 @@ spec fn least_of(stages: [Stage], route: Route, sized: Sizing, at: Int, stage: I
 
   if stage < 0 or stage >= stages.size or stage >= sized.loads.size { return 0 }
   if is_dropped_before(route.events, stage, at) { return 0 }
-  tank_scale * sized.loads[stage]
-    + tank_rate(stages[stage]) * burned_by(route.events, sized.flight.steps, stage, at)
+  kept_scale * sized.loads[stage]
+    + kept_rate(stages[stage]) * burned_by(route.events, sized.flight.steps, stage, at)
 }
 
 // The same, with all that rounding can have added to the stage from there on.
@@ -39,7 +39,7 @@ spec fn most_scaled(stages: [Stage], route: Route, sized: Sizing, at: Int) -> [I
 
 spec fn most_of(stages: [Stage], route: Route, sized: Sizing, at: Int, stage: Int) -> Int {
   if is_dropped_before(route.events, stage, at) { return 0 }
-  least_of(stages, route, sized, at, stage) + tank_scale * rounding(stages, route.events, stage, at)
+  least_of(stages, route, sized, at, stage) + kept_scale * rounding(stages, route.events, stage, at)
 }
 
 spec fn are_right(prices: Prices, stages: [Stage], route: Route, at: Int) -> Bool {
@@ -64,7 +64,7 @@ spec fn account_for(
 ) -> Bool {
   opaque
 
-  mass = tank_scale * here * mass_at(route, sized, at)
+  mass = kept_scale * here * mass_at(route, sized, at)
   prices.size == stages.size
     and priced(prices, least_scaled(stages, route, sized, at)) <= mass
     and (every stage, price in prices {
@@ -78,19 +78,19 @@ spec fn account_for(
 }
 
 // What's left of the price after a burn, once the burn's tanks have been paid for.
-spec fn less_tanks(here: Int, price: Int, fuel: Int, tanks: Int) -> Int {
-  here * rate_scale * tank_scale - price * fuel * tanks
+spec fn less_kept(here: Int, price: Int, fuel: Int, tanks: Int) -> Int {
+  here * rate_scale * kept_scale - price * fuel * tanks
 }
 
 spec fn is_blocked(here: Int, price: Int, fuel: Int, tanks: Int) -> Bool {
-  less_tanks(here, price, fuel, tanks) <= 0 or (price == 0 and fuel > 0 and tanks > 0)
+  less_kept(here, price, fuel, tanks) <= 0 or (price == 0 and fuel > 0 and tanks > 0)
 }
 
 // The price before a burn, rounded up, and so large that the rounding is less than a gram of mass.
 spec fn is_price_before(before: Int, left: Int, fuel: Int) -> Bool {
   before >= units.max_grams
-    and (before - 1) * (rate_scale + fuel) * tank_scale < left
-    and left <= before * (rate_scale + fuel) * tank_scale
+    and (before - 1) * (rate_scale + fuel) * kept_scale < left
+    and left <= before * (rate_scale + fuel) * kept_scale
 }
 
 spec fn is_scaled(scaled: [Int], prices: [Int], factor: Int) -> Bool {
@@ -120,7 +120,7 @@ spec fn divides(
     and is_scaled(values(before.stages), values(after.stages), factor)
     and is_price_before(
       before.here.value(),
-      factor * less_tanks(after.here.value(), after.stages[stage].value(), fuel, tanks),
+      factor * less_kept(after.here.value(), after.stages[stage].value(), fuel, tanks),
       fuel,
     )
 }
@@ -148,13 +148,13 @@ proof fn stay_right(after: Prices, before: Prices, stages: [Stage], route: Route
   require match route.events[at].action {
     :separation =>
       before.here == after.here and before.stages == after.stages.with_item_at(stage, after.here)
-    :burn(_) => undoes_burn(after, before, stage, route.rates[at], tank_rate(stages[stage]))
+    :burn(_) => undoes_burn(after, before, stage, route.rates[at], kept_rate(stages[stage]))
   }
 
   claim are_right(before, stages, route, at)
 
   (here, later, earlier) = (after.here.value(), values(after.stages), values(before.stages))
-  (fuel, tanks) = (route.rates[at], tank_rate(stages[stage]))
+  (fuel, tanks) = (route.rates[at], kept_rate(stages[stage]))
   if route.events[at].action is :separation {
     prove every sized: Sizing {
       if is_settled(stages, route, sized) { account_for(here, earlier, stages, route, sized, at) }
@@ -174,7 +174,7 @@ proof fn stay_right(after: Prices, before: Prices, stages: [Stage], route: Route
     multiply_both_sides(earlier[stage], factor * later[stage], fuel * tanks)
     prove is_price_before(
       before.here.value(),
-      less_tanks(factor * here, earlier[stage], fuel, tanks),
+      less_kept(factor * here, earlier[stage], fuel, tanks),
       fuel,
     )
 
@@ -203,7 +203,7 @@ proof fn at_arrival(prices: [Int], stages: [Stage], route: Route, sized: Sizing)
       sized.loads[stage] + sized.tanks[stage]
     }
 
-    least[stage] <= tank_scale * inert <= most[stage]
+    least[stage] <= kept_scale * inert <= most[stage]
   } by {
     tanks_fit(stages[stage], sized.fuels[stage], sized.tanks[stage])
   }
@@ -229,11 +229,11 @@ proof fn arrival_adds_up(
       loads[stage] + tanks[stage]
     }
 
-    least[stage] <= tank_scale * inert <= most[stage]
+    least[stage] <= kept_scale * inert <= most[stage]
   }
 
   claim priced(prices, least)
-    <= tank_scale * (aboard(events, loads, events.size) + aboard(events, tanks, events.size))
+    <= kept_scale * (aboard(events, loads, events.size) + aboard(events, tanks, events.size))
     <= priced(prices, most)
 
   if not prices.is_empty() {
@@ -251,7 +251,7 @@ proof fn arrival_adds_up(
 
 proof fn tanks_fit(stage: Stage, fuel: Grams, tanks: Grams) {
   require tanks == exact_growth(exact_share(fuel, stage.tank_percent), stage.tank_growth_percent)
-  claim tank_rate(stage) * fuel <= tank_scale * tanks <= tank_rate(stage) * fuel + 12 * tank_scale
+  claim kept_rate(stage) * fuel <= kept_scale * tanks <= kept_rate(stage) * fuel + 12 * kept_scale
 }
 
 proof fn over_a_separation(
@@ -280,8 +280,8 @@ proof fn over_a_separation(
   (least, most) =
     (least_of(stages, route, sized, at, stage), most_of(stages, route, sized, at, stage))
   prove is_dropped_before(route.events, stage, at + 1)
-  mul_monotonic(least, tank_scale * inert, here)
-  mul_monotonic(tank_scale * inert, most, here)
+  mul_monotonic(least, kept_scale * inert, here)
+  mul_monotonic(kept_scale * inert, most, here)
   multiply_both_sides(mass_at(route, sized, at), mass_at(route, sized, at + 1) + inert, here)
   one_stage_differs(before, after, stages, route, sized, at)
 }
@@ -384,7 +384,7 @@ proof fn shares_before_a_burn(
   require 0 <= at < route.events.size, route.events[at].action is :burn(_)
 
   spec stage = route.events[at].stage
-  spec tanks = tank_rate(stages[stage])
+  spec tanks = kept_rate(stages[stage])
   spec fuel = sized.flight.steps[at].shed
   claim every other in 0..stages.size {
     is_dropped_before(route.events, other, at) == is_dropped_before(route.events, other, at + 1)
@@ -398,13 +398,13 @@ proof fn shares_before_a_burn(
     priced(prices, most_scaled(stages, route, sized, at))
       >= priced(prices, most_scaled(stages, route, sized, at + 1))
         - prices[stage] * tanks * fuel
-        + prices[stage] * (2 * tank_scale + tanks)
+        + prices[stage] * (2 * kept_scale + tanks)
   }
 
   one_stage_differs(prices, prices, stages, route, sized, at)
   if prices[stage] >= 0 {
-    prove rounding(stages, route.events, stage, at) * tank_scale
-      >= rounding(stages, route.events, stage, at + 1) * tank_scale + 2 * tank_scale + tanks
+    prove rounding(stages, route.events, stage, at) * kept_scale
+      >= rounding(stages, route.events, stage, at + 1) * kept_scale + 2 * kept_scale + tanks
   }
 }
 
@@ -424,11 +424,11 @@ proof fn over_a_burn(
   require are_ordered(after, prices), account_for(after, prices, stages, route, sized, at + 1)
   require is_price_before(
     before,
-    less_tanks(
+    less_kept(
       after,
       prices[route.events[at].stage],
       route.rates[at],
-      tank_rate(stages[route.events[at].stage]),
+      kept_rate(stages[route.events[at].stage]),
     ),
     route.rates[at],
   )
@@ -442,7 +442,7 @@ proof fn over_a_burn(
     before,
     prices[stage],
     route.rates[at],
-    tank_rate(stages[stage]),
+    kept_rate(stages[stage]),
     step.mass_after,
     step.shed,
   )
@@ -460,17 +460,17 @@ proof fn burn_adds_up(
   fuel: Int,
 ) {
   require price >= 0, rate >= 0, tanks >= 0, mass >= 0, fuel >= 0, mass + fuel <= units.max_grams
-  require is_price_before(before, less_tanks(after, price, rate, tanks), rate),
+  require is_price_before(before, less_kept(after, price, rate, tanks), rate),
     is_fuel_for(fuel, mass, rate)
 
   spec excess =
-    tank_scale * before * (mass + fuel) - tank_scale * after * mass + price * tanks * fuel
+    kept_scale * before * (mass + fuel) - kept_scale * after * mass + price * tanks * fuel
   claim excess >= 0
-  claim if price >= before { excess <= price * (2 * tank_scale + tanks) }
+  claim if price >= before { excess <= price * (2 * kept_scale + tanks) }
 
   extra_fuel = fuel * rate_scale - mass * rate
-  extra_price = before * (rate_scale + rate) * tank_scale - less_tanks(after, price, rate, tanks)
-  fuel_price = tank_scale * before + price * tanks
+  extra_price = before * (rate_scale + rate) * kept_scale - less_kept(after, price, rate, tanks)
+  fuel_price = kept_scale * before + price * tanks
   prove excess * rate_scale == extra_price * mass + extra_fuel * fuel_price
   mul_nonnegative(price, tanks)
   product_grows(extra_fuel, fuel_price, rate_scale, fuel_price)
@@ -495,7 +495,7 @@ proof fn over_a_blocked_burn(
     here,
     prices[route.events[at].stage],
     route.rates[at],
-    tank_rate(stages[route.events[at].stage]),
+    kept_rate(stages[route.events[at].stage]),
   )
   require zeros.size == stages.size, every price in zeros { price == 0 }
   claim account_for(1, zeros, stages, route, sized, at)
@@ -507,7 +507,7 @@ proof fn over_a_blocked_burn(
     here,
     prices[stage],
     route.rates[at],
-    tank_rate(stages[stage]),
+    kept_rate(stages[stage]),
     step.mass_after,
     step.shed,
   )
@@ -523,10 +523,10 @@ proof fn over_a_blocked_burn(
 proof fn blocked_adds_up(here: Int, price: Int, rate: Int, tanks: Int, mass: Int, fuel: Int) {
   require here > 0, price >= 0, rate >= 0, tanks >= 0, mass >= 0, fuel >= 0
   require is_blocked(here, price, rate, tanks), is_fuel_for(fuel, mass, rate)
-  claim if price > 0 or tanks * fuel <= 0 { tank_scale * here * mass <= price * tanks * fuel }
+  claim if price > 0 or tanks * fuel <= 0 { kept_scale * here * mass <= price * tanks * fuel }
 
-  if less_tanks(here, price, rate, tanks) <= 0 {
-    mul_monotonic(less_tanks(here, price, rate, tanks), 0, mass)
+  if less_kept(here, price, rate, tanks) <= 0 {
+    mul_monotonic(less_kept(here, price, rate, tanks), 0, mass)
   }
 }
 
