@@ -25,6 +25,9 @@ pub data Sizing {
   passes: Size,
 }
 
+// Returns the whole spacecraft's mass without any fuel or reserves.
+pub fn Sizing.dry_mass(self) -> Int { @loads.sum() + @tanks.sum() + @system_margins.sum() }
+
 // Returns the mass of the tanks that hold this fuel and reserve, before their growth allowance.
 pub fn basic_tank(stage: Stage, fuel: Grams, reserve: Grams) -> Int {
   units.share(fuel + reserve, stage.tank_percent)

@@ -39,6 +39,7 @@ fn totals(design: Design, budget: Budget) -> Rows {
   var rows: Rows = [["Status", "Settled"], ["Launch mass kg", kg(budget.sizing.flight.launch)]]
   if design.capacity_kg is some(capacity) { rows.push(["Launch capacity kg", capacity.text()]) }
   if budget.margin is some(margin) { rows.push(["Launch margin kg", kg(margin)]) }
+  rows.push(["Dry mass kg", kg(budget.sizing.dry_mass())])
   rows
 }
 
@@ -80,14 +81,38 @@ fn item(stage: Str, name: Str, basic: Int, allowance: Percent, grown: Int) -> Li
 
 fn stages(design: Design, budget: Budget) -> Rows {
   var rows: Rows = [
-    ["Stage", "Tank %", "Parts kg", "Tanks kg", "Fuel kg", "Total kg", "Launch kg for 1 kg more"],
+    [
+      "Stage",
+      "Tank %",
+      "Parts kg",
+      "Tanks kg",
+      "Fuel kg",
+      "Total kg",
+      "Launch kg for 1 kg more",
+      "Reserve %",
+      "Reserve kg",
+      "System margin %",
+      "System margin kg",
+    ],
   ]
   sized = budget.sizing
   for at, stage in design.stages {
     (load, tank, fuel) = (sized.loads[at], sized.tanks[at], sized.fuels[at])
     cost = if budget.costs[at] is some(known) { known.text() } else { "too high" }
     total = kg(sized.inert[at] + fuel)
-    rows.push([stage.name, stage.tank_percent.text(), kg(load), kg(tank), kg(fuel), total, cost])
+    rows.push([
+      stage.name,
+      stage.tank_percent.text(),
+      kg(load),
+      kg(tank),
+      kg(fuel),
+      total,
+      cost,
+      stage.reserve_percent.text(),
+      kg(sized.reserves[at]),
+      stage.system_margin_percent.text(),
+      kg(sized.system_margins[at]),
+    ])
   }
 
   rows
@@ -95,7 +120,10 @@ fn stages(design: Design, budget: Budget) -> Rows {
 
 fn sequence(design: Design, sized: Sizing) -> Rows {
   var rows: Rows = [
-    ["Step", "Stage", "Delta-v m/s", "Isp s", "Before kg", "Fuel kg", "Dropped kg", "After kg"],
+    [
+      "Step", "Stage", "Delta-v m/s", "Isp s", "Before kg", "Fuel kg", "Dropped kg", "After kg",
+      "Delta-v margin %",
+    ],
   ]
   for at, event in design.events {
     step = sized.flight.steps[at]
@@ -111,8 +139,9 @@ fn sequence(design: Design, sized: Sizing) -> Rows {
         shed,
         "",
         after,
+        burn.margin_percent.text(),
       ]
-      :separation => [name, stage, "", "", before, "", shed, after]
+      :separation => [name, stage, "", "", before, "", shed, after, ""]
     })
   }
 

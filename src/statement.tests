@@ -1,5 +1,8 @@
 import ./design { Part }
-import ./samples { Sketch, burn, design_of, grown_grams, part, separation, stage, uranus, written }
+import ./samples {
+  Sketch, burn, design_of, grown_grams, part, separation, stage, tug, uranus, uranus_with_margins,
+  written,
+}
 
 fn lines_of(take design: Design) -> List<Text> {
   to_csv(Worksheet.new(design)).trim_prefix("\u{feff}").lines().map(line => copy line)
@@ -13,6 +16,7 @@ test "a statement has the totals, the items, the stages and the sequence" {
     "Launch mass kg,1715.635",
     "Launch capacity kg,1700.000",
     `"Launch margin kg","-15.635"`,  // The CSV writer quotes a row with a cell that starts with -.
+    "Dry mass kg,1284.649",
     "",
     "Stage,Item,Basic kg,Growth %,Growth kg,With growth kg",
     "Stage,Part,800.000,25.00,200.000,1000.000",
@@ -20,20 +24,23 @@ test "a statement has the totals, the items, the stages and the sequence" {
     "Stage,Fuel,430.986,0.00,0.000,430.986",
     "Stage,Part,200.000,10.00,20.000,220.000",
     "",
-    "Stage,Tank %,Parts kg,Tanks kg,Fuel kg,Total kg,Launch kg for 1 kg more",
-    "Stage,10.00,1000.000,64.649,430.986,1495.635,1.496",
-    "Stage,0.00,220.000,0.000,0.000,220.000,1.000",
+    "Stage,Tank %,Parts kg,Tanks kg,Fuel kg,Total kg,Launch kg for 1 kg more,"
+      + "Reserve %,Reserve kg,System margin %,System margin kg",
+    "Stage,10.00,1000.000,64.649,430.986,1495.635,1.496,0.00,0.000,0.00,0.000",
+    "Stage,0.00,220.000,0.000,0.000,220.000,1.000,0.00,0.000,0.00,0.000",
     "",
-    "Step,Stage,Delta-v m/s,Isp s,Before kg,Fuel kg,Dropped kg,After kg",
-    "Drop,Stage,,,1715.635,,220.000,1495.635",
-    "Burn,Stage,1000.0,300.0,1495.635,430.986,,1064.649",
+    "Step,Stage,Delta-v m/s,Isp s,Before kg,Fuel kg,Dropped kg,After kg,Delta-v margin %",
+    "Drop,Stage,,,1715.635,,220.000,1495.635,",
+    "Burn,Stage,1000.0,300.0,1495.635,430.986,,1064.649,0.00",
   ]
 }
 
 test "the items add up to the launch mass" {
-  items = lines_of(uranus()).split_where(line => line.is_empty())[1]
+  (design, launch): (Design, Kilograms) =
+    each((uranus(), 3881.36), (uranus_with_margins(), 5195.358))
+  items = lines_of(design).split_where(line => line.is_empty())[1]
   total = items[1..].sum(line => Kilograms.read(line.cut_last(',').1 else "") else panic("{line}"))
-  expect total == 3881.36
+  expect total == launch
 }
 
 test "a flagged design's statement claims no launch mass" {
@@ -47,6 +54,39 @@ test "a flagged design's statement claims no launch mass" {
   ]
 }
 
+test "with no margins, a statement has a dry mass, and no item for a margin" {
+  lines = lines_of(uranus())
+  expect lines[4..6] == ["Dry mass kg,1541.376", ""]
+  expect not lines.any(line => line.contains(",System margin,") or line.contains(",Reserve fuel,"))
+}
+
+test "a statement has each margin, and an item for each one that weighs anything" {
+  tables = lines_of(uranus_with_margins()).split_where(line => line.is_empty())
+  expect tables[0][3..] == ["Launch margin kg,4.642", "Dry mass kg,1905.027"]
+  expect tables[1][8..16] == [
+    "Orbiter,Tanks,93.889,15.00,14.084,107.973",
+    "Orbiter,System margin,191.903,0.00,0.000,191.903",
+    "Orbiter,Fuel,1139.429,0.00,0.000,1139.429",
+    "Orbiter,Reserve fuel,34.183,0.00,0.000,34.183",
+    "Probe,Descent module,121.000,20.00,24.200,145.200",
+    "Probe,Heat shield,147.000,25.00,36.750,183.750",
+    "Probe,System margin,65.790,0.00,0.000,65.790",
+    "Kick stage,Motor and adapter,135.000,5.00,6.750,141.750",
+  ]
+
+  expect tables[2][1]
+    == "Orbiter,8.00,851.540,107.973,1139.429,2325.028,4.779,3.00,34.183,20.00,191.903"
+  expect tables[3][1..].map(line => line.cut_last(',').1)
+    == ["2.00", "", "5.00", "", "5.00", "25.00"]
+}
+
+test "a flagged design's statement says nothing of its margins" {
+  var design = tug(6000, reserve: 5)
+  design.set_stage(0, Stage { ..design.stages[0], system_margin_percent: each(0, 20) })
+  lines = lines_of(design)
+  expect lines[0].contains("FLAGGED") and lines == lines_of(tug(8000))
+}
+
 test "a name can't break a row, or run as a formula" {
   parts = [Part { name: `Dish, 3"`, stage: 0 }, Part { name: "=1+1", stage: 0 }]
   lines = lines_of(design_of([stage()], parts, []))
@@ -56,7 +96,7 @@ test "a name can't break a row, or run as a formula" {
 
 test "a cost that's too high says so" {
   expect lines_of(design_of([stage(10)], [], [burn(0, 8000)]))
-    .has("Stage,10.00,0.000,0.000,0.000,0.000,too high")
+    .has("Stage,10.00,0.000,0.000,0.000,0.000,too high,0.00,0.000,0.00,0.000")
 }
 
 // Returns each table's rows, with their cells joined by spaces.
@@ -98,6 +138,9 @@ test "every figure in a statement is the design's" (sketch: Sketch) {
     top.push("Launch margin kg {written(capacity.units - sized.flight.launch, 3)}")
   }
 
+  dry = sized.flight.launch - sized.fuels.sum() - sized.reserves.sum()
+  top.push("Dry mass kg {written(dry, 3)}")
+
   var item_rows = List<Text>(), stage_rows = List<Text>()
   for at, on in design.stages {
     (load, tanks, fuel) = (sized.loads[at], sized.tanks[at], sized.fuels[at])
@@ -120,7 +163,9 @@ test "every figure in a statement is the design's" (sketch: Sketch) {
     total = load + tanks + system + fuel + reserve
     masses = [load, tanks, fuel, total].map(grams => written(grams, 3)).join(" ")
     cost = figures.costs[at].map(known => written(known.units, 3)) else "too high"
-    stage_rows.push("{on.name} {written(on.tank_percent.units, 2)} {masses} {cost}")
+    margins = "{written(on.reserve_percent.units, 2)} {written(reserve, 3)} "
+      + "{written(on.system_margin_percent.units, 2)} {written(system, 3)}"
+    stage_rows.push("{on.name} {written(on.tank_percent.units, 2)} {masses} {cost} {margins}")
   }
 
   var step_rows = List<Text>(), before = sized.flight.launch
@@ -133,7 +178,14 @@ test "every figure in a statement is the design's" (sketch: Sketch) {
       :separation => "  {start}  {shed}"
     }
 
-    step_rows.push("{event.name} {design.stages[event.stage].name} {middle} {written(after, 3)}")
+    margin = if event.action is :burn(firing) {
+      written(firing.margin_percent.units, 2)
+    } else {
+      ""
+    }
+
+    on = design.stages[event.stage].name
+    step_rows.push("{event.name} {on} {middle} {written(after, 3)} {margin}")
     before = after
   }
 
@@ -162,10 +214,11 @@ test "a spacecraft that's built from its statement makes every burn" (sketch: Sk
   var mass = inert.values().sum() + fuel.values().sum()
   expect top[1] == "Launch mass kg {written(mass, 3)}"
   for row in step_rows[1..] {
-    [_, on, speed, impulse, _, burned, _, _] = row.split(' ').list() else panic("{row}")
+    [_, on, speed, impulse, _, burned, _, _, margin] = row.split(' ').list() else panic("{row}")
     if speed.to_float() is some(delta_v) and impulse.to_float() is some(isp) {
       after = mass - grams_in(burned)
-      expect F64(mass) >= F64(after) * (delta_v / isp / 9.80665).exp() * (1 - 1e-14)
+      flown = delta_v * (1 + (margin.to_float() else panic("{row}")) / 100)
+      expect F64(mass) >= F64(after) * (flown / isp / 9.80665).exp() * (1 - 1e-14)
       fuel.get_or_insert(on, 0) -= grams_in(burned)
       mass = after
     } else {

@@ -21,11 +21,12 @@ STAGES, PARTS_PER_STAGE, BURNS_PER_STAGE = 50, 100, 10
 def make_design():
     stages, parts, events = [], [], []
     for stage in range(STAGES):
-        stages.append({"name": f"S{stage}", "tank_percent": 9, "tank_growth_percent": 10})
+        margins = {"reserve_percent": stage % 4, "system_margin_percent": stage % 3 * 10}
+        stages.append({"name": f"S{stage}", "tank_percent": 9, "tank_growth_percent": 10, **margins})
         for n in range(PARTS_PER_STAGE):
             parts.append({"name": f"P{n}", "stage": stage, "basic_kg": 1 + n, "growth_percent": n % 30})
         for n in range(BURNS_PER_STAGE):
-            burn = {"delta_v_m_s": 10 + n, "isp_s": 300}
+            burn = {"delta_v_m_s": 10 + n, "isp_s": 300, "margin_percent": n}
             events.append({"name": "Burn", "stage": stage, "action": {"burn": burn}})
         events.append({"name": "Drop", "stage": stage, "action": "separation"})
     return {"capacity_kg": 2_000_000, "stages": stages, "parts": parts, "events": events}
@@ -62,19 +63,21 @@ def check_statement(path):
     priced = sum(Decimal(stage[2]) * Decimal(stage[6]) for stage in stages[1:])
     assert abs(priced - launch) < sum(Decimal(stage[2]) for stage in stages[1:]) / 2000, priced
 
-    dry = {stage[0]: Decimal(stage[2]) + Decimal(stage[3]) for stage in stages[1:]}
+    # A stage is dropped with its parts, tanks, reserve and system margin.
+    inert = {stage[0]: sum(Decimal(stage[at]) for at in (2, 3, 8, 10)) for stage in stages[1:]}
     fuel_left = {stage[0]: Decimal(stage[4]) for stage in stages[1:]}
     mass = launch
-    for _, stage, delta_v, isp, _, fuel, _, _ in steps[1:]:
+    for _, stage, delta_v, isp, _, fuel, _, _, margin in steps[1:]:
         if delta_v:
             after = mass - Decimal(fuel)
             gained = float(isp) * 9.80665 * math.log(mass / after)
-            assert -1e-9 < gained - float(delta_v) < 1e-3, (gained, delta_v)
+            wanted = float(delta_v) * (1 + float(margin) / 100)
+            assert -1e-9 < gained - wanted < 1e-3, (gained, wanted)
             mass = after
             fuel_left[stage] -= Decimal(fuel)
         else:
             assert fuel_left[stage] == 0
-            mass -= dry[stage]
+            mass -= inert[stage]
     assert mass == 0, "every stage is dropped, so nothing should arrive"
 
 
