@@ -42,7 +42,8 @@ pub type App {
 pub fn App.new(take design: Design) -> App { App { worksheet: Frozen.of(Worksheet.new(design)) } }
 
 pub fn App.cursor(self) -> Cursor { @cursors[Int(@sheet)] }
-pub fn App.field(self) -> Field { @sheet.fields()[@cursor().column] }
+pub fn App.field(self) -> Field { @field_in(@sheet) }
+pub fn App.field_in(self, sheet: Sheet) -> Field { sheet.fields()[@cursors[Int(sheet)].column] }
 fn App.row_count(self) -> Size { @sheet.row_count(@worksheet.design) }
 
 // Moves to a later or an earlier sheet, and wraps around.
@@ -71,7 +72,8 @@ pub fn App.open_cell(edit self, key: Char? = none) {
   match field {
     :part_stage => @mode = :stage_list(@worksheet.design.parts[row].stage)
     :event_stage => @mode = :stage_list(@worksheet.design.events[row].stage)
-    :delta_v | :isp if sheets.burn_at(@worksheet.design, row) is none => @warn(edits.not_a_burn)
+    :delta_v | :isp | :speed_margin if sheets.burn_at(@worksheet.design, row) is none =>
+      @warn(edits.not_a_burn)
     else => {
       @mode = :cell
       shown = field.shown(@worksheet.design, row)

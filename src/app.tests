@@ -51,6 +51,9 @@ fn Model.enter(edit self, field: Field, row: Size, number: u8) {
     :isp => if @events[row].action is :burn(was) and number >= 1 {
       @events[row].action = :burn(Burn { ..was, isp_s: Tenths(number) })
     }
+    :speed_margin => if @events[row].action is :burn(was) {
+      @events[row].action = :burn(Burn { ..was, margin_percent: Percentage(number) })
+    }
   }
 }
 

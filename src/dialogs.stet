@@ -64,6 +64,7 @@ const help_text = """
 
   Growth %     an allowance that's added once to a basic mass
   Tank %       a stage's tank mass, as a share of its fuel
+  +Δv %        speed margin: the burn is flown at Δv plus this
   +1 kg costs  launch mass for each kg more, after growth
   Sheds kg     a burn's fuel, or the mass that's dropped
   Leaves kg    the whole spacecraft's mass after that step

@@ -6,7 +6,7 @@ import ./units { Impulse, Kilograms, Mass, Percent, Percentage, Speed, Tenths }
 // An edit that's refused changes nothing.
 pub data Refusal { message: Text }
 
-pub const not_a_burn = "A separation has no Δv or Isp."
+pub const not_a_burn = "A separation has no Δv, Isp or speed margin."
 
 pub type NewRow = stage | part | burn | separation
 
@@ -97,6 +97,8 @@ pub fn enter(edit design: Design, field: Field, row: Size, typed: Str) {
     :delta_v =>
       set_burn(edit design, row, Burn { ..burn_in(design, row), delta_v_m_s: speed(typed) })
     :isp => set_burn(edit design, row, Burn { ..burn_in(design, row), isp_s: impulse(typed) })
+    :speed_margin =>
+      set_burn(edit design, row, Burn { ..burn_in(design, row), margin_percent: percent(typed) })
     :part_stage | :event_stage => panic("a stage is chosen, and not typed")
   }
 }

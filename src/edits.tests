@@ -38,8 +38,14 @@ test "a number with a comma is accepted just when the comma separates thousands"
 
 test "a separation takes no speed change" {
   var design = uranus()
-  expect enter(edit design, :delta_v, 1, "5") fails Refusal { .. }
+  expect enter(edit design, each(:delta_v, :speed_margin), 1, "5") fails Refusal { .. }
   expect design == uranus()
+}
+
+test "a margin is 0 to 1,000 percent, to two decimals" {
+  field = each(Field.all.filter(x => x.is_margin()))
+  for typed in ["0", "0.01", "999.99", "1,000"] { expect shown_after(field, typed) == typed }
+  expect shown_after(field, each("1,000.01", "0.001", "-1", "abc")) fails Refusal { .. }
 }
 
 test "a blank capacity clears it" {

@@ -22,7 +22,10 @@ pub table Field | title: Str | is_number: Bool | question: Str {
   event_stage   | "Stage"    | false           | "Stage"
   delta_v       | "Δv m/s"   | true            | "Speed change in m/s"
   isp           | "Isp s"    | true            | "Specific impulse in s"
+  speed_margin  | "+Δv %"    | true            | "Speed margin in %"
 }
+
+pub fn Field.is_margin(self) -> Bool { self is :speed_margin }
 
 // A column that's worked out.
 pub table Figure | title: Str {
@@ -43,7 +46,7 @@ pub fn Sheet.fields(self) -> List<Field> {
   match self {
     :stages => [:stage_name, :tank, :tank_growth]
     :parts => [:part_name, :part_stage, :basic_mass, :growth]
-    :events => [:event_name, :event_stage, :delta_v, :isp]
+    :events => [:event_name, :event_stage, :delta_v, :isp, :speed_margin]
   }
 }
 
@@ -76,6 +79,11 @@ pub fn Field.shown(self, design: Design, row: Size) -> Text {
     :event_stage => design.stages[design.events[row].stage].name
     :delta_v => if burn_at(design, row) is some(burn) { brief(burn.delta_v_m_s) } else { "drop" }
     :isp => if burn_at(design, row) is some(burn) { brief(burn.isp_s) } else { "" }
+    :speed_margin => if burn_at(design, row) is some(burn) {
+      brief(burn.margin_percent)
+    } else {
+      ""
+    }
   }
 }
 

@@ -67,7 +67,8 @@ fn show_footer(app: App) {
 fn show_sheet(edit app: App, sheet: Sheet, screen_width: Size, height: ui.Length) {
   worksheet = app.worksheet
   cursor = app.cursors[Int(sheet)]
-  columns = columns_that_fit(worksheet.value, sheet, screen_width)
+  at_cursor: Content = :field(app.field_in(sheet))
+  columns = columns_that_fit(app, sheet, screen_width)
   count = sheet.row_count(worksheet.design)
   is_current = sheet == app.sheet
 
@@ -76,7 +77,7 @@ fn show_sheet(edit app: App, sheet: Sheet, screen_width: Size, height: ui.Length
     selected = ui.table_list(sheet.name, headings, count, cursor.row, (row, at) => {
       style = Style {
         color: if columns[at].content is :figure(_) { :cyan } else { :usual },
-        reverse: is_current and row == cursor.row and at == cursor.column,
+        reverse: is_current and row == cursor.row and columns[at].content == at_cursor,
       }
 
       text = cell_text(worksheet.value, columns[at].content, row)
@@ -90,15 +91,40 @@ fn show_sheet(edit app: App, sheet: Sheet, screen_width: Size, height: ui.Length
 type Content = field(Field) | figure(Figure)
 
 // A column of numbers is as wide as its widest. Names have no width, and share what's left.
-type Column { content: Content, title: Str, width: Size? }
+type Column { content: Content, title: Text, width: Size? }
 
 const least_name_width = 8
 
 // A sheet's border and scrollbar.
 const side_trim = 3
 
-// Figures are left out if they'd crowd out the names, apart from the last, which matters most.
-fn columns_that_fit(worksheet: Worksheet, sheet: Sheet, screen_width: Size) -> List<Column> {
+// Columns are left out if they'd crowd out the names. The cursor's never is, and nor is the last
+// figure, which matters most.
+fn columns_that_fit(app: App, sheet: Sheet, screen_width: Size) -> List<Column> {
+  var columns = all_columns(app.worksheet.value, sheet)
+  for spare in spare_columns(app, sheet) {
+    width = columns.sum(column => (column.width else least_name_width) + 1) + side_trim
+    if width > screen_width { columns.retain(column => column.content != spare) }
+  }
+
+  columns
+}
+
+// Returns what a narrow screen may leave out, with the first to go first. A margin never takes
+// another column's room, unless the cursor is on it.
+fn spare_columns(app: App, sheet: Sheet) -> List<Content> {
+  figures = sheet.figures().map(figure => Content.figure(figure))
+  lesser_figures = figures[..figures.size - 1]
+  at_cursor = app.field_in(sheet)
+  if not (at_cursor.is_margin() and sheet == app.sheet) {
+    return [Content.field(:speed_margin)] + lesser_figures
+  }
+
+  other_numbers = sheet.fields().filter(field => field.is_number and field != at_cursor)
+  other_numbers.reversed().map(field => Content.field(field)) + lesser_figures
+}
+
+fn all_columns(worksheet: Worksheet, sheet: Sheet) -> List<Column> {
   var columns = List<Column>()
   for field in sheet.fields() {
     columns.push(Column { content: :field(field), title: field.title, width: none })
@@ -116,13 +142,6 @@ fn columns_that_fit(worksheet: Worksheet, sheet: Sheet, screen_width: Size) -> L
     }
 
     column.width = widest + 1
-  }
-
-  first_figure = sheet.fields().size
-  while columns.size > first_figure + 1
-      and columns.sum(column => (column.width else least_name_width) + 1) + side_trim
-        > screen_width {
-    columns.remove(first_figure)
   }
 
   columns

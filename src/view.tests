@@ -1,6 +1,6 @@
 import ./budget
 import ./design { Design }
-import ./samples { Sketch, burn, design_of, grown_grams, part, stage, uranus, written }
+import ./samples { Sketch, burn, design_of, grown_grams, part, stage, tug, uranus, written }
 
 // The view with no terminal.
 type Screen { app: App, session: ui.Session }
@@ -37,7 +37,7 @@ test "the screen has the launch mass, and each stage's, part's and step's figure
 
   steps = screen_of(uranus(), "\t")
   expect row_of(steps, "4.") == "4. Release probe Probe drop 328.950 1,466.522"
-  expect row_of(steps, "5.") == "5. Orbit insertion Orbiter 1,080 321 425.908 1,040.614"
+  expect row_of(steps, "5.") == "5. Orbit insertion Orbiter 1,080 321 0 425.908 1,040.614"
 }
 
 test "the margin is shown, or how far over the launcher's capacity the design is" {
@@ -109,6 +109,7 @@ test "however long a name is, each of its dialogs says what to enter, and in wha
     ("", "lll", "allowance in %"),
     ("\t", "ll", "change in m/s"),
     ("\t", "lll", "impulse in s"),
+    ("\t", "llll", "Speed margin in %"),
     ("\t\t", "l", "as % of its fuel"),
     ("\t\t", "ll", "allowance in %"),
   )
@@ -180,6 +181,7 @@ table Stroke     | typed: Str {
   down           | "j"
   last_row       | "\x1b[F"
   right          | "l"
+  last_column    | "llll"
   left           | "h"
   enter          | "\r"
   escape         | "\x1b"
@@ -283,6 +285,14 @@ fn step_columns(design: Design, figures: budget.Budget?) -> Columns {
       "Isp s",
       events.map(row => if row.action is :burn(firing) {
         short(firing.isp_s.units, 1)
+      } else {
+        ""
+      }),
+    ),
+    (
+      "+Δv %",
+      events.map(row => if row.action is :burn(firing) {
+        short(firing.margin_percent.units, 2)
       } else {
         ""
       }),
@@ -447,4 +457,27 @@ test "from 10 rows up, whatever is typed, the cursor's cell and NOT SAVED are in
   screen.app.record_save("the disk is full")
   expect screen.cursor_after("\x1b") == tall.cursor_after("\x1b")
   expect screen.press("").contains("NOT SAVED")
+}
+
+test "a speed margin leaves the speed change as it was typed, and is undone like any cell" {
+  var screen = Screen.new(tug())
+  text = screen.press("\tllll5\r")
+  expect row_of(text, "1.") == "1. Burn Stage 1,000 300 5 448.114 1,044.812"
+  expect text.contains("Launch mass 1,492.926 kg") and text.contains("That added 28.842 kg")
+  expect screen.press("u").contains("Launch mass 1,464.084 kg")
+  expect screen.press("1,000.01\r").contains("Enter 0 to 1,000 percent")
+  expect screen.app.worksheet.design == tug()
+}
+
+test "a separation has no speed margin to edit" {
+  var screen = Screen.new(uranus())
+  expect screen.press("\tjllll{each("\r", "5")}").contains("A separation has no")
+  expect screen.app.mode == :browsing
+}
+
+test "a narrow screen only makes room for a speed margin while the cursor is on it" {
+  var screen = Screen.new(uranus(), (60, 24))
+  expect row_of(screen.press("\t"), "5.").ends_with(" 1,080 321 425.908 1,040.614")
+  expect row_of(screen.press("llll"), "5.").ends_with(" 1,080 0 425.908 1,040.614")
+  expect row_of(screen.press(each("h", "\t")), "5.").ends_with(" 1,080 321 425.908 1,040.614")
 }
