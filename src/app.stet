@@ -63,6 +63,13 @@ pub fn App.move_cursor(edit self, down: Int, right: Int) {
   @cursors[Int(@sheet)] = Cursor { row, column }
 }
 
+// Turns the stages to their margins or back, by moving their own cursor, from whichever sheet.
+pub fn App.toggle_margins(edit self) {
+  field: Field = if @field_in(:stages).is_margin() { :stage_name } else { :reserve }
+  column = Sheet.stages.fields().find(field) else panic("it's one of a stage's fields")
+  @cursors[Int(Sheet.stages)].column = column
+}
+
 // Starts to edit the cell at the cursor. As in a spreadsheet, `key` replaces a number.
 pub fn App.open_cell(edit self, key: Char? = none) {
   field = @field()

@@ -39,6 +39,8 @@ fn Model.enter(edit self, field: Field, row: Size, number: u8) {
     :stage_name => @stages[row].name = "{number}"
     :tank => @stages[row].tank_percent = Percentage(number)
     :tank_growth => @stages[row].tank_growth_percent = Percentage(number)
+    :reserve => @stages[row].reserve_percent = Percentage(number)
+    :system_margin => @stages[row].system_margin_percent = Percentage(number)
     :part_name => @parts[row].name = "{number}"
     :part_stage => @parts[row].stage = chosen
     :basic_mass => @parts[row].basic_kg = units.Kilograms(number)

@@ -59,11 +59,16 @@ const help_text = """
   Enter, a digit   edit the cell     a      add a row
   b, s             add a burn or a separation
   J, K             move a row        x      delete a row
+  m                show or hide the stages' margins
   c                launch capacity   u, r   undo, redo
   e                export statement  q      quit
 
   Growth %     an allowance that's added once to a basic mass
-  Tank %       a stage's tank mass, as a share of its fuel
+  Tank %       tank mass, as a share of its fuel and reserve
+  Reserve %    reserve fuel: a share of what the stage burns,
+               which it carries as well and never burns
+  System %     system margin: a share of the stage's parts and
+               tanks with their growth, dropped with the stage
   +Δv %        speed margin: the burn is flown at Δv plus this
   +1 kg costs  launch mass for each kg more, after growth
   Sheds kg     a burn's fuel, or the mass that's dropped

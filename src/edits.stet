@@ -90,6 +90,10 @@ pub fn enter(edit design: Design, field: Field, row: Size, typed: Str) {
     :tank => design.set_stage(row, Stage { ..design.stages[row], tank_percent: percent(typed) })
     :tank_growth =>
       design.set_stage(row, Stage { ..design.stages[row], tank_growth_percent: percent(typed) })
+    :reserve =>
+      design.set_stage(row, Stage { ..design.stages[row], reserve_percent: percent(typed) })
+    :system_margin =>
+      design.set_stage(row, Stage { ..design.stages[row], system_margin_percent: percent(typed) })
     :part_name => design.set_part(row, Part { ..design.parts[row], name: name(typed) })
     :basic_mass => design.set_part(row, Part { ..design.parts[row], basic_kg: mass(typed) })
     :growth => design.set_part(row, Part { ..design.parts[row], growth_percent: percent(typed) })

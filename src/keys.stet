@@ -38,6 +38,7 @@ fn press(edit app: App, key: Key) -> Bool {
     :char('x') | :delete => app.remove_row()
     :char('K') => app.move_row(-1)
     :char('J') => app.move_row(1)
+    :char('m') => app.toggle_margins()
     :char('c') => app.open_capacity()
     :char('e') => app.is_export_due = true
     :char('u') => app.undo()

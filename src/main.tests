@@ -7,6 +7,7 @@ import server/scenarios {
   HostProcess, becomes_true, read_file, run_command, start_command, write_file,
 }
 import ./design { Design }
+import ./samples
 
 const small_design = `
   {
@@ -81,6 +82,26 @@ test "an edit is saved at once, and is there after a power cut" with scenarios {
     press(open("small.json"), "ll200\r", "Launch mass 260.000 kg")
     scenarios.power_loss()
     expect screen(open("small.json")).contains("Launch mass 260.000 kg")
+  })
+}
+
+test "margins that are typed into a file without any are there when it's opened again"
+    with scenarios {
+  on_machine(() => {
+    write_file("uranus.json", samples.uranus_json)
+    program = open("uranus.json")
+    press(program, "\tllll2\rjj5\rjj5\rj25\r", "That added")
+    press(program, "\tm3\rl20\rj20\rj5\rh1\r", "Launch mass 5,195.358 kg")
+    program.type_text("q")
+    expect program.wait_for_exit(5s) == 0
+    expect Design.from_json(read_file("uranus.json") else "") == samples.uranus_with_margins()
+
+    again = open("uranus.json")
+    expect screen(again).contains("Launch mass 5,195.358 kg")
+      and screen(again).contains("Margin 4.642 kg")
+    press(again, "jjjjjjjaNephelometer\rll10\r", "That added 26.042 kg")
+    expect screen(again).contains("Launch mass 5,221.400 kg")
+      and screen(again).contains("OVER by 21.400 kg")
   })
 }
 

@@ -43,7 +43,8 @@ pub fn burn(by: Size, delta_v_m_s: Speed, isp_s: Impulse = 300, margin: Percent 
 
 pub fn separation(of: Size) -> Event { Event { name: "Drop", stage: of, action: :separation } }
 
-const uranus_json: [u8] = embed "../examples/uranus.json"
+// This has no margins in it, like any file from before there were any.
+pub const uranus_json: [u8] = embed "../examples/uranus.json"
 
 // An orbiter, a probe and a kick stage.
 pub fn uranus() -> Design {

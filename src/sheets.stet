@@ -10,51 +10,66 @@ pub table Sheet | title: Str {
 }
 
 // A column that the designer fills in.
-pub table Field | title: Str | is_number: Bool | question: Str {
-  stage_name    | "Stage"    | false           | "Name"
-  tank          | "Tank %"   | true            | "Tank mass as % of its fuel"
-  tank_growth   | "Growth %" | true            | "Tanks' growth allowance in %"
-  part_name     | "Part"     | false           | "Name"
-  part_stage    | "Stage"    | false           | "Stage"
-  basic_mass    | "Basic kg" | true            | "Mass before growth in kg"
-  growth        | "Growth %" | true            | "Growth allowance in %"
-  event_name    | "Step"     | false           | "Name"
-  event_stage   | "Stage"    | false           | "Stage"
-  delta_v       | "Δv m/s"   | true            | "Speed change in m/s"
-  isp           | "Isp s"    | true            | "Specific impulse in s"
-  speed_margin  | "+Δv %"    | true            | "Speed margin in %"
+pub table Field | title: Str  | is_number: Bool | question: Str {
+  stage_name    | "Stage"     | false           | "Name"
+  tank          | "Tank %"    | true            | "Tank mass as % of its fuel and reserve"
+  tank_growth   | "Growth %"  | true            | "Tanks' growth allowance in %"
+  reserve       | "Reserve %" | true            | "Reserve fuel in %"
+  system_margin | "System %"  | true            | "System margin in %"
+  part_name     | "Part"      | false           | "Name"
+  part_stage    | "Stage"     | false           | "Stage"
+  basic_mass    | "Basic kg"  | true            | "Mass before growth in kg"
+  growth        | "Growth %"  | true            | "Growth allowance in %"
+  event_name    | "Step"      | false           | "Name"
+  event_stage   | "Stage"     | false           | "Stage"
+  delta_v       | "Δv m/s"    | true            | "Speed change in m/s"
+  isp           | "Isp s"     | true            | "Specific impulse in s"
+  speed_margin  | "+Δv %"     | true            | "Speed margin in %"
 }
 
-pub fn Field.is_margin(self) -> Bool { self is :speed_margin }
+pub fn Field.is_margin(self) -> Bool { self is :reserve | :system_margin | :speed_margin }
 
 // A column that's worked out.
-pub table Figure | title: Str {
-  stage_parts    | "Parts kg"
-  stage_tanks    | "Tanks kg"
-  stage_fuel     | "Fuel kg"
-  cost           | "+1 kg costs"
-  grown_mass     | "With growth kg"
-  shed           | "Sheds kg"
-  mass_after     | "Leaves kg"
+pub table Figure      | title: Str {
+  stage_parts         | "Parts kg"
+  stage_tanks         | "Tanks kg"
+  stage_fuel          | "Fuel kg"
+  stage_reserve       | "Reserve kg"
+  stage_system_margin | "System kg"
+  cost                | "+1 kg costs"
+  grown_mass          | "With growth kg"
+  shed                | "Sheds kg"
+  mass_after          | "Leaves kg"
 }
 
 // What stands in for a figure that a flagged design doesn't have.
 pub const no_figure = "—"
 
-// A sheet's fields come first, and then its figures.
+// The cursor moves through these in order.
 pub fn Sheet.fields(self) -> List<Field> {
   match self {
-    :stages => [:stage_name, :tank, :tank_growth]
+    :stages => [:stage_name, :tank, :tank_growth, :reserve, :system_margin]
     :parts => [:part_name, :part_stage, :basic_mass, :growth]
     :events => [:event_name, :event_stage, :delta_v, :isp, :speed_margin]
   }
 }
 
-pub fn Sheet.figures(self) -> List<Figure> {
+// The columns that are drawn together. The fields come first.
+pub data Page { fields: List<Field>, figures: List<Figure> }
+
+// The stages have too many columns for one page, so the cursor's field chooses between two.
+pub fn Sheet.page(self, at_cursor: Field) -> Page {
   match self {
-    :stages => [:stage_parts, :stage_tanks, :stage_fuel, :cost]
-    :parts => [:grown_mass]
-    :events => [:shed, :mass_after]
+    :stages if at_cursor.is_margin() => Page {
+      fields: [:stage_name, :reserve, :system_margin],
+      figures: [:stage_reserve, :stage_system_margin, :cost],
+    }
+    :stages => Page {
+      fields: [:stage_name, :tank, :tank_growth],
+      figures: [:stage_parts, :stage_tanks, :stage_fuel, :cost],
+    }
+    :parts => Page { fields: @fields(), figures: [:grown_mass] }
+    :events => Page { fields: @fields(), figures: [:shed, :mass_after] }
   }
 }
 
@@ -71,6 +86,8 @@ pub fn Field.shown(self, design: Design, row: Size) -> Text {
     :stage_name => design.stages[row].name
     :tank => brief(design.stages[row].tank_percent)
     :tank_growth => brief(design.stages[row].tank_growth_percent)
+    :reserve => brief(design.stages[row].reserve_percent)
+    :system_margin => brief(design.stages[row].system_margin_percent)
     :part_name => design.parts[row].name
     :part_stage => design.stages[design.parts[row].stage].name
     :basic_mass => kilograms(design.parts[row].basic_kg.units)
@@ -95,6 +112,8 @@ pub fn Figure.shown(self, design: Design, outcome: Outcome, row: Size) -> Text {
     (:stage_parts, :settled(budget)) => kilograms(budget.sizing.loads[row])
     (:stage_tanks, :settled(budget)) => kilograms(budget.sizing.tanks[row])
     (:stage_fuel, :settled(budget)) => kilograms(budget.sizing.fuels[row])
+    (:stage_reserve, :settled(budget)) => kilograms(budget.sizing.reserves[row])
+    (:stage_system_margin, :settled(budget)) => kilograms(budget.sizing.system_margins[row])
     (:cost, :settled(budget)) => cost_text(budget, row)
     (:shed, :settled(budget)) => kilograms(budget.sizing.flight.steps[row].shed)
     (:mass_after, :settled(budget)) => kilograms(budget.sizing.flight.steps[row].mass_after)

@@ -4,7 +4,7 @@ import extra/tui { Style }
 import ./app { App }
 import ./dialogs
 import ./keys
-import ./sheets { Field, Figure, Sheet }
+import ./sheets { Field, Figure, Page, Sheet }
 import ./summary
 import ./worksheet { Worksheet }
 
@@ -58,7 +58,7 @@ fn show_footer(app: App) {
       style: if notice.is_warning { summary.alarm } else { Style { color: :yellow } },
     )
   } else {
-    ui.label("Enter edit  {sheet_keys(app.sheet)}", style: ui.theme().muted)
+    ui.label("Enter edit  {sheet_keys(app.sheet)}  m margins", style: ui.theme().muted)
   }
 
   ui.label("Tab next table  c capacity  e export  u undo  ? help  q quit", style: ui.theme().muted)
@@ -101,8 +101,9 @@ const side_trim = 3
 // Columns are left out if they'd crowd out the names. The cursor's never is, and nor is the last
 // figure, which matters most.
 fn columns_that_fit(app: App, sheet: Sheet, screen_width: Size) -> List<Column> {
-  var columns = all_columns(app.worksheet.value, sheet)
-  for spare in spare_columns(app, sheet) {
+  page = sheet.page(app.field_in(sheet))
+  var columns = all_columns(app.worksheet.value, sheet, page)
+  for spare in spare_columns(app, sheet, page) {
     width = columns.sum(column => (column.width else least_name_width) + 1) + side_trim
     if width > screen_width { columns.retain(column => column.content != spare) }
   }
@@ -112,25 +113,25 @@ fn columns_that_fit(app: App, sheet: Sheet, screen_width: Size) -> List<Column> 
 
 // Returns what a narrow screen may leave out, with the first to go first. A margin never takes
 // another column's room, unless the cursor is on it.
-fn spare_columns(app: App, sheet: Sheet) -> List<Content> {
-  figures = sheet.figures().map(figure => Content.figure(figure))
+fn spare_columns(app: App, sheet: Sheet, page: Page) -> List<Content> {
+  figures = page.figures.map(figure => Content.figure(figure))
   lesser_figures = figures[..figures.size - 1]
   at_cursor = app.field_in(sheet)
-  if not (at_cursor.is_margin() and sheet == app.sheet) {
+  if not at_cursor.is_margin() or (sheet == :events and app.sheet != :events) {
     return [Content.field(:speed_margin)] + lesser_figures
   }
 
-  other_numbers = sheet.fields().filter(field => field.is_number and field != at_cursor)
+  other_numbers = page.fields.filter(field => field.is_number and field != at_cursor)
   other_numbers.reversed().map(field => Content.field(field)) + lesser_figures
 }
 
-fn all_columns(worksheet: Worksheet, sheet: Sheet) -> List<Column> {
+fn all_columns(worksheet: Worksheet, sheet: Sheet, page: Page) -> List<Column> {
   var columns = List<Column>()
-  for field in sheet.fields() {
+  for field in page.fields {
     columns.push(Column { content: :field(field), title: field.title, width: none })
   }
 
-  for figure in sheet.figures() {
+  for figure in page.figures {
     columns.push(Column { content: :figure(figure), title: figure.title, width: none })
   }
 

@@ -1,6 +1,8 @@
 import ./budget
 import ./design { Design }
-import ./samples { Sketch, burn, design_of, grown_grams, part, stage, tug, uranus, written }
+import ./samples {
+  Sketch, burn, design_of, grown_grams, part, stage, tug, uranus, uranus_with_margins, written,
+}
 
 // The view with no terminal.
 type Screen { app: App, session: ui.Session }
@@ -69,7 +71,8 @@ test "the cursor moves from cell to cell, and each sheet keeps its own" {
   expect screen.cursor_after("\x1b[F") == "135.000"
   expect screen.cursor_after("\t") == "1. Earth departure"
   expect screen.cursor_after("\x1b[B\x1b[C") == "Kick stage"
-  expect screen.cursor_after("\tllllll") == "15"
+  expect screen.cursor_after("\tll") == "15"
+  expect screen.cursor_after("llllll") == "0" and screen.app.field() == :system_margin
   expect screen.cursor_after("\x1b[Z\x1b[Z") == "135.000"
 }
 
@@ -112,6 +115,8 @@ test "however long a name is, each of its dialogs says what to enter, and in wha
     ("\t", "llll", "Speed margin in %"),
     ("\t\t", "l", "as % of its fuel"),
     ("\t\t", "ll", "allowance in %"),
+    ("\t\t", "lll", "Reserve fuel in %"),
+    ("\t\t", "llll", "System margin in %"),
   )
 
   longer = " and its bracket".repeat(each(0..5))
@@ -194,6 +199,7 @@ table Stroke     | typed: Str {
   delete         | "x"
   move_down      | "J"
   move_up        | "K"
+  margins        | "m"
   capacity       | "c"
   undo           | "u"
   redo           | "r"
@@ -254,6 +260,19 @@ fn stage_columns(design: Design, figures: budget.Budget?) -> Columns {
     ("Tanks kg", figures.map(known => known.sizing.tanks.map(x => kg(x))) else unknown),
     ("Fuel kg", figures.map(known => known.sizing.fuels.map(x => kg(x))) else unknown),
     ("+1 kg costs", costs else unknown),
+  ]
+}
+
+fn margin_columns(design: Design, figures: budget.Budget?) -> Columns {
+  unknown = List<Text>.filled(design.stages.size, "—")
+  usual = stage_columns(design, figures)
+  [
+    usual[0],
+    ("Reserve %", design.stages.map(row => short(row.reserve_percent.units, 2))),
+    ("System %", design.stages.map(row => short(row.system_margin_percent.units, 2))),
+    ("Reserve kg", figures.map(known => known.sizing.reserves.map(x => kg(x))) else unknown),
+    ("System kg", figures.map(known => known.sizing.system_margins.map(x => kg(x))) else unknown),
+    usual[usual.size - 1],
   ]
 }
 
@@ -363,9 +382,13 @@ test "whatever is typed, every figure on the screen is that of the design on the
   design = screen.app.worksheet.design
 
   expect_the_summary(text, design)
-  expect table_in(text, "Stages") == lines_for(stage_columns(design, figures_of(design)))
   expect table_in(text, "Parts") == lines_for(part_columns(design))
   expect table_in(text, "Sequence") == lines_for(step_columns(design, figures_of(design)))
+
+  var pages = [table_in(text, "Stages"), table_in(screen.press("m"), "Stages")]
+  if not screen.app.field_in(:stages).is_margin() { pages.reverse() }
+  expect pages[0] == lines_for(stage_columns(design, figures_of(design)))
+  expect pages[1] == lines_for(margin_columns(design, figures_of(design)))
 }
 
 // Names may be cut short, so this starts at the first column of numbers.
@@ -388,6 +411,10 @@ test "from 60 columns up, a figure is whole or left out, and the cost is never l
   expect_whole_numbers(table_in(text, "Stages"), stage_columns(design, figures_of(design)), 1)
   expect_whole_numbers(table_in(text, "Parts"), part_columns(design), 2)
   expect_whole_numbers(table_in(text, "Sequence"), step_columns(design, figures_of(design)), 2)
+
+  margins = screen.press("m\tllll")
+  expect_whole_numbers(table_in(margins, "Stages"), margin_columns(design, figures_of(design)), 1)
+  expect_whole_numbers(table_in(margins, "Sequence"), step_columns(design, figures_of(design)), 2)
 }
 
 test "a margin whose percentage is out of range is shown without one" {
@@ -480,4 +507,48 @@ test "a narrow screen only makes room for a speed margin while the cursor is on 
   expect row_of(screen.press("\t"), "5.").ends_with(" 1,080 321 425.908 1,040.614")
   expect row_of(screen.press("llll"), "5.").ends_with(" 1,080 0 425.908 1,040.614")
   expect row_of(screen.press(each("h", "\t")), "5.").ends_with(" 1,080 321 425.908 1,040.614")
+}
+
+test "from any table, m shows the stages' margins, and then their other figures again" {
+  var screen = Screen.new(uranus_with_margins())
+  usual = screen.press(each("", "\t", "\t\t"))
+  expect row_of(usual, "Orbiter") == "Orbiter 8 15 851.540 107.973 1,139.429 4.779 kg"
+
+  text = screen.press("m")
+  expect row_of(text, "Orbiter") == "Orbiter 3 20 34.183 191.903 4.779 kg"
+  expect row_of(text, "Probe") == "Probe 0 20 0.000 65.790 2.603 kg"
+  expect row_of(text, "Kick stage") == "Kick stage 1 5 20.958 17.090 1.902 kg"
+  expect screen.press("m") == usual
+}
+
+test "a stage's margin says what it added, and undo goes back to its cell" {
+  var screen = Screen.new(tug())
+  text = screen.press("\t\t{each("m", "lll")}3\r")
+  expect table_in(text, "Stages")[1] == "Stage 3 0 12.836 0.000 1.485 kg"
+  expect text.contains("Launch mass 1,484.756 kg") and text.contains("That added 20.672 kg")
+  expect screen.press("m\tu").contains("That took 20.672 kg") and screen.app.field() == :reserve
+}
+
+test "a flagged design shows no reserve or system margin in kg" {
+  text = screen_of(tug(6000, reserve: 3), "m\t\t5\r")
+  expect text.contains("don't settle") and not text.contains("Launch mass")
+  expect table_in(text, "Stages")[1] == "Stage 5 0 — — —"
+}
+
+test "the help explains the three margins, and is whole at 80 by 24" {
+  text = screen_of(uranus(), "?")
+  expect ["speed margin:", "reserve fuel:", "system margin:"].all(term => text.contains(term))
+  expect text.contains("Arrows") and text.contains("with no burns.") and not text.contains("…")
+}
+
+test "however narrow the screen, a margin doesn't cut a last figure that was whole" {
+  (to_sheet, title, figure) = each(("\t", "Sequence", "3,099.597"), ("\t\t", "Stages", "4.779 kg"))
+  var screen = Screen.new(uranus_with_margins(), (each(20..70), 24))
+  if not table_in(screen.press(to_sheet), title)[1].ends_with(figure) { return }
+
+  for keys in ["lll", "l"] {
+    expect table_in(screen.press(keys), title)[1].ends_with(figure)
+  }
+
+  expect screen.cursor_after("") == if title == "Stages" { "20" } else { "2" }
 }
