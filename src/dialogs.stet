@@ -6,6 +6,9 @@ import ./summary
 
 const width: ui.Length = :fixed(60)
 
+// At 80 columns, this leaves even the widest cost in sight beside it.
+const margin_width: ui.Length = :fixed(44)
+
 pub fn show(edit app: App) {
   match app.mode {
     :browsing => {}
@@ -23,7 +26,8 @@ pub fn show(edit app: App) {
 }
 
 fn ask(edit app: App, title: Str, placeholder: Str) {
-  ui.dialog("ask", title, width: width, () => {
+  is_margin = app.mode == :cell and app.field().is_margin()
+  ui.dialog("ask", title, width: if is_margin { margin_width } else { width }, () => {
     is_entered = ui.text_input("answer", edit app.typed, placeholder: placeholder)
     if app.notice is some(notice) and notice.is_warning {
       ui.text(notice.text, style: summary.alarm)

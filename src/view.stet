@@ -35,11 +35,23 @@ fn show_sheets(edit app: App, width: Size, rows: Size, room: Size) {
   most_stage_rows = min(rows / 4, room - 2 * sheet_trim - 1)
   if most_stage_rows < 1 { return show_sheet(edit app, app.sheet, width, :fill) }
 
-  stage_rows = min(app.worksheet.design.stages.size, most_stage_rows)
-  show_sheet(edit app, :stages, width, :fixed(stage_rows + sheet_trim))
-  for sheet in [Sheet.parts, Sheet.events] {
-    if rows >= tall_screen or sheet == app.lower_sheet { show_sheet(edit app, sheet, width, :fill) }
+  lower_sheets: List<Sheet> = if rows >= tall_screen {
+    [:parts, :events]
+  } else {
+    [app.lower_sheet]
   }
+
+  // While the cursor is on a margin, every stage's cost is shown, if they can all fit.
+  count = app.worksheet.design.stages.size
+  can_all_fit = count + sheet_trim + lower_sheets.size * (sheet_trim + 1) <= room
+  stage_rows = if app.field().is_margin() and can_all_fit {
+    count
+  } else {
+    min(count, most_stage_rows)
+  }
+
+  show_sheet(edit app, :stages, width, :fixed(stage_rows + sheet_trim))
+  for sheet in lower_sheets { show_sheet(edit app, sheet, width, :fill) }
 }
 
 table sheet_keys(sheet: Sheet) -> Str {

@@ -552,3 +552,24 @@ test "however narrow the screen, a margin doesn't cut a last figure that was who
 
   expect screen.cursor_after("") == if title == "Stages" { "20" } else { "2" }
 }
+
+test "at 80 by 24, the costs of up to 13 stages are in sight while any margin is edited" {
+  count = each(1, 6, 7, 13)
+  var screen = Screen.new(design_of(List.filled(count, stage()), [], [burn(0, 40_000)]))
+
+  // The stages may have been scrolled to their end.
+  _ = screen.press("\t\t" + each("", "\x1b[F"))
+  for keys in [each("lll", "llll", "\t\tllll"), "2000", "\r"] {
+    expect screen.press(keys).count("803,085.267 kg") == count
+  }
+
+  expect screen.press("").contains("Enter 0 to 1,000 percent")
+}
+
+test "however much room the stages take, the speed margin at the cursor is in sight" {
+  stages = List.filled(each(13, 14, 19, 20), stage())
+  design = design_of(stages, [], List.filled(20, burn(0, 1)) + [burn(0, 1, margin: 7.5)])
+  var screen = Screen.new(design, (80, each(23, 24, 33, 34)))
+  _ = screen.press("\t\x1b[F")
+  expect screen.cursor_after("llll") == "7.5"
+}
