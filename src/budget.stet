@@ -78,6 +78,7 @@ pub fn work_out(design: Design) -> Outcome {
   sized = sizing.settle(design.stages, route, loads) catch why { return :flagged(:unsettled(why)) }
 
   proof parts_are_counted(design, sized.loads)
+  proof sizing.inert_adds_up(design.stages, design.events, sized)
 
   margin = design.capacity_kg.map(capacity => capacity.units - sized.flight.launch)
   :settled(Budget { sizing: sized, margin, costs: cost.of_a_kilogram(design.stages, route) })

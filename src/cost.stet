@@ -8,7 +8,7 @@ import ./design { Event, Stage }
 import ./flight { Step, aboard, burned_by, fuel_from }
 import ./rocket { FuelRate, is_fuel_for, rate_scale }
 import ./route { Route, is_dropped_before }
-import ./sizing { Sizing, all_are_launched, is_settled, mass_at, over_an_event }
+import ./sizing { Sizing, all_are_launched, exact_inert, is_settled, mass_at, over_an_event }
 import ./units { Grams, Kilograms, exact_growth, exact_share, whole }
 
 part proofs/prices, proofs/costs

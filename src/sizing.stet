@@ -183,3 +183,44 @@ pub spec fn fits_fuel(stages: [Stage], events: [Event], sized: Sizing) -> Bool {
 spec fn exact_tanks(stage: Stage, held: Int) -> Int {
   exact_growth(exact_share(held, stage.tank_percent), stage.tank_growth_percent)
 }
+
+// Counting the inert masses comes to the same as counting the four kinds of mass in them.
+pub proof fn inert_adds_up(stages: [Stage], events: [Event], sized: Sizing) {
+  require fits_fuel(stages, events, sized)
+  claim sized.inert.sum()
+    == sized.loads.sum() + sized.tanks.sum() + sized.system_margins.sum() + sized.reserves.sum()
+  claim every at in 0..=events.size {
+    aboard(events, sized.inert, at)
+      == aboard(events, sized.loads, at)
+        + aboard(events, sized.tanks, at)
+        + aboard(events, sized.system_margins, at)
+        + aboard(events, sized.reserves, at)
+  } by {
+    sums_add(
+      events, sized.loads, sized.tanks, sized.system_margins, sized.reserves, sized.inert, at,
+    )
+  }
+
+  sums_add(events, sized.loads, sized.tanks, sized.system_margins, sized.reserves, sized.inert, 0)
+}
+
+proof fn sums_add(
+  events: [Event],
+  a: [Grams],
+  b: [Grams],
+  c: [Grams],
+  d: [Grams],
+  total: [Grams],
+  at: Int,
+) {
+  require a.size == total.size, b.size == total.size, c.size == total.size, d.size == total.size
+  require every i, grams in total { grams == a[i] + b[i] + c[i] + d[i] }
+  claim aboard(events, total, at)
+    == aboard(events, a, at) + aboard(events, b, at) + aboard(events, c, at) + aboard(events, d, at)
+  claim total.sum() == a.sum() + b.sum() + c.sum() + d.sum()
+
+  if not total.is_empty() {
+    last = total.size - 1
+    sums_add(events, a[..last], b[..last], c[..last], d[..last], total[..last], at)
+  }
+}

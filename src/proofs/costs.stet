@@ -16,6 +16,14 @@ spec fn are_costs(costs: [Kilograms?], prices: [Int], at_launch: Int) -> Bool {
     and every stage, price in prices { price >= 0 and is_cost(costs[stage], price, at_launch) }
 }
 
+// The price of a gram of parts on each stage, with its system margin, in ten-thousandths.
+spec fn load_prices(prices: [Int], stages: [Stage]) -> [Int] {
+  claim result.size == prices.size
+
+  range_list(0, prices.size)
+    .map(at => if at < stages.size { prices[at] * load_rate(stages[at]) } else { 0 })
+}
+
 spec fn in_grams(loads: [Grams]) -> [Int] { loads.map(load => Int(load)) }
 
 spec fn roundings(stages: [Stage], events: [Event]) -> [Int] {
@@ -26,15 +34,21 @@ spec fn roundings(stages: [Stage], events: [Event]) -> [Int] {
 
 proof fn costs_are_real(costs: [Kilograms?], prices: Prices, stages: [Stage], route: Route) {
   require stages.size == route.arrives.size, are_right(prices, stages, route, 0)
-  require are_costs(costs, values(prices.stages), prices.here.value())
+  require are_costs(costs, load_prices(values(prices.stages), stages), whole * prices.here.value())
   claim are_real(costs, stages, route)
 
-  (here, each_stage) = (prices.here.value(), values(prices.stages))
+  (here, each_stage) = (whole * prices.here.value(), load_prices(values(prices.stages), stages))
+  prove every sized: Sizing {
+    if is_settled(stages, route, sized) {
+      pins_launch(here, each_stage, roundings(stages, route.events), sized)
+    }
+  } by {
+    at_launch(prices.here.value(), values(prices.stages), stages, route, sized)
+  }
 
   prove every sized: Sizing {
     if is_settled(stages, route, sized) { are_too_high(costs, sized) }
   } by {
-    at_launch(here, each_stage, stages, route, sized)
     none_is_too_high(costs, here, each_stage, sized)
   }
 
@@ -61,15 +75,24 @@ spec fn pins_launch(here: Int, prices: [Int], slack: [Int], sized: Sizing) -> Bo
 
 proof fn at_launch(here: Int, prices: [Int], stages: [Stage], route: Route, sized: Sizing) {
   require is_settled(stages, route, sized), account_for(here, prices, stages, route, sized, 0)
-  claim pins_launch(here, prices, roundings(stages, route.events), sized)
+  require every price in prices { price >= 0 }
+  claim pins_launch(
+    whole * here,
+    load_prices(prices, stages),
+    roundings(stages, route.events),
+    sized,
+  )
 
   multiply_both_sides(mass_at(route, sized, 0), sized.flight.launch, here)
   prove every stage in 0..stages.size {
-    least_of(stages, route, sized, 0, stage) == kept_scale * sized.loads[stage]
+    least_of(stages, route, sized, 0, stage)
+      == tank_scale * load_rate(stages[stage]) * sized.loads[stage]
   }
 
   in_whole_grams(
+    stages,
     prices,
+    load_prices(prices, stages),
     in_grams(sized.loads),
     roundings(stages, route.events),
     least_scaled(stages, route, sized, 0),
@@ -77,21 +100,41 @@ proof fn at_launch(here: Int, prices: [Int], stages: [Stage], route: Route, size
   )
 }
 
-proof fn in_whole_grams(prices: [Int], loads: [Int], slack: [Int], least: [Int], most: [Int]) {
-  require loads.size == prices.size,
-    slack.size == prices.size,
-    least.size == prices.size,
-    most.size == prices.size
-  require every i in 0..prices.size {
-    least[i] == kept_scale * loads[i] and most[i] == kept_scale * (loads[i] + slack[i])
+proof fn in_whole_grams(
+  stages: [Stage],
+  prices: [Int],
+  of_loads: [Int],
+  loads: [Int],
+  slack: [Int],
+  least: [Int],
+  most: [Int],
+) {
+  require stages.size == prices.size, of_loads.size == prices.size, loads.size == prices.size
+  require slack.size == prices.size, least.size == prices.size, most.size == prices.size
+  require every i, price in prices {
+    price >= 0
+      and slack[i] >= 0
+      and of_loads[i] == price * load_rate(stages[i])
+      and least[i] == tank_scale * load_rate(stages[i]) * loads[i]
+      and most[i] == least[i] + kept_scale * slack[i]
   }
 
-  claim priced(prices, least) == kept_scale * priced(prices, loads)
-  claim priced(prices, most) == kept_scale * (priced(prices, loads) + priced(prices, slack))
+  claim priced(prices, least) == tank_scale * priced(of_loads, loads)
+  claim priced(prices, most) <= tank_scale * (priced(of_loads, loads) + priced(of_loads, slack))
 
   if not prices.is_empty() {
     last = prices.size - 1
-    in_whole_grams(prices[..last], loads[..last], slack[..last], least[..last], most[..last])
+    in_whole_grams(
+      stages[..last],
+      prices[..last],
+      of_loads[..last],
+      loads[..last],
+      slack[..last],
+      least[..last],
+      most[..last],
+    )
+    mul_nonnegative(prices[last], slack[last])
+    mul_monotonic(whole, load_rate(stages[last]), prices[last] * slack[last])
   }
 }
 

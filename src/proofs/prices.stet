@@ -1,9 +1,9 @@
 // Why the prices are right. At each event, the mass that's there, priced as far as that event,
-// comes to the same as the stages' loads and the tanks for their earlier burns, priced as far as
-// each stage goes. At launch there are no earlier burns, which leaves the launch mass and the
-// loads.
+// comes to the same as the stages' loads with their system margins, and what they keep for their
+// earlier burns, priced as far as each stage goes. At launch there are no earlier burns, which
+// leaves the launch mass and the loads.
 //
-// A name that ends in `_scaled` counts hundred-millionths of a gram.
+// A name that ends in `_scaled` counts grams times `kept_scale`.
 part of cost
 
 spec fn values(prices: [Integer]) -> [Int] { prices.map(price => price.value()) }
@@ -14,7 +14,8 @@ spec fn priced(prices: [Int], masses: [Int]) -> Int {
   priced(prices[..last], masses[..last]) + prices[last] * masses[last]
 }
 
-// For each stage that's there after `at` events, its load and the tanks for the fuel it has burned.
+// For each stage that's there after `at` events, its load with its system margin, and what it keeps
+// for the fuel it has burned.
 spec fn least_scaled(stages: [Stage], route: Route, sized: Sizing, at: Int) -> [Int] {
   claim result.size == stages.size
 
@@ -26,8 +27,13 @@ spec fn least_of(stages: [Stage], route: Route, sized: Sizing, at: Int, stage: I
 
   if stage < 0 or stage >= stages.size or stage >= sized.loads.size { return 0 }
   if is_dropped_before(route.events, stage, at) { return 0 }
-  kept_scale * sized.loads[stage]
-    + kept_rate(stages[stage]) * burned_by(route.events, sized.flight.steps, stage, at)
+  burned = burned_by(route.events, sized.flight.steps, stage, at)
+  inert_scaled(stages[stage], sized.loads[stage], burned)
+}
+
+// A stage's inert mass, if nothing were rounded.
+spec fn inert_scaled(stage: Stage, load: Int, fuel: Int) -> Int {
+  tank_scale * load_rate(stage) * load + kept_rate(stage) * fuel
 }
 
 // The same, with all that rounding can have added to the stage from there on.
@@ -77,13 +83,13 @@ spec fn account_for(
     }
 }
 
-// What's left of the price after a burn, once the burn's tanks have been paid for.
-spec fn less_kept(here: Int, price: Int, fuel: Int, tanks: Int) -> Int {
-  here * rate_scale * kept_scale - price * fuel * tanks
+// What's left of the price after a burn, once what's kept for it has been paid for.
+spec fn less_kept(here: Int, price: Int, fuel: Int, kept: Int) -> Int {
+  here * rate_scale * kept_scale - price * fuel * kept
 }
 
-spec fn is_blocked(here: Int, price: Int, fuel: Int, tanks: Int) -> Bool {
-  less_kept(here, price, fuel, tanks) <= 0 or (price == 0 and fuel > 0 and tanks > 0)
+spec fn is_blocked(here: Int, price: Int, fuel: Int, kept: Int) -> Bool {
+  less_kept(here, price, fuel, kept) <= 0 or (price == 0 and fuel > 0 and kept > 0)
 }
 
 // The price before a burn, rounded up, and so large that the rounding is less than a gram of mass.
@@ -97,14 +103,14 @@ spec fn is_scaled(scaled: [Int], prices: [Int], factor: Int) -> Bool {
   scaled.size == prices.size and every i in 0..prices.size { scaled[i] == factor * prices[i] }
 }
 
-spec fn undoes_burn(after: Prices, before: Prices, stage: Int, fuel: Int, tanks: Int) -> Bool {
+spec fn undoes_burn(after: Prices, before: Prices, stage: Int, fuel: Int, kept: Int) -> Bool {
   0 <= stage < after.stages.size
     and before.stages.size == after.stages.size
-    and if is_blocked(after.here.value(), after.stages[stage].value(), fuel, tanks) {
+    and if is_blocked(after.here.value(), after.stages[stage].value(), fuel, kept) {
       before.here.value() == 1 and every price in before.stages { price.value() == 0 }
     } else {
-      divides(after, before, 1, stage, fuel, tanks)
-        or divides(after, before, 1 << spare_bits, stage, fuel, tanks)
+      divides(after, before, 1, stage, fuel, kept)
+        or divides(after, before, 1 << spare_bits, stage, fuel, kept)
     }
 }
 
@@ -114,13 +120,13 @@ spec fn divides(
   factor: Int,
   stage: Int,
   fuel: Int,
-  tanks: Int,
+  kept: Int,
 ) -> Bool {
   0 <= stage < after.stages.size
     and is_scaled(values(before.stages), values(after.stages), factor)
     and is_price_before(
       before.here.value(),
-      factor * less_kept(after.here.value(), after.stages[stage].value(), fuel, tanks),
+      factor * less_kept(after.here.value(), after.stages[stage].value(), fuel, kept),
       fuel,
     )
 }
@@ -154,27 +160,27 @@ proof fn stay_right(after: Prices, before: Prices, stages: [Stage], route: Route
   claim are_right(before, stages, route, at)
 
   (here, later, earlier) = (after.here.value(), values(after.stages), values(before.stages))
-  (fuel, tanks) = (route.rates[at], kept_rate(stages[stage]))
+  (fuel, kept) = (route.rates[at], kept_rate(stages[stage]))
   if route.events[at].action is :separation {
     prove every sized: Sizing {
       if is_settled(stages, route, sized) { account_for(here, earlier, stages, route, sized, at) }
     } by {
       over_a_separation(here, later, earlier, stages, route, sized, at)
     }
-  } else if is_blocked(here, later[stage], fuel, tanks) {
+  } else if is_blocked(here, later[stage], fuel, kept) {
     prove every sized: Sizing {
       if is_settled(stages, route, sized) { account_for(1, earlier, stages, route, sized, at) }
     } by {
       over_a_blocked_burn(here, later, earlier, stages, route, sized, at)
     }
   } else {
-    factor = if divides(after, before, 1, stage, fuel, tanks) { 1 } else { 1 << spare_bits }
+    factor = if divides(after, before, 1, stage, fuel, kept) { 1 } else { 1 << spare_bits }
     prove is_scaled(earlier, later, factor)
     prove are_ordered(factor * here, earlier) by { cases factor == 1 }
-    multiply_both_sides(earlier[stage], factor * later[stage], fuel * tanks)
+    multiply_both_sides(earlier[stage], factor * later[stage], fuel * kept)
     prove is_price_before(
       before.here.value(),
-      less_kept(factor * here, earlier[stage], fuel, tanks),
+      less_kept(factor * here, earlier[stage], fuel, kept),
       fuel,
     )
 
@@ -197,18 +203,13 @@ proof fn at_arrival(prices: [Int], stages: [Stage], route: Route, sized: Sizing)
   end = route.events.size
   (least, most) = (least_scaled(stages, route, sized, end), most_scaled(stages, route, sized, end))
   prove every stage in 0..stages.size {
-    inert = if is_dropped_before(route.events, stage, end) {
-      0
-    } else {
-      sized.loads[stage] + sized.tanks[stage]
-    }
-
+    inert = if is_dropped_before(route.events, stage, end) { 0 } else { sized.inert[stage] }
     least[stage] <= kept_scale * inert <= most[stage]
   } by {
-    tanks_fit(stages[stage], sized.fuels[stage], sized.tanks[stage])
+    inert_fits(stages[stage], sized.loads[stage], sized.fuels[stage])
   }
 
-  arrival_adds_up(prices, least, most, route.events, sized.loads, sized.tanks)
+  arrival_adds_up(prices, least, most, route.events, sized.inert)
 }
 
 proof fn arrival_adds_up(
@@ -216,42 +217,48 @@ proof fn arrival_adds_up(
   least: [Int],
   most: [Int],
   events: [Event],
-  loads: [Grams],
-  tanks: [Grams],
+  inert: [Grams],
 ) {
-  require least.size == prices.size, most.size == prices.size
-  require loads.size == prices.size, tanks.size == prices.size
+  require least.size == prices.size, most.size == prices.size, inert.size == prices.size
   require every price in prices { price == 1 }
   require every stage in 0..prices.size {
-    inert = if is_dropped_before(events, stage, events.size) {
-      0
-    } else {
-      loads[stage] + tanks[stage]
-    }
-
-    least[stage] <= kept_scale * inert <= most[stage]
+    arrives = if is_dropped_before(events, stage, events.size) { 0 } else { inert[stage] }
+    least[stage] <= kept_scale * arrives <= most[stage]
   }
 
   claim priced(prices, least)
-    <= kept_scale * (aboard(events, loads, events.size) + aboard(events, tanks, events.size))
+    <= kept_scale * aboard(events, inert, events.size)
     <= priced(prices, most)
 
   if not prices.is_empty() {
     last = prices.size - 1
-    arrival_adds_up(
-      prices[..last],
-      least[..last],
-      most[..last],
-      events,
-      loads[..last],
-      tanks[..last],
-    )
+    arrival_adds_up(prices[..last], least[..last], most[..last], events, inert[..last])
   }
 }
 
-proof fn tanks_fit(stage: Stage, fuel: Grams, tanks: Grams) {
-  require tanks == exact_growth(exact_share(fuel, stage.tank_percent), stage.tank_growth_percent)
-  claim kept_rate(stage) * fuel <= kept_scale * tanks <= kept_rate(stage) * fuel + 12 * kept_scale
+proof fn inert_fits(stage: Stage, load: Int, fuel: Int) {
+  spec excess = kept_scale * exact_inert(stage, load, fuel) - inert_scaled(stage, load, fuel)
+  claim 0 <= excess <= kept_scale * inert_rounding(stage)
+
+  reserve = exact_share(fuel, stage.reserve_percent)
+  basic = exact_share(fuel + reserve, stage.tank_percent)
+  tanks = exact_growth(basic, stage.tank_growth_percent)
+  margin = exact_share(load + tanks, stage.system_margin_percent)
+
+  // What each rounding adds.
+  growth = whole + stage.tank_growth_percent.units
+  in_reserve = whole * reserve - fuel * stage.reserve_percent.units
+  in_tanks = whole * whole * tanks - (fuel + reserve) * stage.tank_percent.units * growth
+  in_margin = whole * margin - (load + tanks) * stage.system_margin_percent.units
+  prove 0 <= in_tanks <= 12 * whole * whole
+  prove excess
+    == in_reserve * (tank_scale + tank_rate(stage))
+      + whole * in_tanks * load_rate(stage)
+      + tank_scale * in_margin
+  mul_monotonic(in_tanks, 12 * whole * whole, load_rate(stage))
+  mul_nonnegative(in_tanks, load_rate(stage))
+  mul_monotonic(in_reserve, whole, tank_scale + tank_rate(stage))
+  mul_nonnegative(in_reserve, tank_scale + tank_rate(stage))
 }
 
 proof fn over_a_separation(
@@ -274,7 +281,8 @@ proof fn over_a_separation(
   claim account_for(here, before, stages, route, sized, at)
 
   stage = route.events[at].stage
-  inert = sized.loads[stage] + sized.tanks[stage]
+  inert = sized.inert[stage]
+  inert_fits(stages[stage], sized.loads[stage], sized.fuels[stage])
   over_an_event(stages, route, sized, at)
   no_later_burns(route, sized.flight.steps, at, route.events.size)
   (least, most) =
@@ -370,7 +378,7 @@ proof fn one_term_differs(
   }
 }
 
-// Going back over a burn takes its tanks off its stage's share, and adds its rounding.
+// Going back over a burn takes what's kept for it off its stage's share, and adds its rounding.
 proof fn shares_before_a_burn(
   prices: [Int],
   stages: [Stage],
@@ -384,27 +392,27 @@ proof fn shares_before_a_burn(
   require 0 <= at < route.events.size, route.events[at].action is :burn(_)
 
   spec stage = route.events[at].stage
-  spec tanks = kept_rate(stages[stage])
+  spec kept = kept_rate(stages[stage])
   spec fuel = sized.flight.steps[at].shed
   claim every other in 0..stages.size {
     is_dropped_before(route.events, other, at) == is_dropped_before(route.events, other, at + 1)
       and least_of(stages, route, sized, at, other) <= least_of(stages, route, sized, at + 1, other)
   }
 
-  claim least_of(stages, route, sized, at + 1, stage) >= tanks * fuel
+  claim least_of(stages, route, sized, at + 1, stage) >= kept * fuel
   claim priced(prices, least_scaled(stages, route, sized, at))
-    == priced(prices, least_scaled(stages, route, sized, at + 1)) - prices[stage] * tanks * fuel
+    == priced(prices, least_scaled(stages, route, sized, at + 1)) - prices[stage] * kept * fuel
   claim if prices[stage] >= 0 {
     priced(prices, most_scaled(stages, route, sized, at))
       >= priced(prices, most_scaled(stages, route, sized, at + 1))
-        - prices[stage] * tanks * fuel
-        + prices[stage] * (2 * kept_scale + tanks)
+        - prices[stage] * kept * fuel
+        + prices[stage] * (2 * kept_scale + kept)
   }
 
   one_stage_differs(prices, prices, stages, route, sized, at)
   if prices[stage] >= 0 {
     prove rounding(stages, route.events, stage, at) * kept_scale
-      >= rounding(stages, route.events, stage, at + 1) * kept_scale + 2 * kept_scale + tanks
+      >= rounding(stages, route.events, stage, at + 1) * kept_scale + 2 * kept_scale + kept
   }
 }
 
@@ -437,6 +445,9 @@ proof fn over_a_burn(
   (stage, step) = (route.events[at].stage, sized.flight.steps[at])
   over_an_event(stages, route, sized, at)
   shares_before_a_burn(prices, stages, route, sized, at)
+  earlier_is_cheaper(after, before, prices[stage], route.rates[at], kept_rate(stages[stage]))
+  prove prices[stage] == 0 or prices[stage] >= before
+  prove not is_dropped_before(route.events, stage, at)
   burn_adds_up(
     after,
     before,
@@ -450,29 +461,35 @@ proof fn over_a_burn(
   multiply_both_sides(mass_at(route, sized, at + 1), step.mass_after, after)
 }
 
+proof fn earlier_is_cheaper(after: Int, before: Int, price: Int, rate: Int, kept: Int) {
+  require price >= 0, rate >= 0, kept >= 0
+  require is_price_before(before, less_kept(after, price, rate, kept), rate)
+  claim before <= after
+}
+
 proof fn burn_adds_up(
   after: Int,
   before: Int,
   price: Int,
   rate: Int,
-  tanks: Int,
+  kept: Int,
   mass: Int,
   fuel: Int,
 ) {
-  require price >= 0, rate >= 0, tanks >= 0, mass >= 0, fuel >= 0, mass + fuel <= units.max_grams
-  require is_price_before(before, less_kept(after, price, rate, tanks), rate),
+  require price >= 0, rate >= 0, kept >= 0, mass >= 0, fuel >= 0, mass + fuel <= units.max_grams
+  require is_price_before(before, less_kept(after, price, rate, kept), rate),
     is_fuel_for(fuel, mass, rate)
 
   spec excess =
-    kept_scale * before * (mass + fuel) - kept_scale * after * mass + price * tanks * fuel
+    kept_scale * before * (mass + fuel) - kept_scale * after * mass + price * kept * fuel
   claim excess >= 0
-  claim if price >= before { excess <= price * (2 * kept_scale + tanks) }
+  claim if price >= before { excess <= price * (2 * kept_scale + kept) }
 
   extra_fuel = fuel * rate_scale - mass * rate
-  extra_price = before * (rate_scale + rate) * kept_scale - less_kept(after, price, rate, tanks)
-  fuel_price = kept_scale * before + price * tanks
+  extra_price = before * (rate_scale + rate) * kept_scale - less_kept(after, price, rate, kept)
+  fuel_price = kept_scale * before + price * kept
   prove excess * rate_scale == extra_price * mass + extra_fuel * fuel_price
-  mul_nonnegative(price, tanks)
+  mul_nonnegative(price, kept)
   product_grows(extra_fuel, fuel_price, rate_scale, fuel_price)
 }
 
@@ -520,13 +537,13 @@ proof fn over_a_blocked_burn(
   scaled_prices(zeros, zeros, 0, least)
 }
 
-proof fn blocked_adds_up(here: Int, price: Int, rate: Int, tanks: Int, mass: Int, fuel: Int) {
-  require here > 0, price >= 0, rate >= 0, tanks >= 0, mass >= 0, fuel >= 0
-  require is_blocked(here, price, rate, tanks), is_fuel_for(fuel, mass, rate)
-  claim if price > 0 or tanks * fuel <= 0 { kept_scale * here * mass <= price * tanks * fuel }
+proof fn blocked_adds_up(here: Int, price: Int, rate: Int, kept: Int, mass: Int, fuel: Int) {
+  require here > 0, price >= 0, rate >= 0, kept >= 0, mass >= 0, fuel >= 0
+  require is_blocked(here, price, rate, kept), is_fuel_for(fuel, mass, rate)
+  claim if price > 0 or kept * fuel <= 0 { kept_scale * here * mass <= price * kept * fuel }
 
-  if less_kept(here, price, rate, tanks) <= 0 {
-    mul_monotonic(less_kept(here, price, rate, tanks), 0, mass)
+  if less_kept(here, price, rate, kept) <= 0 {
+    mul_monotonic(less_kept(here, price, rate, kept), 0, mass)
   }
 }
 
