@@ -37,6 +37,29 @@ pub fn work_out(design: Design) -> Outcome {
     }
   }
 
+  // No reserve is short, and no tank is too small for its fuel and its reserve together.
+  claim if result is :settled(budget) {
+    every at, stage in design.stages {
+      (fuel, reserve) = (budget.sizing.fuels[at], budget.sizing.reserves[at])
+      10_000 * reserve >= fuel * stage.reserve_percent.units
+        and 10_000 * budget.sizing.tanks[at] >= (fuel + reserve) * stage.tank_percent.units
+    }
+  }
+
+  // A stage that's dropped leaves nothing behind, and takes nothing of another's.
+  claim if result is :settled(budget) {
+    every at, step in budget.sizing.flight.steps {
+      (sized, stage) = (budget.sizing, design.events[at].stage)
+      if design.events[at].action is :separation {
+        step.shed
+          == load_of(design.parts, stage)
+            + sized.tanks[stage]
+            + sized.system_margins[stage]
+            + sized.reserves[stage]
+      }
+    }
+  }
+
   claim if result is :settled(budget) {
     match (design.capacity_kg, budget.margin) {
       (some(capacity), some(margin)) => budget.sizing.flight.launch + margin == capacity.units

@@ -227,6 +227,7 @@ pub spec fn rounding(stages: [Stage], events: [Event], stage: Int, at: Int) -> I
 // margin. If there's such a margin, it's rounded too. So is a reserve, which needs tanks.
 spec fn inert_rounding(stage: Stage) -> Int {
   claim result >= 12
+  claim if stage.system_margin_percent == 0 and stage.reserve_percent == 0 { result == 12 }
 
   exact_growth(12, stage.system_margin_percent)
     + (if stage.system_margin_percent > 0 { 1 } else { 0 })
