@@ -124,7 +124,7 @@ fn Prices.undo_burn(edit self, stage: Size, fuel: FuelRate, kept: KeptRate) {
   }
 
   @here = without_fuel(left, fuel)
-  prove divides(old self, self, factor, stage, fuel, kept) by { cases factor == 1 }
+  prove divides(old self, self, factor, stage, fuel, kept)
 }
 
 // Rounding up means that a burn is never taken for blocked when it isn't.

@@ -200,8 +200,6 @@ pub proof fn inert_adds_up(stages: [Stage], events: [Event], sized: Sizing) {
       events, sized.loads, sized.tanks, sized.system_margins, sized.reserves, sized.inert, at,
     )
   }
-
-  sums_add(events, sized.loads, sized.tanks, sized.system_margins, sized.reserves, sized.inert, 0)
 }
 
 proof fn sums_add(

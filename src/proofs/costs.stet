@@ -134,7 +134,6 @@ proof fn in_whole_grams(
       most[..last],
     )
     mul_nonnegative(prices[last], slack[last])
-    mul_monotonic(whole, load_rate(stages[last]), prices[last] * slack[last])
   }
 }
 
@@ -143,10 +142,6 @@ proof fn none_is_too_high(costs: [Kilograms?], here: Int, prices: [Int], sized: 
   require priced(prices, in_grams(sized.loads)) <= here * sized.flight.launch
   require every stage, price in prices { price != 0 or sized.loads[stage] == 0 }
   claim are_too_high(costs, sized)
-
-  prove every stage, load in sized.loads {
-    if costs[stage] is none { load == 0 or sized.flight.launch > 1_000_000 * load }
-  }
 }
 
 proof fn each_is_gained(

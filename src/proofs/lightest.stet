@@ -20,7 +20,6 @@ pub proof fn over_an_event(stages: [Stage], route: Route, sized: Sizing, at: Int
       :separation => sized.inert[route.events[at].stage]
     }
 
-  flight.one_event(route.events, sized.inert, at)
   if at == 0 { all_are_launched(route.events, sized.inert) }
 }
 
@@ -51,7 +50,6 @@ proof fn needs_no_more(stages: [Stage], route: Route, loads: [Grams], inert: [Gr
     }
   } by {
     mass_is_no_more(stages, route, inert, other, 0)
-    all_are_launched(route.events, other.inert)
   }
 }
 
@@ -64,18 +62,6 @@ proof fn mass_is_no_more(stages: [Stage], route: Route, inert: [Grams], other: S
   if at < route.events.size {
     mass_is_no_more(stages, route, inert, other, at + 1)
     over_an_event(stages, route, other, at)
-  } else {
-    less_is_aboard(route.events, inert, other.inert, at)
-  }
-}
-
-proof fn less_is_aboard(events: [Event], masses: [Grams], others: [Grams], at: Int) {
-  require is_no_heavier(masses, others)
-  claim aboard(events, masses, at) <= aboard(events, others, at)
-
-  if not masses.is_empty() {
-    last = masses.size - 1
-    less_is_aboard(events, masses[..last], others[..last], at)
   }
 }
 
@@ -106,6 +92,7 @@ proof fn burns_no_more(
       exact_inert(stage, loads[at], burned_by(route.events, flown.steps, at, route.events.size))
         <= other.inert[at]
     } by {
+      // No burn takes more fuel, so no stage does.
       less_is_burned(route.events, flown.steps, other.flight.steps, at, route.events.size)
       less_fuel_needs_less(
         stage,

@@ -175,9 +175,6 @@ proof fn stay_right(after: Prices, before: Prices, stages: [Stage], route: Route
     }
   } else {
     factor = if divides(after, before, 1, stage, fuel, kept) { 1 } else { 1 << spare_bits }
-    prove is_scaled(earlier, later, factor)
-    prove are_ordered(factor * here, earlier) by { cases factor == 1 }
-    multiply_both_sides(earlier[stage], factor * later[stage], fuel * kept)
     prove is_price_before(
       before.here.value(),
       less_kept(factor * here, earlier[stage], fuel, kept),
@@ -258,7 +255,6 @@ proof fn inert_fits(stage: Stage, load: Int, fuel: Int) {
   mul_monotonic(in_tanks, 12 * whole * whole, load_rate(stage))
   mul_nonnegative(in_tanks, load_rate(stage))
   mul_monotonic(in_reserve, whole, tank_scale + tank_rate(stage))
-  mul_nonnegative(in_reserve, tank_scale + tank_rate(stage))
 }
 
 proof fn over_a_separation(
@@ -446,8 +442,6 @@ proof fn over_a_burn(
   over_an_event(stages, route, sized, at)
   shares_before_a_burn(prices, stages, route, sized, at)
   earlier_is_cheaper(after, before, prices[stage], route.rates[at], kept_rate(stages[stage]))
-  prove prices[stage] == 0 or prices[stage] >= before
-  prove not is_dropped_before(route.events, stage, at)
   burn_adds_up(
     after,
     before,
@@ -457,8 +451,6 @@ proof fn over_a_burn(
     step.mass_after,
     step.shed,
   )
-  multiply_both_sides(mass_at(route, sized, at), step.mass_after + step.shed, before)
-  multiply_both_sides(mass_at(route, sized, at + 1), step.mass_after, after)
 }
 
 proof fn earlier_is_cheaper(after: Int, before: Int, price: Int, rate: Int, kept: Int) {
