@@ -66,3 +66,9 @@ The owner has settled the eight earlier questions. Their answers are the first e
   only the one with the cursor is shown.
 - A narrow screen leaves out some worked-out columns, but not the cost. Under 60 columns, a figure in
   a table may be cut short with an ellipsis. The launch mass and the margin wrap instead.
+- The stages show their reserves and system margins in place of their other columns while their cursor
+  is on one. From any table, `m` moves that cursor there, or back to the name.
+- A narrow screen leaves out the speed margin before any figure. With the cursor on a margin, it leaves
+  out the row's other typed numbers first.
+- While the cursor is on a margin, the stages take the rows that they need to all be in sight, if that
+  leaves a row for each table below them.

@@ -1,5 +1,5 @@
 # Mission Mass and Burns
-A spacecraft worksheet for the terminal. You enter stages, parts with growth allowances, and a sequence of burns and separations. It works the rocket equation backward from arrival, and repeats until tanks and fuel agree. It then shows the launch mass, the margin, and what one more kilogram on each stage would cost.
+A spacecraft worksheet for the terminal. You enter stages, parts with growth allowances, a sequence of burns and separations, and their margins. It works the rocket equation backward from arrival, and repeats until tanks and fuel agree. It then shows the launch mass, the launch margin, and what one more kilogram on each stage would cost.
 
 ```text
  Launch mass 3,881.360 kg                                   settled in 7 passes
@@ -27,30 +27,41 @@ A file that doesn't exist starts a new design. Each edit is saved to the file at
 | `a`, `x` | Add or delete a row |
 | `b`, `s` | Add a burn or a separation |
 | `J`, `K` | Move the row down or up |
+| `m` | Turn the stages to their reserves and system margins, or back |
 | `c` | Set the launcher's capacity |
 | `u`, `r` | Undo or redo |
 | `e` | Export the mass statement to mass-statement.csv, or to the file given with `--statement` |
 | `?`, `q` | Help, quit |
 
-A stage is everything that separates together, so a probe or a heat shield is a stage with no burns. Its tanks weigh `Tank %` of the fuel that it burns, plus their own growth allowance. `+1 kg costs` is the launch mass that a kilogram adds, counting itself and the extra fuel and tanks.
+A stage is everything that separates together, so a probe or a heat shield is a stage with no burns. Its tanks weigh `Tank %` of its fuel and its reserve, plus their own growth allowance. `+1 kg costs` is the launch mass that a kilogram adds, counting itself and the extra fuel, tanks, reserves and system margins.
+
+There are three margins besides the growth allowances. Each starts at 0.
+
+| Column | Where it is | What it does |
+|-|-|-|
+| `+Δv %` | Right of a burn's Isp | The speed margin. The burn is flown at its speed change plus this much. |
+| `Reserve %` | In the stages, by `m` or right of `Growth %` | The stage carries this much more fuel than it burns, until it's dropped or arrives. |
+| `System %` | Right of `Reserve %` | The system margin. The stage carries this much of its parts and tanks, after growth. |
 
 ## What's proved
-These hold for every design. They all start from each burn's mass ratio. Getting that ratio from the speed change and the Isp is only tested, and so is deciding that it's too large.
+These hold for every design. They all start from each burn's mass ratio. Getting that ratio from the speed change, the speed margin and the Isp is only tested, and so is deciding that it's too large.
 
 **The launch mass,** whenever there is one:
-- A part, and a stage's tanks, count in every burn before their separation, and in none after it.
+- A stage's parts, tanks, reserve and system margin count in every burn before its separation, and in none after it. The separation sheds just those.
 - Each part's and each tank's growth allowance is applied exactly once.
-- Tanks and fuel agree to the gram, and no other tanks that agree would give a lighter launch.
-- The launch mass is the sum of the parts, the tanks and the fuel, and the margin is the capacity less that.
-- Each burn has just enough fuel for its mass ratio, to the gram, from a stage that's still aboard.
+- Each reserve is its percentage of its own stage's fuel, and each system margin its percentage of the stage's parts and tanks after growth. Each is applied once, and rounded up once.
+- Tanks are sized for the fuel and the reserve together.
+- Tanks, fuel, reserves and system margins agree to the gram, and no others that agree would give a lighter launch.
+- The launch mass is the sum of the parts, tanks, system margins, fuel and reserves, and the launch margin is the capacity less that.
+- Each burn has just enough fuel for its mass ratio, to the gram, from a stage that's still aboard. That's without any reserve.
 
 **The flags.** Working a design out always ends, with a launch mass or with a flag and none. It can't crash, unless memory or the stack runs out.
 - A sequence is called impossible just when a step needs a stage that has gone, or a burn is too large. The first such step is named, with its own fault.
 - The mass is only said to grow past a trillion kg if no tanks and fuel within that could agree. That the limit is a trillion is only tested.
-- Tanks and fuel are only said not to settle in 10,000 passes if each of those passes changed them.
+- Tanks and fuel are only said not to settle in 10,000 passes if each of those passes changed some stage's tanks, reserve or system margin.
 
 **The cost of a kilogram.**
-- If no stage's cost is too high, and the design still settles with a new part, the launch mass gains that part's mass with growth times the cost of its stage. That's give or take half a gram for each kilogram added, and the rounding of fuel and tanks. The rounding is at most 12 g for each stage and usually 3 g for each burn, at that stage's cost, which comes to 125 g in the example.
+- If no stage's cost is too high, and the design still settles with a new part, the launch mass gains that part's mass with growth times the cost of its stage. That's give or take half a gram for each kilogram added, and the rounding of the worked-out masses. The rounding is at most 12 g for a stage with no margins, usually under 20 g for one with them, and usually 3 g for each burn, all at that stage's cost. That comes to 125 g in the example.
 - A cost is only "too high" if any load on that stage would take over a million times its mass to launch, or could never settle.
 - While one stage's cost is too high, the figures for the others are only tested.
 
@@ -61,9 +72,10 @@ These hold for every design. They all start from each burn's mass ratio. Getting
 - Only saving and exporting write files, and an export first checks that its file isn't the design's. That the check knows every name for that file is only tested.
 
 ## What's only tested
-- The mass ratio of generated burns, against a series for the exponential.
+- The mass ratio of generated burns with their speed margins, against a series for the exponential.
 - The launch mass and the costs, against a separate model, on generated designs and right up to their limits. That's also the only check that a design which isn't near its limit needs no more than 10,000 passes.
-- Every figure on the screen and in the statement, on generated designs. The screen is checked after generated keys, the tables from 60 columns, the summary from 23, and the cursor and NOT SAVED from 10 rows. The statement is also flown forward, from its text alone.
+- Every figure on the screen and in the statement, including the dry mass, on generated designs. The screen is checked after generated keys, the tables from 60 columns, the summary from 23, and the cursor and NOT SAVED from 10 rows. The statement is also flown forward, from its text alone.
+- That at 80 by 24 the costs of up to 13 stages stay in sight while a margin is edited, and that a file with no margins keeps its figures, on examples.
 - What each edit changes, and undo and redo, against a plain model. The keys, the dialogs and the wording of the flags are tested on examples.
 - Saving, with a full or failing disk, a signal, a panic or a power cut during a save, several runs on one file, and another program that changes it.
 - The built program with 50 stages, 5,000 parts and 550 steps. Its statement is flown forward to check it.
