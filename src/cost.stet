@@ -214,9 +214,9 @@ pub spec fn rounding_cost(costs: [Kilograms?], stages: [Stage], events: [Event])
 // rounds its fuel, for which more is kept, and its price.
 pub spec fn rounding(stages: [Stage], events: [Event], stage: Int, at: Int) -> Int {
   decreases events.size - at
-  claim result >= 0
+  claim result >= 12
 
-  if stage < 0 or stage >= stages.size { return 0 }
+  if stage < 0 or stage >= stages.size { return 12 }
   if at < 0 or at >= events.size { return inert_rounding(stages[stage]) }
   is_its_burn = events[at].action is :burn(_) and events[at].stage == stage
   rounding(stages, events, stage, at + 1)
