@@ -1,16 +1,19 @@
 # Notes
 
 ## Open questions
-- **How many stages' costs must be in sight while I edit a margin?** All of them if they fit, which is
-  up to 13 at 80 by 24. With more, the stages scroll as usual.
+- **Is "Tanks kg" the mass of fixed tanks before growth, or after?** After. "Tanks kg" already has the
+  stage's growth in it, so as the part's "Basic kg" it would be grown twice, against rule 2. The part's
+  "Basic kg" is the tanks before growth, and its "With growth kg" is the stage's "Tanks kg".
+- **Which mass makes tanks too heavy for one part?** The one before growth, as for a part that's typed
+  in. So tanks that only pass 1,000,000,000 kg with their growth can be fixed.
 
-The owner has settled the eight earlier questions. Their answers are the first eight other rules.
+The owner has settled the nine earlier questions. Their answers are the first nine other rules.
 
 ## Rules that must always hold
 1. A dropped part counts in every burn before its separation, and in none after it. So do a stage's
    reserve and system margin.
 2. Each part's growth allowance is applied exactly once, and so is each tank's, and each speed margin,
-   reserve and system margin.
+   reserve and system margin. That includes tanks that have been turned into a part.
 3. If tanks, fuel, reserves and system margins fail to settle, the design is flagged. No launch mass,
    launch margin, dry mass, cost, or reserve or system margin in kg is then claimed, on the screen or
    in the mass statement.
@@ -19,6 +22,9 @@ The owner has settled the eight earlier questions. Their answers are the first e
 5. The cost of a kilogram on a stage is what the launch mass really gains when I add one there.
 6. The figures that I see are those of the design that I see.
 7. My edits aren't lost silently, and neither are anybody else's.
+8. Fixing a stage's tanks changes nothing in the design but that stage's "Tank %" and "Growth %", and
+   the one new part. A refusal changes nothing.
+9. One undo after fixing tanks puts the design back exactly as it was.
 
 ## Other rules
 - An extra kilogram is one after growth, so a 1 kg instrument with a 30% allowance costs 1.3 times the
@@ -34,6 +40,8 @@ The owner has settled the eight earlier questions. Their answers are the first e
 - Work that can't be saved is printed at the end. There's no rescue file, so it's lost if the terminal
   is closed while the screen says NOT SAVED.
 - Esc with another key within 50 ms is one key, Alt and that key.
+- At 80 by 24, the costs of up to 13 stages are in sight while a margin is edited. With more, the
+  stages scroll as usual.
 - A burn is flown at its speed change plus its speed margin, unrounded, and is judged too large at
   that speed. Its cell, and the statement, keep the speed change that was typed.
 - A reserve is a percentage of the fuel that the stage's own burns use, and is never burned. A system
@@ -57,6 +65,12 @@ The owner has settled the eight earlier questions. Their answers are the first e
 - A new stage has tanks of 10%. A new burn has the Isp of its stage's first burn, or else 320 s.
 - A blank answer leaves a cell as it was, but clears the capacity.
 - A stage can't be deleted while it has parts or steps, or if it's the only one.
+- `f` works on either page of the stages, leaves the cursor where it is, and says whose tanks are now a
+  part. In the parts and the sequence, it does nothing.
+- `f` is refused with a warning for the first of these: the design is flagged, the tanks weigh nothing,
+  or they're over the limit for a part.
+- A stage whose tanks are fixed may be given a "Tank %" again. Those tanks are sized for all of its fuel
+  and reserve, and fixing them makes another part with the same name.
 - A file that isn't a valid design is refused and left alone, and so is one with unknown fields.
 - If a save fails, or something else has changed the file, the screen says NOT SAVED, and it's tried
   again every 5 s. If it still fails at the end, the design is printed and the exit code is 1.
