@@ -1,7 +1,9 @@
 // The changes that a designer can make to a sheet.
 import ./design { Burn, Design, Event, Name, Part, Stage }
 import ./sheets { Field, Sheet }
+import ./sizing
 import ./units { Impulse, Kilograms, Mass, Percent, Percentage, Speed, Tenths }
+import ./worksheet { Worksheet }
 
 // An edit that's refused changes nothing.
 pub data Refusal { message: Text }
@@ -81,6 +83,33 @@ pub fn assign_stage(edit design: Design, sheet: Sheet, row: Size, stage: Size) {
     :events => design.set_event(row, Event { ..design.events[row], stage })
     :stages => panic("a stage isn't on a stage")
   }
+}
+
+// Returns the worksheet's design, with the tanks of the stage at `at` turned into a part.
+pub fn with_fixed_tanks(worksheet: Worksheet, at: Size) -> Design {
+  require at < worksheet.design.stages.size
+
+  :settled(budget) = worksheet.outcome
+    else fail Refusal { message: "A flagged design has no tank sizes." }
+
+  // The part takes over the tanks' growth allowance, so it starts from their mass without it.
+  stage = worksheet.design.stages[at]
+  basic = sizing.basic_tank(stage, budget.sizing.fuels[at], budget.sizing.reserves[at])
+  if basic == 0 { fail Refusal { message: "This stage has no tanks to fix." } }
+  basic_kg = Mass.of(Kilograms.units(basic))
+    else fail Refusal { message: "These tanks are too heavy for one part." }
+
+  tanks = Part {
+    name: "Fixed tanks",
+    stage: at,
+    basic_kg,
+    growth_percent: stage.tank_growth_percent,
+  }
+
+  var design = copy worksheet.design
+  design.insert_part(design.parts.size, tanks)
+  design.set_stage(at, Stage { ..stage, tank_percent: 0, tank_growth_percent: 0 })
+  design
 }
 
 // Puts what was typed in a cell.

@@ -1,5 +1,5 @@
 import ./budget
-import ./samples { uranus }
+import ./samples { Position, Sketch, burn, design_of, part, separation, stage, uranus }
 
 // Types into the third row, which is a stage, a part and a burn, and returns what the cell shows.
 fn shown_after(field: Field, typed: Str) -> Text {
@@ -78,4 +78,59 @@ test "reordering stages, and removing an unused one, leaves the launch mass alon
 test "a stage that's needed can't be removed" {
   var design = each(uranus(), Design.new())
   expect remove_row(edit design, :stages, 0) fails Refusal { .. }
+}
+
+test "fixed tanks keep their growth allowance, and it isn't applied twice" {
+  design = with_fixed_tanks(Worksheet.new(uranus()), 0)
+  tanks = Part { name: "Fixed tanks", stage: 0, basic_kg: 63.828, growth_percent: 15 }
+  expect design.parts == uranus().parts + [tanks] and tanks.grown() == 73_403
+  expect budget.work_out(design).launch() == 3_881_360
+}
+
+test "fixing tanks moves their mass to the stage's parts, and no other mass by a gram" (
+  sketch: Sketch,
+  first: Position,
+) {
+  var worksheet = Worksheet.new(sketch.design())
+  for at in [first, (first + 1) % 3, (first + 2) % 3] {
+    :settled(was) = worksheet.outcome else return
+    if not (0 < was.sizing.tanks[at] <= 1_000_000_000_000) { continue }
+
+    var expected = copy was.sizing
+    expected.loads[at] += replace(edit expected.tanks[at], 0)
+
+    worksheet = Worksheet.new(with_fixed_tanks(worksheet, at))
+    :settled(now) = worksheet.outcome else panic("fixing tanks got the design flagged")
+    expect now.sizing.passes <= expected.passes
+    expect now.sizing == sizing.Sizing { ..expected, passes: now.sizing.passes }
+  }
+}
+
+test "fixing tanks keeps the launch mass of a design that only just settles" {
+  was = Worksheet.new(design_of([stage(10)], [part(0, 100)], [burn(0, 7049)]))
+  expect was.outcome.launch() is not none
+  expect budget.work_out(with_fixed_tanks(was, 0)).launch() == was.outcome.launch()
+}
+
+test "a stage that burns nothing has no tanks to fix, but a flag is named first" {
+  (events, message) = each(
+    ([burn(0, 0), separation(0)], "This stage has no tanks to fix."),
+    ([separation(0), separation(0)], "A flagged design has no tank sizes."),
+  )
+
+  design = design_of([stage(each(0, 10), 5)], [part(0, 100)], events)
+  expect with_fixed_tanks(Worksheet.new(design), 0) fails Refusal { message: said }
+    and said == message
+}
+
+test "the limit on fixed tanks is that of any part, to the gram and before growth" {
+  parts = [part(0, 1_000_000_000), part(0, 186_456_549.911)]
+  var design = design_of([stage(10, 5)], parts, [burn(0, 5000)])
+  tanks = copy with_fixed_tanks(Worksheet.new(design), 0).parts[2]
+  expect tanks.basic_kg == 1_000_000_000 and tanks.growth_percent == 5
+
+  design.insert_part(0, part(0, 0.001))
+  expect with_fixed_tanks(Worksheet.new(design), 0) fails Refusal {
+    message: "These tanks are too heavy for one part.",
+  }
 }
