@@ -149,6 +149,15 @@ pub fn App.move_row(edit self, down: Int) {
   @move_cursor(down, 0)
 }
 
+// Turns the tanks of the stage at the cursor into a part.
+pub fn App.fix_tanks(edit self) {
+  if @sheet != :stages { return }
+  (worksheet, row) = (copy @worksheet, @cursor().row)
+  if @change((edit design) => { design = edits.with_fixed_tanks(worksheet.value, row) }) {
+    @notice = Notice { text: "The tanks of {worksheet.design.stages[row].name} are now a part." }
+  }
+}
+
 // Every edit comes through here. Returns false if it was refused.
 fn App.change(edit self, apply: fn(edit Design) fails Refusal) -> Bool {
   var design = copy @worksheet.design

@@ -64,6 +64,7 @@ const help_text = """
   b, s             add a burn or a separation
   J, K             move a row        x      delete a row
   m                show or hide the stages' margins
+  f                on a stage, fix its tanks as a part
   c                launch capacity   u, r   undo, redo
   e                export statement  q      quit
 

@@ -39,6 +39,7 @@ fn press(edit app: App, key: Key) -> Bool {
     :char('K') => app.move_row(-1)
     :char('J') => app.move_row(1)
     :char('m') => app.toggle_margins()
+    :char('f') => app.fix_tanks()
     :char('c') => app.open_capacity()
     :char('e') => app.is_export_due = true
     :char('u') => app.undo()

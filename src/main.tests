@@ -105,6 +105,30 @@ test "margins that are typed into a file without any are there when it's opened 
   })
 }
 
+test "fixed tanks are there when the design is opened again" with scenarios {
+  on_machine(() => {
+    write_file("tug.json", samples.named_tug().to_json())
+    program = open("tug.json")
+    press(program, "\x1b[Zf", "The tanks of Tug are now a part.")
+    figures = screen(program).lines()[..22].join("\n")
+    program.type_text("q")
+    expect program.wait_for_exit(5s) == 0
+
+    expect saved_parts("tug.json") == ["Part 1000.000", "Fixed tanks 42.190"]
+    expect screen(open("tug.json")).starts_with(figures)
+  })
+}
+
+test "the statement lists fixed tanks among their stage's parts" with scenarios {
+  on_machine(() => {
+    write_file("tug.json", samples.named_tug(reserve: 3).to_json())
+    press(open("tug.json"), "\t\tllll20\rfe", "Exported")
+    text = read_file("mass-statement.csv") else ""
+    expect text.contains("1000.000\r\nTug,Fixed tanks,53.353,0.00,0.000,53.353\r\n")
+    expect text.lines().has("Dry mass kg,1264.024")
+  })
+}
+
 test "an edit or an undo just before the end is saved" with scenarios {
   on_machine(() => {
     program = open("new.json")

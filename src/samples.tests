@@ -71,6 +71,13 @@ pub fn tug(delta_v_m_s: Speed = 1000, margin: Percent = 0, reserve: Percent = 0)
   design_of([stage(10, reserve: reserve)], [part(0, 1000)], [burn(0, delta_v_m_s, margin: margin)])
 }
 
+// The same, with its stage named Tug.
+pub fn named_tug(delta_v_m_s: Speed = 1000, reserve: Percent = 0) -> Design {
+  var design = tug(delta_v_m_s, reserve: reserve)
+  design.set_stage(0, Stage { ..design.stages[0], name: "Tug" })
+  design
+}
+
 // A speed margin for each step, and a reserve and a system margin for each stage.
 pub data Margins { speeds: [u8; 8], reserves: [u8; 3], systems: [u8; 3] }
 
