@@ -29,6 +29,7 @@ type Edit =
   | add(NewRow, Position)
   | delete(Sheet, Position)
   | move_down(Sheet, Position)
+  | fix_tanks(Sheet, Position)
   | capacity(u8)
 
 type Action = make(Edit) | undo | redo
@@ -105,6 +106,23 @@ fn Model.move_down(edit self, sheet: Sheet, row: Size) {
   }
 }
 
+fn Model.fix_tanks(edit self, row: Size) {
+  :settled(budget) = Worksheet.new(@design()).outcome else return
+
+  // This works back from "Tanks kg" to the one basic mass that grows to it.
+  growth = @stages[row].tank_growth_percent
+  grams = Int(i128(budget.sizing.tanks[row]) * 10_000 / (10_000 + growth.units))
+  if grams == 0 or grams > 1_000_000_000_000 { return }
+
+  @parts.push(Part {
+    ..part(@tags[row], units.Kilograms.units(grams), growth),
+    name: "Fixed tanks",
+  })
+
+  @stages[row].tank_percent = 0
+  @stages[row].tank_growth_percent = 0
+}
+
 // Puts the cursor on that row, or as near as there is one.
 fn App.point_at(edit self, sheet: Sheet, row: Size, column: Size = 0) -> Size {
   @go_to(sheet)
@@ -137,6 +155,11 @@ fn edit_both(edit app: App, edit model: Model, change: Edit) {
       if row + 1 < app.row_count() { model.move_down(sheet, row) }
       app.move_row(1)
     }
+    :fix_tanks(sheet, near) => {
+      row = app.point_at(sheet, near)
+      if sheet == :stages { model.fix_tanks(row) }
+      app.fix_tanks()
+    }
     :capacity(number) => {
       model.capacity_kg = units.Kilograms(number)
       app.open_capacity()
@@ -150,11 +173,12 @@ fn edit_both(edit app: App, edit model: Model, change: Edit) {
 
 test "an edit changes what it names and nothing else, says what it cost, and is due to be saved" (
   actions: List<Action>,
+  tank_growth: u8,
 ) {
   // The stages look alike, so only their tags tell them apart.
   var model = Model {
     tags: [0, 1, 2],
-    stages: List.filled(3, stage(10)),
+    stages: List.filled(3, stage(10, Percentage(tank_growth))),
     parts: [part(0, 100, 5), part(2, 30)],
     events: [burn(2, 500), separation(2), burn(0, 700, 310)],
   }
@@ -189,7 +213,11 @@ test "an edit changes what it names and nothing else, says what it cost, and is 
       none
     }
 
-    expect said == expected_notice(was, model)
+    if action is :make(:fix_tanks(_, _)) and model != was {
+      expect said == "The tanks of {model.stages[app.cursor().row].name} are now a part."
+    } else {
+      expect said == expected_notice(was, model)
+    }
   }
 }
 

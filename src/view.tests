@@ -201,6 +201,7 @@ table Stroke     | typed: Str {
   move_down      | "J"
   move_up        | "K"
   margins        | "m"
+  fix_tanks      | "f"
   capacity       | "c"
   undo           | "u"
   redo           | "r"
@@ -666,4 +667,14 @@ test "the help lists f, and keeps its title and its border at 80 by 24" {
   expect lines.any(line => line.contains("f on a stage, fix its tanks as a part"))
   expect lines[0].contains("Help (Esc closes it)")
   expect lines[22].contains("with no burns.") and lines[23].contains("╰")
+}
+
+// An undo only moves the cursor of its own sheet, which here is the stages.
+test "undoing f doesn't strand the parts' cursor on the part that's gone, on a screen of any size" {
+  var screen = Screen.new(named_tug(), (each(1, 80), each(1, 4, 9, 24, 40)))
+  _ = screen.press("\t\tf\tj")
+  expect screen.app.sheet == :parts and screen.app.cursor().row == 1
+
+  _ = screen.press("\tu\tx")
+  expect screen.app.worksheet.design.parts.is_empty()
 }

@@ -79,6 +79,7 @@ def check_statement(path):
             assert fuel_left[stage] == 0
             mass -= inert[stage]
     assert mass == 0, "every stage is dropped, so nothing should arrive"
+    return launch
 
 
 with open("large.json", "w") as file:
@@ -90,11 +91,16 @@ try:
     program.press("ll", "1.000")
     program.press("77\r", "That added")
     program.press("e", "mass-statement.csv")  # Only changed cells are sent, which splits "Exported".
+    launch = check_statement("mass-statement.csv")
+    program.press("\x1b[Zf", "part.")  # Shift-Tab goes to the stages.
+    program.press("e", "statement.csv")
     program.press("q", "\x1b[?1049l")  # This leaves the full screen.
     assert program.process.wait(30) == 0
 finally:
     program.process.kill()
 
 with open("large.json") as file:
-    assert json.load(file)["parts"][0]["basic_kg"] == 77
-check_statement("mass-statement.csv")
+    parts = json.load(file)["parts"]
+assert parts[0]["basic_kg"] == 77
+assert (parts[-1]["name"], parts[-1]["stage"], parts[-1]["growth_percent"]) == ("Fixed tanks", 0, 10)
+assert check_statement("mass-statement.csv") == launch
