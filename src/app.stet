@@ -151,11 +151,26 @@ pub fn App.move_row(edit self, down: Int) {
 
 // Turns the tanks of the stage at the cursor into a part.
 pub fn App.fix_tanks(edit self) {
+  claim @sheet == old @sheet and @cursors == old @cursors
+  claim identical(self, App { ..old self, notice: @notice })
+    or (@sheet == :stages
+      and edits.has_only_fixed_tanks(@worksheet.design, old @worksheet.design, @cursor().row))
+
   if @sheet != :stages { return }
   (worksheet, row) = (copy @worksheet, @cursor().row)
   if @change((edit design) => { design = edits.with_fixed_tanks(worksheet.value, row) }) {
     @notice = Notice { text: "The tanks of {worksheet.design.stages[row].name} are now a part." }
   }
+}
+
+// Rule 9 of NOTES.md. This is only here to be proved.
+pub fn one_undo_unfixes_tanks(take app: App) -> Bool {
+  claim result
+
+  was = copy app.worksheet.design
+  app.fix_tanks()
+  if app.worksheet.design != was { app.undo() }
+  app.worksheet.design == was
 }
 
 // Every edit comes through here. Returns false if it was refused.

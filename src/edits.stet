@@ -2,7 +2,7 @@
 import ./design { Burn, Design, Event, Name, Part, Stage }
 import ./sheets { Field, Sheet }
 import ./sizing
-import ./units { Impulse, Kilograms, Mass, Percent, Percentage, Speed, Tenths }
+import ./units { Impulse, Kilograms, Mass, Percent, Percentage, Speed, Tenths, exact_growth }
 import ./worksheet { Worksheet }
 
 // An edit that's refused changes nothing.
@@ -88,6 +88,21 @@ pub fn assign_stage(edit design: Design, sheet: Sheet, row: Size, stage: Size) {
 // Returns the worksheet's design, with the tanks of the stage at `at` turned into a part.
 pub fn with_fixed_tanks(worksheet: Worksheet, at: Size) -> Design {
   require at < worksheet.design.stages.size
+  claim if succeeds { has_only_fixed_tanks(result, worksheet.design, at) }
+
+  // With its growth, the part weighs just what the tanks did, so no allowance is lost or doubled.
+  claim if succeeds {
+    worksheet.outcome is :settled(figures)
+      and result.parts.last() is some(added)
+      and exact_growth(added.basic_kg.units, added.growth_percent) == figures.sizing.tanks[at]
+  }
+
+  // Tanks that weigh anything can be fixed, up to what a part of a billion kg would grow to.
+  claim succeeds
+    == (worksheet.outcome is :settled(figures)
+      and 0 < figures.sizing.tanks[at]
+      and figures.sizing.tanks[at]
+        <= exact_growth(1_000_000_000_000, worksheet.design.stages[at].tank_growth_percent))
 
   :settled(budget) = worksheet.outcome
     else fail Refusal { message: "A flagged design has no tank sizes." }
@@ -110,6 +125,19 @@ pub fn with_fixed_tanks(worksheet: Worksheet, at: Size) -> Design {
   design.insert_part(design.parts.size, tanks)
   design.set_stage(at, Stage { ..stage, tank_percent: 0, tank_growth_percent: 0 })
   design
+}
+
+// Rule 8 of NOTES.md: all that differs is the stage's two cells, and one more part at the end.
+pub spec fn has_only_fixed_tanks(now: Design, was: Design, at: Size) -> Bool {
+  (some(stage), some(added)) = (was.stages.get(at), now.parts.last()) else return false
+  now.capacity_kg == was.capacity_kg
+    and now.events == was.events
+    and now.stages
+      == was.stages.with_item_at(at, Stage { ..stage, tank_percent: 0, tank_growth_percent: 0 })
+    and now.parts == was.parts + [added]
+    and added.name == "Fixed tanks"
+    and added.stage == at
+    and added.growth_percent == stage.tank_growth_percent
 }
 
 // Puts what was typed in a cell.
