@@ -18,7 +18,8 @@ The owner has settled the nine earlier questions. Their answers are the first ni
    launch margin, dry mass, cost, or reserve or system margin in kg is then claimed, on the screen or
    in the mass statement.
 4. The launch mass is all the parts, tanks, system margins, fuel and reserves, and nothing else. No
-   burn is short of fuel or needs its reserve, and no tank is too small for both.
+   burn is short of fuel or needs its reserve, and no tank is too small for both. Fixed tanks are an
+   ordinary part, so whether the fuel fits them is mine to check.
 5. The cost of a kilogram on a stage is what the launch mass really gains when I add one there.
 6. The figures that I see are those of the design that I see.
 7. My edits aren't lost silently, and neither are anybody else's.

@@ -28,12 +28,15 @@ A file that doesn't exist starts a new design. Each edit is saved to the file at
 | `b`, `s` | Add a burn or a separation |
 | `J`, `K` | Move the row down or up |
 | `m` | Turn the stages to their reserves and system margins, or back |
+| `f` | In the stages, fix the stage's tanks at their present size, as a part |
 | `c` | Set the launcher's capacity |
 | `u`, `r` | Undo or redo |
 | `e` | Export the mass statement to mass-statement.csv, or to the file given with `--statement` |
 | `?`, `q` | Help, quit |
 
 A stage is everything that separates together, so a probe or a heat shield is a stage with no burns. Its tanks weigh `Tank %` of its fuel and its reserve, plus their own growth allowance. `+1 kg costs` is the launch mass that a kilogram adds, counting itself and the extra fuel, tanks, reserves and system margins.
+
+Once a stage's tanks have been ordered, `f` turns them into a part named "Fixed tanks", at the end of the parts, and sets the stage's `Tank %` and `Growth %` to 0. The part takes over that growth allowance, so its `Basic kg` is the tanks before growth and its `With growth kg` is what `Tanks kg` was. The launch mass stays the same. From then on it's an ordinary part, and whether the fuel still fits is yours to check.
 
 There are three margins besides the growth allowances. Each starts at 0.
 
@@ -50,7 +53,7 @@ These hold for every design. They all start from each burn's mass ratio. Getting
 - A stage's parts, tanks, reserve and system margin count in every burn before its separation, and in none after it. The separation sheds just those.
 - Each part's and each tank's growth allowance is applied exactly once.
 - Each reserve is its percentage of its own stage's fuel, and each system margin its percentage of the stage's parts and tanks after growth. Each is applied once, and rounded up once.
-- Tanks are sized for the fuel and the reserve together.
+- Tanks are sized for the fuel and the reserve together. Fixed tanks are parts, so this doesn't cover them.
 - Tanks, fuel, reserves and system margins agree to the gram, and no others that agree would give a lighter launch.
 - The launch mass is the sum of the parts, tanks, system margins, fuel and reserves, and the launch margin is the capacity less that.
 - Each burn has just enough fuel for its mass ratio, to the gram, from a stage that's still aboard. That's without any reserve.
@@ -71,11 +74,18 @@ These hold for every design. They all start from each burn's mass ratio. Getting
 - Every change to the design, including undo and redo, asks for a save, and a save only counts once it has succeeded. That the save is then made, and what it writes, are only tested.
 - Only saving and exporting write files, and an export first checks that its file isn't the design's. That the check knows every name for that file is only tested.
 
+**Fixing tanks.** That `f` asks for this edit, and what the screen then says, are only tested.
+- Nothing in the design changes but the stage's two cells and the one new part, and the cursor doesn't move. A refusal changes nothing but the message on the screen.
+- With its growth allowance, the new part weighs just what the tanks did, to the gram.
+- It's refused just when the design is flagged, the tanks weigh nothing, or they're over 1,000,000,000 kg before growth.
+- One undo straight afterward puts the design back exactly as it was.
+
 ## What's only tested
 - The mass ratio of generated burns with their speed margins, against a series for the exponential.
 - The launch mass and the costs, against a separate model, on generated designs and right up to their limits. That's also the only check that a design which isn't near its limit needs no more than 10,000 passes.
 - Every figure on the screen and in the statement, including the dry mass, on generated designs. The screen is checked after generated keys, the tables from 60 columns, the summary from 23, and the cursor and NOT SAVED from 10 rows. The statement is also flown forward, from its text alone.
 - That at 80 by 24 the costs of up to 13 stages stay in sight while a margin is edited, and that a file with no margins keeps its figures, on examples.
+- That fixing tanks doesn't get a design flagged, or move the launch mass or any fuel, reserve or system margin by a gram, on generated designs.
 - What each edit changes, and undo and redo, against a plain model. The keys, the dialogs and the wording of the flags are tested on examples.
 - Saving, with a full or failing disk, a signal, a panic or a power cut during a save, several runs on one file, and another program that changes it.
 - The built program with 50 stages, 5,000 parts and 550 steps. Its statement is flown forward to check it.
