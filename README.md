@@ -47,7 +47,10 @@ There are three margins besides the growth allowances. Each starts at 0.
 | `System %` | Right of `Reserve %` | The system margin. The stage carries this much of its parts and tanks, after growth. |
 
 ## What's proved
-These hold for every design. They all start from each burn's mass ratio. Getting that ratio from the speed change, the speed margin and the Isp is only tested, and so is deciding that it's too large.
+The rules below hold for every design. They rely on three jobs that are only tested:
+- Turning each key into the right edit, on the right row.
+- Getting each burn's mass ratio from its speed change, speed margin and Isp, and deciding that it's too large. That ratio is the spacecraft's mass before the burn, divided by its mass after.
+- Putting the figures and the messages on the screen and in the statement.
 
 **The launch mass,** whenever there is one:
 - A stage's parts, tanks, reserve and system margin count in every burn before its separation, and in none after it. The separation sheds just those.
@@ -64,19 +67,19 @@ These hold for every design. They all start from each burn's mass ratio. Getting
 - Tanks and fuel are only said not to settle in 10,000 passes if each of those passes changed some stage's tanks, reserve or system margin.
 
 **The cost of a kilogram.**
-- If no stage's cost is too high, and the design still settles with a new part, the launch mass gains that part's mass with growth times the cost of its stage. That's give or take half a gram for each kilogram added, and the rounding of the worked-out masses. The rounding is at most 12 g for a stage with no margins, usually under 20 g for one with them, and usually 3 g for each burn, all at that stage's cost. That comes to 125 g in the example.
-- A cost is only "too high" if any load on that stage would take over a million times its mass to launch, or could never settle.
-- While one stage's cost is too high, the figures for the others are only tested.
+- A new part raises the launch mass by its mass with growth times its stage's cost, if the design still settles. While any stage's cost is "too high", this is only tested.
+- That's give or take half a gram for each kilogram added, plus a bound on rounding, which is 125 g in the example. Every stage adds to that bound, wherever the part goes: about 12 to 20 g, and 3 g for each of its burns, all times its own cost. Extreme percentages add more.
+- A cost is only "too high" if every load on that stage would take over a million times its mass to launch, or could never settle.
 
 **Editing and saving.**
-- The worksheet's figures are always those of its current design.
+- The figures that are worked out are always those of the current design, and never left over from before an edit.
 - When stages are reordered or one is deleted, each part and step stays on its own stage, even among stages that look alike, and keeps its other fields. Deleting one is refused just when it's in use or the only one.
 - Every change to the design, including undo and redo, asks for a save, and a save only counts once it has succeeded. That the save is then made, and what it writes, are only tested.
 - Only saving and exporting write files, and an export first checks that its file isn't the design's. That the check knows every name for that file is only tested.
 
-**Fixing tanks.** That `f` asks for this edit, and what the screen then says, are only tested.
-- Nothing in the design changes but the stage's two cells and the one new part, and the cursor doesn't move. A refusal changes nothing but the message on the screen.
-- With its growth allowance, the new part weighs just what the tanks did, to the gram.
+**Fixing tanks.**
+- Nothing in the design changes but the stage's `Tank %` and `Growth %`, and the one new part. The cursor doesn't move. A refusal changes nothing but the message on the screen.
+- With its growth allowance, the new part weighs just what the tanks did, to the gram. That the launch mass and the fuel then stay the same is only tested.
 - It's refused just when the design is flagged, the tanks weigh nothing, or they're over 1,000,000,000 kg before growth.
 - One undo straight afterward puts the design back exactly as it was.
 
@@ -91,4 +94,4 @@ These hold for every design. They all start from each burn's mass ratio. Getting
 - The built program with 50 stages, 5,000 parts and 550 steps. Its statement is flown forward to check it.
 
 ## What's checked as it runs
-Numbers are checked against their ranges as they're typed or read from a file, and so is the stage that a part or a step in a file names. Each save first checks that nothing else has changed the file.
+Numbers are checked against their ranges as they're typed or read from a file, and so is the stage that a part or a step in a file names. Each save first checks that nothing else has changed the file. Only a save checks, so if the file is replaced or deleted after your last edit was saved, quitting gives no warning.
