@@ -36,3 +36,47 @@ Each does what NOTES.md says, but could hurt.
   of tanks beside the fixed 42.190 kg.
 - Closing the terminal while it says NOT SAVED loses the work.
 - Esc with another key within 50 ms doesn't cancel a dialog, so a later Enter accepts what was typed.
+
+## 2027-01-08, a second review, at 8a93ee7
+**No bug found.** This looked where the review above didn't, also in the built program, on a terminal.
+
+### What was tried
+- **Typing ahead:** 150 runs of 120 random keys, sent one at a time and then all at once. They included
+  Home, End, the page keys, the list of stages and a dialog's editing keys. Both ways saved the same design.
+- **Scrolling and resizing:** 36 runs of 30 rounds that page, move or delete rows, undo, and then rename
+  a row, with resizes in and out of the dialog. The row that changed was always the highlighted one.
+  Also dialogs and the list of stages at 10 rows, and the help at 15, where Page Down scrolls it and
+  the arrows don't. A step's name of 1,300 letters in a flag hides the tables, and one of 1,000 doesn't.
+- **Starting:** odd arguments, file names that are 255 bytes long or aren't UTF-8, `..` after a link,
+  other values of TERM, NO_COLOR, and redirected output. Numbers in a file with exponents, quotes or too
+  many decimals were read exactly or refused, and never rounded.
+- **Saving:** 60 kills during a stream of saves each left a whole design, and no stray file after the
+  next save. A folder that's swapped, or deleted and made again. The retry, in a dialog and while keys
+  keep coming. Unsaved work is printed after SIGTERM, SIGHUP, SIGINT and SIGQUIT, and odd names survive
+  that printing. A private file stays private.
+- **The statement:** a negative margin, parts named "+X panel", "Tanks" or "Fuel", and an export just
+  before an undo, or while the screen says NOT SAVED.
+- **Size:** 10,000 burns that take all 10,000 passes, 2,000 stages with 100,000 parts, and a pasted name
+  of 1 MB. In each, an edit and an export took under a second together.
+
+### For the owner to decide
+1. **Should 13 stages stay in sight while the screen says NOT SAVED?** Open 13 stages at 80 by 24, add a
+   space to the file from outside, and type a reserve. Only 6 costs are then in sight. One rule in
+   NOTES.md promises 13. This isn't counted as a bug, since its last rule only gives the stages those
+   rows if the table below keeps one, and the warning takes that row.
+2. **Should stages be easier to tell apart?** At 80 columns, with the example's figures, "Atmospheric
+   probe 1" and "Atmospheric probe 2" are cut to the same text in all three tables, so a part or a
+   separation on the wrong one doesn't show. Two stages may also share a name, which is all that the
+   statement knows them by. Add two stages to the tug, delete "Stage 2" and add another, and there are
+   two named "Stage 3".
+3. **Should typing over a name be harmless?** A digit replaces a number, but letters on a name are
+   commands. Open the example and type `Flex harness` and Enter, with no Enter first. That exports a
+   statement, deletes the 310 kg "Structure" and adds a part named "rness". The launch mass is then
+   2,646.161 kg, down from 3,881.360, and the next letter clears the message that says so. Three undos
+   restore the design, but only until you quit.
+
+### Gaps that NOTES.md allows
+- Rounding up each burn's fuel adds up on a very small spacecraft. With 4 kg of parts, 10% tanks and
+  365 burns of 0.1 m/s at 2,000 s, it launches at 4.402 kg. As one burn of 36.5 m/s, it's 4.009 kg.
+- Two designs that are run from one folder export to the same mass-statement.csv. The later replaces the
+  earlier, and nothing in it says which design's file it came from.
