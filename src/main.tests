@@ -4,7 +4,7 @@ import sim
 import system { FakeDisk }
 import extra/tui
 import server/scenarios {
-  HostProcess, becomes_true, read_file, run_command, start_command, write_file,
+  HostProcess, becomes_true, read_file, remove_file, run_command, start_command, write_file,
 }
 import ./design { Design }
 import ./samples
@@ -284,6 +284,39 @@ test "what another program writes between two edits is kept, and the later edit 
     expect program.wait_for_exit(5s) == 1
     expect program.terminal_output().contains(`"basic_kg": 300.000`)
     expect read_file("small.json") == theirs
+  })
+}
+
+// Opens the tug, and fixes its tanks.
+fn edited_tug() -> HostProcess {
+  write_file("tug.json", samples.named_tug().to_json())
+  program = open("tug.json")
+  press(program, "\x1b[Zf", "are now a part.")
+  program
+}
+
+test "a saved edit is printed at the end if an older copy has been put over the file"
+    with scenarios {
+  on_machine(() => {
+    program = edited_tug()
+    write_file("tug.json", samples.named_tug().to_json())
+    program.type_text(each("q", "\x03"))
+    expect program.wait_for_exit(5s) == 1
+
+    printed = program.terminal_output().cut_text("\x1b[?1049l").1 else ""
+    expect printed.contains(`"Fixed tanks"`) and printed.contains(`"basic_kg": 42.190`)
+    expect printed.contains("something else has changed the file")
+    expect read_file("tug.json") == samples.named_tug().to_json()
+  })
+}
+
+test "a file that's deleted after the last edit is made again at the end" with scenarios {
+  on_machine(() => {
+    program = edited_tug()
+    remove_file("tug.json")
+    program.type_text("q")
+    expect program.wait_for_exit(5s) == 0 and not program.terminal_output().contains("basic_kg")
+    expect saved_parts("tug.json") == ["Part 1000.000", "Fixed tanks 42.190"]
   })
 }
 
