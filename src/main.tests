@@ -320,6 +320,70 @@ test "a file that's deleted after the last edit is made again at the end" with s
   })
 }
 
+// The last three are done to the file from outside.
+type Happening = add_weight | undo | delete | put_back | overwrite
+
+// Each has an exit code for when the design is safe, and one for when it's printed.
+table Ending | usual_code: Int | failed_code: Int {
+  quit       | 0               | 1
+  ctrl_c     | 130             | 1
+  term       | 143             | 143
+  hup        | 129             | 129
+}
+
+fn small_with_camera(basic_kg: Int) -> Text {
+  (Design.from_json(small_design.replace("100", "{basic_kg}")) catch e { panic("{e}") }).to_json()
+}
+
+test "whatever happens to the file, a run that changed the design ends with it there or printed"
+    with scenarios {
+  on_machine(() => {
+    var basic_kg = 100, has_changed = false, last_saved = small_with_camera(100)
+    write_file("small.json", last_saved)
+    program = open("small.json")
+    program.type_text("ll")
+    for _ in 0..3 {
+      was = basic_kg
+      match each(Happening.all) {
+        :add_weight => {
+          basic_kg += 1
+          program.type_text("{basic_kg}\r")
+        }
+        :undo => {
+          if basic_kg > 100 { basic_kg -= 1 }
+          program.type_text("u")
+        }
+        :delete => remove_file("small.json")
+        :put_back => write_file("small.json", small_with_camera(100))
+        :overwrite => write_file("small.json", "")
+      }
+
+      scenarios.wait(100ms)
+      if basic_kg != was {
+        has_changed = true
+        now = small_with_camera(basic_kg)
+        if read_file("small.json") == now { last_saved = now }
+      }
+    }
+
+    (mine, before, ending) =
+      (small_with_camera(basic_kg), read_file("small.json"), each(Ending.all))
+    match ending {
+      :quit => program.type_text("q")
+      :ctrl_c => program.type_text("\x03")
+      :term => program.signal(:term)
+      :hup => program.signal(:hup)
+    }
+
+    code = program.wait_for_exit(10s)
+    is_printed = program.terminal_output().replace("\r\n", "\n").contains(mine)
+    is_theirs = before is some(text) and text != last_saved and text != mine
+    expect is_printed == (has_changed and is_theirs)
+    expect read_file("small.json") == if has_changed and not is_theirs { mine } else { before }
+    expect code == if is_printed { ending.failed_code } else { ending.usual_code }
+  })
+}
+
 test "a panic during a save doesn't stop later edits from being saved" with scenarios {
   on_machine(() => {
     program = open("small.json")
