@@ -26,6 +26,7 @@ The owner has settled the nine earlier questions. Their answers are the first ni
 8. Fixing a stage's tanks changes nothing in the design but that stage's "Tank %" and "Growth %", and
    the one new part. A refusal changes nothing.
 9. One undo after fixing tanks puts the design back exactly as it was.
+10. A run that changed the design never ends normally with that design neither in its file nor printed.
 
 ## Other rules
 - An extra kilogram is one after growth, so a 1 kg instrument with a 30% allowance costs 1.3 times the
@@ -39,7 +40,7 @@ The owner has settled the nine earlier questions. Their answers are the first ni
   if adding the kilogram would take too many passes and get the design flagged.
 - Esc only cancels the naming of a new row, and `u` removes the row.
 - Work that can't be saved is printed at the end. There's no rescue file, so it's lost if the terminal
-  is closed while the screen says NOT SAVED.
+  is closed while the screen says NOT SAVED, or after something else has changed the file.
 - Esc with another key within 50 ms is one key, Alt and that key.
 - At 80 by 24, the costs of up to 13 stages are in sight while a margin is edited. With more, the
   stages scroll as usual.
@@ -76,6 +77,9 @@ The owner has settled the nine earlier questions. Their answers are the first ni
 - If a save fails, or something else has changed the file, the screen says NOT SAVED, and it's tried
   again every 5 s. If it still fails at the end, the design is printed and the exit code is 1.
 - If the file has been moved or deleted, the next save makes it again.
+- A run that has changed the design, even if that was undone, checks the file as it ends, by a key or
+  a signal. A missing file is made again. One that something else has changed, by as much as a byte,
+  is left alone, and the run ends as when its last save fails. Any other run doesn't look at the file.
 - Undo goes back to the start of this run. Ctrl-C quits with exit code 130.
 - Under 34 rows, the parts and the sequence take turns on the screen. With no room for two tables,
   only the one with the cursor is shown.

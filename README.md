@@ -94,4 +94,4 @@ The rules below hold for every design. They rely on three jobs that are only tes
 - The built program with 50 stages, 5,000 parts and 550 steps. Its statement is flown forward to check it.
 
 ## What's checked as it runs
-Numbers are checked against their ranges as they're typed or read from a file, and so is the stage that a part or a step in a file names. Each save first checks that nothing else has changed the file. Only a save checks, so if the file is replaced or deleted after your last edit was saved, quitting gives no warning.
+Numbers are checked against their ranges as they're typed or read from a file, and so is the stage that a part or a step in a file names. Each save first checks that nothing else has changed the file. A run that has changed the design checks again as it ends. It makes a missing file again, and if something else has changed the file, it leaves that alone and prints the design.

@@ -17,7 +17,8 @@ pub data Notice { text: Text, is_warning: Bool = false }
 // The worksheet on the far side of an edit, and where the cursor was for that edit.
 pub data Version { worksheet: Frozen<Worksheet>, sheet: Sheet, cursor: Cursor }
 
-pub type Saving = saved | due | failed(reason: Text)
+// It's only `untouched` until this run first changes the design.
+pub type Saving = untouched | saved | due | failed(reason: Text)
 
 pub type App {
   // The screen copies this state for each key, so what's large is frozen.
@@ -31,7 +32,7 @@ pub type App {
   pub notice: Notice? = none,
   pub readonly earlier: List<Version> = [],
   undone: List<Version> = [],
-  pub readonly saving: Saving = :saved,
+  pub readonly saving: Saving = :untouched,
   pub is_export_due: Bool = false,
 }
   // Whatever changes the design asks for a save, and only a save takes that back.

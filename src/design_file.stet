@@ -34,6 +34,13 @@ pub fn open(path: Path) -> Expected {
   Expected { design: Frozen.of(Design.from_json(bytes)), candidates: [Frozen.of(bytes)] }
 }
 
+// Returns true if the file can be read, and is just what a save of this design writes. Unlike a
+// save, this works on a full disk, and doesn't wait for another run.
+pub fn holds(path: Path, design: Design) -> Bool {
+  text = design.to_json()
+  (io.stat(path)?.kind == :file and io.read(path, text.size) == text.bytes) catch _ { false }
+}
+
 // Fails, and leaves the file alone, if it holds something that this run hasn't seen.
 pub fn save(path: Path, design: Design) {
   claim if succeeds { io.update returned _ }

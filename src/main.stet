@@ -47,7 +47,8 @@ fn save(edit app: App, path: Path) {
 fn check_last_save(edit app: App) {
   claim if app.saving == :saved { old app.saving == :saved }
 
-  if app.saving == :saved and DesignFile.expected().design.value != app.worksheet.design {
+  if app.saving is :untouched | :saved
+      and DesignFile.expected().design.value != app.worksheet.design {
     app.record_save("the last save was cut short")
   }
 }
@@ -55,7 +56,7 @@ fn check_last_save(edit app: App) {
 fn save_if_due(edit app: App, path: Path) {
   check_last_save(edit app)
   is_due = match app.saving {
-    :saved => false
+    :untouched | :saved => false
     :due => true
     :failed(_) => ui.every("save again", time_between_tries)
   }
@@ -113,7 +114,14 @@ fn work_on(path: Path, statement_path: Path) -> u8 {
   }
 
   check_last_save(edit app)
-  if app.saving != :saved { save(edit app, path) }
+  is_due = match app.saving {
+    :untouched => false
+    // The file may have been deleted or changed since.
+    :saved => not design_file.holds(path, app.worksheet.design)
+    :due | :failed(_) => true
+  }
+
+  if is_due { save(edit app, path) }
   if app.saving is :failed(reason) {
     Console.print(app.worksheet.design.to_json())
     return io.report(

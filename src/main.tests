@@ -320,6 +320,29 @@ test "a file that's deleted after the last edit is made again at the end" with s
   })
 }
 
+test "a run that made no edit ends quietly, whatever has happened to the file" with scenarios {
+  on_machine(() => {
+    program = open("small.json")
+    theirs: Text? = each(none, samples.named_tug().to_json())
+    if theirs is some(text) { write_file("small.json", text) } else { remove_file("small.json") }
+    program.type_text("q")
+    expect program.wait_for_exit(5s) == 0 and read_file("small.json") == theirs
+    expect program.terminal_output().ends_with("\x1b[?1049l")
+  })
+}
+
+test "on a disk that has filled up, the design is only printed if its file has gone"
+    with scenarios {
+  on_machine(() => {
+    (program, is_deleted) = (edited_tug(), each(false, true))
+    if is_deleted { remove_file("tug.json") }
+    scenarios.set_disk_fault(:full, optional: true)
+    program.type_text("q")
+    expect program.wait_for_exit(5s) == if is_deleted { 1 } else { 0 }
+    expect program.terminal_output().contains(`"basic_kg": 42.190`) == is_deleted
+  })
+}
+
 // The last three are done to the file from outside.
 type Happening = add_weight | undo | delete | put_back | overwrite
 

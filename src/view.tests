@@ -645,7 +645,7 @@ test "f is refused with a warning if the design is flagged, or the tanks are too
 
   var screen = Screen.new(design)
   expect screen.press("\t\tf").contains(warning) and screen.app.notice?.is_warning == true
-  expect screen.app.worksheet.design == design and screen.app.saving == :saved
+  expect screen.app.worksheet.design == design and screen.app.saving == :untouched
 }
 
 test "f does nothing in the parts or the sequence, and is a letter in a name" {
