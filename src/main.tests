@@ -215,6 +215,30 @@ test "an export that can't be made says so, and never replaces the design" with 
   })
 }
 
+const not_a_statement = "Not exported: that file isn't a mass statement."
+
+test "an export leaves another design alone, or even half of one" with scenarios {
+  on_machine(() => {
+    whole = samples.uranus_json
+    other = each(whole, whole[..whole.size / 2])
+    write_file("tug.json", samples.named_tug().to_json())
+    write_file("other.json", other)
+    press(open("tug.json --statement other.json"), "e", not_a_statement)
+    expect scenarios.read_file_bytes("other.json") == copy other
+  })
+}
+
+test "an export replaces an empty file, or a statement from before they named their design"
+    with scenarios {
+  on_machine(() => {
+    settled = "\u{feff}Status,Settled\r\nLaunch mass kg,1.000\r\nDry mass kg,1.000\r\n"
+    flagged = "\u{feff}Status,FLAGGED: no launch mass is claimed\r\nReason,None\r\n"
+    write_file("other.json", each("", settled, flagged))
+    press(open("small.json --statement other.json"), "e", "Exported")
+    expect (read_file("other.json") else "").contains("Launch mass kg,130.000")
+  })
+}
+
 test "an export doesn't take the name of a design that hasn't been saved yet" with scenarios {
   on_machine(() => {
     program = open("new.json --statement new.json")
