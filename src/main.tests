@@ -239,6 +239,62 @@ test "an export replaces an empty file, or a statement from before they named th
   })
 }
 
+// Exports over a file with these contents, and returns true if it was replaced.
+fn is_replaced_by_export(contents: [u8]) -> Bool {
+  io.save("other", contents)
+  var app = App.new(samples.tug())
+  export(edit app, "other", "tug.json")
+
+  is_replaced = io.read("other") != contents
+  expect app.notice
+    == if is_replaced {
+      Notice { text: "Exported the mass statement to other" }
+    } else {
+      Notice { text: not_a_statement, is_warning: true }
+    }
+
+  is_replaced
+}
+
+test "an export never replaces a design, or any piece of one" (design: Design, cut: u16)
+    with Fs, Disk, FileInfo, FileControl = FakeDisk.new() {
+  text = design.to_json()
+  piece = each(text.bytes, text.bytes.first_items(1 + Int(cut) % text.size))
+  expect not is_replaced_by_export(concat([each("", "\u{feff}", "\n"), piece]))
+}
+
+test "an export replaces a file just when it's empty or begins with Status" (rest: List<u8>)
+    with Fs, Disk, FileInfo, FileControl = FakeDisk.new() {
+  mark = each("", "\u{feff}")
+  expect is_replaced_by_export(mark) and is_replaced_by_export(concat([mark, "Status", rest]))
+
+  other = each("Statu,", "status", " Status", `"Status"`, "\u{feff}\u{feff}Status", "\nStatus")
+  expect not is_replaced_by_export(concat([mark, other, rest]))
+  expect not is_replaced_by_export(concat([mark, "Status".first_bytes(each(1..6))]))
+}
+
+test "an export doesn't replace a design that another run is saving for the first time"
+    with scenarios {
+  on_machine(() => {
+    (exporter, saver) = (open("small.json --statement new.json"), open("new.json"))
+    scenarios.set_disk_fault(:slow(10ms))
+    var turns = [(saver, "c5\r"), (exporter, "e")]
+    if each(false, true) { turns.reverse() }
+    gap = 5ms * each(0..12)
+    for (program, keys) in turns {
+      program.type_text(keys)
+      scenarios.wait(gap)
+    }
+
+    scenarios.wait(3s)
+
+    // Whichever wrote second was refused.
+    is_design = (read_file("new.json") else "").contains("capacity_kg")
+    expect screen(saver).contains("NOT SAVED") != is_design
+    expect screen(exporter).contains("Not exported") == is_design
+  })
+}
+
 test "an export doesn't take the name of a design that hasn't been saved yet" with scenarios {
   on_machine(() => {
     program = open("new.json --statement new.json")
