@@ -27,6 +27,7 @@ The owner has settled the nine earlier questions. Their answers are the first ni
    the one new part. A refusal changes nothing.
 9. One undo after fixing tanks puts the design back exactly as it was.
 10. A run that changed the design never ends normally with that design neither in its file nor printed.
+11. An export never replaces a design.
 
 ## Other rules
 - An extra kilogram is one after growth, so a 1 kg instrument with a 30% allowance costs 1.3 times the
@@ -62,6 +63,8 @@ The owner has settled the nine earlier questions. Their answers are the first ni
   the stage couldn't settle with any load, however many passes it had.
 - A flagged design's statement has the reason and the parts. Any export replaces the last one.
 - An export is refused if it would land on the design's file, even one that hasn't been made yet.
+- An export only replaces an ordinary file that, after any byte-order mark, is empty or begins with
+  "Status". Any other is left alone with a warning, and so is one that can't be read.
 - A mass is 0 to 1,000,000,000 kg, a percentage 0 to 1,000, a speed change 0 to 1,000,000 m/s and an
   Isp 1 to 1,000,000 s. Commas may only separate thousands. Standard gravity is 9.80665 m/s².
 - A new stage has tanks of 10%. A new burn has the Isp of its stage's first burn, or else 320 s.

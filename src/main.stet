@@ -11,6 +11,7 @@ import extra/term_ui as ui
 import ./app { App, Notice }
 import ./design_file { DesignFile }
 import ./statement
+import ./statement_file
 import ./view
 
 // Works out a spacecraft's launch mass from the design in FILE, and saves each edit there.
@@ -65,8 +66,14 @@ fn save_if_due(edit app: App, path: Path) {
 }
 
 fn export(edit app: App, target: Path, design_path: Path) {
-  claim before io.save(written, _) { io.is_same_file(written, design_path) returned false }
-  claim before io.save(written, _) { is_same_place(written, design_path) returned false }
+  claim never uses files except [files.read, statement_file.save]
+  claim before statement_file.save(written, _) {
+    io.is_same_file(written, design_path) returned false
+  }
+
+  claim before statement_file.save(written, _) {
+    is_same_place(written, design_path) returned false
+  }
 
   app.is_export_due = false
   {
@@ -74,7 +81,7 @@ fn export(edit app: App, target: Path, design_path: Path) {
       return app.warn("Not exported: that's the design's own file.")
     }
 
-    io.save(target, statement.to_csv(app.worksheet.value))
+    statement_file.save(target, statement.to_csv(app.worksheet.value))
   } catch e {
     return app.warn("Not exported: {e}")
   }
