@@ -678,3 +678,29 @@ test "undoing f doesn't strand the parts' cursor on the part that's gone, on a s
   _ = screen.press("\tu\tx")
   expect screen.app.worksheet.design.parts.is_empty()
 }
+
+test "typing over a part's name renames it, and one u brings the name back" {
+  name = each("Flex harness", "3U radiator", "power unit")
+  var screen = Screen.new(uranus())
+  text = screen.press("{name}\r")
+  expect table_in(text, "Parts")[1] == "{name} Orbiter 310.000 15 356.500"
+  expect screen.app.worksheet.design.parts.size == 10 and text.contains("Launch mass 3,881.360 kg")
+  expect not screen.app.is_export_due
+  expect screen.cursor_after("u") == "Structure" and screen.app.worksheet.design == uranus()
+}
+
+test "typing over a step's or a stage's name renames it" {
+  expect row_of(screen_of(uranus(), "\tTrim burn\r"), "1.").starts_with("1. Trim burn Kick stage ")
+  expect table_in(screen_of(uranus(), "{to_stages}Bus\r"), "Stages")[1].starts_with("Bus 8 15 ")
+}
+
+test "Esc gives up a name that was typed over, and a letter does nothing on another cell" {
+  (to_cell, typed) = each(("", "Flex\x1b"), ("l", "F"), ("ll", "F"))
+  var screen = Screen.new(uranus())
+  expect screen.press(to_cell + typed) == screen_of(uranus(), to_cell)
+  expect screen.app.worksheet.design == uranus() and not screen.app.is_export_due
+}
+
+test "x on a name still deletes its row" {
+  expect screen_of(uranus(), "x").contains("Launch mass 2,646.161 kg")
+}
