@@ -704,3 +704,32 @@ test "Esc gives up a name that was typed over, and a letter does nothing on anot
 test "x on a name still deletes its row" {
   expect screen_of(uranus(), "x").contains("Launch mass 2,646.161 kg")
 }
+
+const commands = "abcefhjklmqrsuxJK"
+
+// Returns every ASCII letter and digit that isn't a command, and some from other scripts.
+fn name_starts() -> List<Char> {
+  ascii = List.filled_by(128, code => u8(code)).filter(byte => byte.is_letter() or byte.is_digit())
+  ascii.filter(byte => not commands.has(byte)).map(byte => Char(byte)) + "éÖΔж探٣".char_list()
+}
+
+test "typing a name straight into a cell is the same as opening the cell first" {
+  to_name = each("", "\t", to_stages) + "j"
+  typed = "{each(name_starts())}{commands}\r"
+  var direct = Screen.new(uranus()), opened = Screen.new(uranus())
+  expect direct.press(to_name + typed) == opened.press("{to_name}\r\x15{typed}")
+  expect direct.app.worksheet.design == opened.app.worksheet.design
+  expect direct.app.earlier.size == 1 and not direct.app.is_export_due
+  expect not direct.session.has_quit()
+}
+
+test "off a name, or in an empty table, a letter that isn't a command does nothing" {
+  (design, to_cell): (Design, Text) = if each(false, true) {
+    (Design.new(), each("", "\t"))
+  } else {
+    (uranus(), each("", "\t", to_stages) + "l".repeat(each(1..5)))
+  }
+
+  letters = name_starts().filter(key => not key.is_digit()).map(key => "{key}").join("")
+  expect screen_of(design, to_cell + letters) == screen_of(design, to_cell)
+}
