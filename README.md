@@ -23,7 +23,8 @@ A file that doesn't exist starts a new design. Each edit is saved to the file at
 |-|-|
 | Arrows, or `h` `j` `k` `l` | Move from cell to cell |
 | Tab | Go to the next table: stages, parts or sequence |
-| Enter, or a digit | Edit the cell |
+| Enter | Edit the cell |
+| A digit, or on a name a letter | Type over the cell |
 | `a`, `x` | Add or delete a row |
 | `b`, `s` | Add a burn or a separation |
 | `J`, `K` | Move the row down or up |
@@ -33,6 +34,8 @@ A file that doesn't exist starts a new design. Each edit is saved to the file at
 | `u`, `r` | Undo or redo |
 | `e` | Export the mass statement to mass-statement.csv, or to the file given with `--statement` |
 | `?`, `q` | Help, quit |
+
+Commands keep their meaning on a name. So press Enter first if the new name begins with one of `a b c e f h j k l m q r s u x J K`, or with anything but a letter or a digit.
 
 A stage is everything that separates together, so a probe or a heat shield is a stage with no burns. Its tanks weigh `Tank %` of its fuel and its reserve, plus their own growth allowance. `+1 kg costs` is the launch mass that a kilogram adds, counting itself and the extra fuel, tanks, reserves and system margins.
 

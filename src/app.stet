@@ -71,11 +71,11 @@ pub fn App.toggle_margins(edit self) {
   @cursors[Int(Sheet.stages)].column = column
 }
 
-// Starts to edit the cell at the cursor. As in a spreadsheet, `key` replaces a number.
+// Starts to edit the cell at the cursor. As in a spreadsheet, `key` replaces a number or a name.
 pub fn App.open_cell(edit self, key: Char? = none) {
   field = @field()
   row = @cursor().row
-  if @row_count() == 0 or (key is not none and not field.is_number) { return }
+  if @row_count() == 0 or (key is some(first) and not field.can_start_with(first)) { return }
 
   match field {
     :part_stage => @mode = :stage_list(@worksheet.design.parts[row].stage)

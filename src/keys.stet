@@ -26,8 +26,6 @@ fn press(edit app: App, key: Key) -> Bool {
     :left | :char('h') => app.move_cursor(0, -1)
     :right | :char('l') => app.move_cursor(0, 1)
     :enter => app.open_cell()
-    // If a minus or a comma were ignored, the digits after it would be taken for the number.
-    :char(first) if first is '0'..='9' | '.' | ',' | '-' | '+' => app.open_cell(first)
     :char('a') => app.add_row(match app.sheet {
       :stages => :stage
       :parts => :part
@@ -46,6 +44,7 @@ fn press(edit app: App, key: Key) -> Bool {
     :char('r') => app.redo()
     :char('?') => app.mode = :help
     :char('q') => ui.quit()
+    :char(first) => app.open_cell(first)
     else => return false
   }
 

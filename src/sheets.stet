@@ -1,4 +1,5 @@
 // The worksheet's three tables, as text.
+import unicode
 import ./budget { Budget, Outcome }
 import ./design { Burn, Design }
 import ./units { kilograms }
@@ -28,6 +29,15 @@ pub table Field | title: Str  | is_number: Bool | question: Str {
 }
 
 pub fn Field.is_margin(self) -> Bool { self is :reserve | :system_margin | :speed_margin }
+
+// Returns true if typing this on one of the field's cells starts a new value.
+pub fn Field.can_start_with(self, key: Char) -> Bool {
+  // If a minus or a comma were ignored, the digits after it would be taken for the number.
+  if @is_number { return key is '0'..='9' | '.' | ',' | '-' | '+' }
+
+  self is :stage_name | :part_name | :event_name
+    and (unicode.is_letter(key) or unicode.is_digit(key))
+}
 
 // A column that's worked out.
 pub table Figure      | title: Str {

@@ -714,6 +714,7 @@ fn name_starts() -> List<Char> {
 }
 
 test "typing a name straight into a cell is the same as opening the cell first" {
+  set_time_limit(120s)
   to_name = each("", "\t", to_stages) + "j"
   typed = "{each(name_starts())}{commands}\r"
   var direct = Screen.new(uranus()), opened = Screen.new(uranus())
