@@ -4,6 +4,7 @@ import ./samples {
   Sketch, burn, design_of, grown_grams, named_tug, part, separation, stage, tug, uranus,
   uranus_with_margins, written,
 }
+import ./statement
 
 // The view with no terminal.
 type Screen { app: App, session: ui.Session }
@@ -733,4 +734,34 @@ test "off a name, or in an empty table, a letter that isn't a command does nothi
 
   letters = name_starts().filter(key => not key.is_digit()).map(key => "{key}").join("")
   expect screen_of(design, to_cell + letters) == screen_of(design, to_cell)
+}
+
+// The example, with its heat shield on a second probe.
+fn two_probes() -> Screen {
+  var screen = Screen.new(uranus())
+  _ = screen.press("{to_stages}jAtmospheric probe 1\raAtmospheric probe 2\r")
+  _ = screen.press("\t\x1b[Fkl\r\x1b[F\r")
+  screen
+}
+
+test "a stage's long name keeps its end in all three tables, and is whole in the design" {
+  var screen = two_probes()
+  text = screen.press("")
+  expect text.contains("Launch mass 4,138.100 kg")
+
+  stages = table_in(text, "Stages")
+  expect stages[2].starts_with("Atmos") and stages[2].contains("…be 1 0 0 ")
+  expect stages[3].starts_with("Kick stage 9 ") and stages[4].contains("…be 2 10 0 ")
+  expect row_of(text, "Descent module").contains("…be 1 121.000 ")
+  expect row_of(text, "Heat shield").contains("…be 2 147.000 ")
+  expect row_of(text, "Motor").contains(" Kick stage 135.000 ")
+
+  steps = screen.press("\t")
+  expect row_of(steps, "4.").contains("…be 1 drop ")
+  expect row_of(steps, "2.").contains(" Kick stage drop ")
+
+  worksheet = screen.app.worksheet.value
+  for written_out in [worksheet.design.to_json(), statement.to_csv(worksheet)] {
+    expect ["1", "2"].all(number => written_out.contains("Atmospheric probe {number}"))
+  }
 }
