@@ -765,3 +765,40 @@ test "a stage's long name keeps its end in all three tables, and is whole in the
     expect ["1", "2"].all(number => written_out.contains("Atmospheric probe {number}"))
   }
 }
+
+// Returns what's shown of a stage's name in the cell that these keys go to.
+fn stage_cell(name: Str, to_cell: Str, columns: Int) -> Text {
+  var screen = Screen.new(design_of([Stage { name }], [part(0, 1)], [burn(0, 1)]), (columns, 24))
+  screen.cursor_after(to_cell)
+}
+
+test "in any table at any width, a stage's name is whole, or else keeps as much of its end as fits" (
+  extra_columns: u8,
+  extra_letters: u8,
+) {
+  (to_cell, columns) = (each(to_stages, "l", "\tl"), 30 + Int(extra_columns) % 70)
+  room = stage_cell("W".repeat(100), to_cell, columns).char_count()
+  for size in [max(room, 1), room + 1, 1 + Int(extra_letters) % 60] {
+    name = "abcdefghijklmnopqrstuvwxyz".repeat(4).first_bytes(size)
+    expect stage_cell(name, to_cell, columns)
+      == if size <= room {
+        name
+      } else if room > 4 {
+        "{name.first_bytes(room - 5)}…{name.last_bytes(4)}"
+      } else {
+        name.last_bytes(room)
+      }
+  }
+}
+
+test "a stage's name keeps its last four characters, whatever room they take" {
+  start = each("Probe ", "探査機", "e\u{301}", "a\tb", "🛰️").repeat(30)
+  end = each("be 1", "探査機1", "e\u{301}e\u{301}e\u{301}1", "🚀🚀🚀1")
+  expect stage_cell(start + end, each(to_stages, "l", "\tl"), each(80, 81)).ends_with("…{end}")
+}
+
+test "a long name keeps its end in the list that a stage is chosen from" {
+  stages = ["1", "2"].map(number => Stage { name: "Atmospheric ".repeat(6) + "probe {number}" })
+  list = screen_of(design_of(stages, [part(0, 1)], []), "l\r").cut_text("Which stage?").1 else ""
+  expect list.lines()[1].contains("…be 1") and list.lines()[2].contains("…be 2")
+}
