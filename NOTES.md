@@ -90,6 +90,8 @@ The owner has settled the nine earlier questions. Their answers are the first ni
   only the one with the cursor is shown.
 - A narrow screen leaves out some worked-out columns, but not the cost. Under 60 columns, a figure in
   a table may be cut short with an ellipsis. The launch mass and the margin wrap instead.
+- A stage's name that's too long for its column, or for the list of stages, is cut in the middle. It
+  keeps its last four characters, or as many as fit, even if that leaves no room for the ellipsis.
 - The stages show their reserves and system margins in place of their other columns while their cursor
   is on one. From any table, `m` moves that cursor there, or back to the name.
 - A narrow screen leaves out the speed margin before any figure. With the cursor on a margin, it leaves

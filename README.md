@@ -39,6 +39,8 @@ Commands keep their meaning on a name. So press Enter first if the new name begi
 
 A stage is everything that separates together, so a probe or a heat shield is a stage with no burns. Its tanks weigh `Tank %` of its fuel and its reserve, plus their own growth allowance. `+1 kg costs` is the launch mass that a kilogram adds, counting itself and the extra fuel, tanks, reserves and system margins.
 
+A stage's name that's too long for its column is cut in the middle, and keeps its last four characters. Names that differ only in the middle may still look alike.
+
 Once a stage's tanks have been ordered, `f` turns them into a part named "Fixed tanks", at the end of the parts, and sets the stage's `Tank %` and `Growth %` to 0. The part takes over that growth allowance, so its `Basic kg` is the tanks before growth and its `With growth kg` is what `Tanks kg` was. The launch mass stays the same. From then on it's an ordinary part, and whether the fuel still fits is yours to check.
 
 There are three margins besides the growth allowances. Each starts at 0.

@@ -2,6 +2,7 @@
 import extra/term_ui as ui
 import extra/tui { Style }
 import ./app { App }
+import ./stage_label
 import ./summary
 
 const width: ui.Length = :fixed(60)
@@ -45,7 +46,7 @@ fn choose_stage(edit app: App, selected: Size) {
   stages = worksheet.design.stages
   ui.dialog("choose", "Which stage?", width: width, () => {
     chosen = ui.list("choices", stages.size, selected, height: :at_most(10), at => {
-      ui.label(stages[at].name, style: Style { reverse: at == selected })
+      stage_label.show(stages[at].name, Style { reverse: at == selected })
     })
 
     ui.label("↑↓ choose  Enter accept  Esc cancel", style: ui.theme().muted)

@@ -5,6 +5,7 @@ import ./app { App }
 import ./dialogs
 import ./keys
 import ./sheets { Field, Figure, Page, Sheet }
+import ./stage_label
 import ./summary
 import ./worksheet { Worksheet }
 
@@ -93,7 +94,11 @@ fn show_sheet(edit app: App, sheet: Sheet, screen_width: Size, height: ui.Length
       }
 
       text = cell_text(worksheet.value, columns[at].content, row)
-      ui.label(text, style: style, align: headings[at].align)
+      if columns[at].content is :field(:stage_name | :part_stage | :event_stage) {
+        stage_label.show(text, style)
+      } else {
+        ui.label(text, style: style, align: headings[at].align)
+      }
     })
 
     app.cursors[Int(sheet)].row = selected
