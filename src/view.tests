@@ -802,3 +802,35 @@ test "a long name keeps its end in the list that a stage is chosen from" {
   list = screen_of(design_of(stages, [part(0, 1)], []), "l\r").cut_text("Which stage?").1 else ""
   expect list.lines()[1].contains("…be 1") and list.lines()[2].contains("…be 2")
 }
+
+const name_taken = "Another stage has that name."
+
+fn Screen.stage_names(self) -> List<Text> { @app.worksheet.design.stages.map(row => row.name) }
+
+// Adds two stages to the tug, deletes the first of them, and adds another.
+fn three_stages() -> Screen {
+  var screen = Screen.new(named_tug())
+  _ = screen.press("{to_stages}a\ra\rkxa\r")
+  screen
+}
+
+expect three_stages().stage_names() == ["Tug", "Stage 3", "Stage 4"]
+
+test "a stage can't take another's name, and its dialog stays open for a different one" {
+  var screen = three_stages()
+  was = screen.stage_names()
+  expect screen.press("\r\x15{each("Tug", "  Tug ")}\r").contains(name_taken)
+  expect screen.app.mode == :cell and screen.stage_names() == was
+
+  expect not screen.press("\x15tug\r").contains(name_taken)
+  expect screen.app.mode == :browsing and screen.stage_names()[2] == "tug"
+}
+
+test "a file that repeats a stage's name opens, and either can be accepted as it is, or edited" {
+  design = design_of([Stage { name: "Tug" }, Stage { name: each("Tug", " Tug ") }], [], [])
+  var screen = Screen.new(design)
+  expect not screen.press("{to_stages}{each("", "j")}\r\r").contains(name_taken)
+  expect screen.app.mode == :browsing and screen.app.worksheet.design == design
+
+  expect table_in(screen.press("l5\rhBus\r"), "Stages").any(row => row.starts_with("Bus 5 "))
+}
