@@ -37,7 +37,9 @@ type Action = make(Edit) | undo | redo
 fn Model.enter(edit self, field: Field, row: Size, number: u8) {
   chosen = @tags[Int(number) % @tags.size]
   match field {
-    :stage_name => @stages[row].name = "{number}"
+    :stage_name => if not @stages.any(other => other.name == "{number}") {
+      @stages[row].name = "{number}"
+    }
     :tank => @stages[row].tank_percent = Percentage(number)
     :tank_growth => @stages[row].tank_growth_percent = Percentage(number)
     :reserve => @stages[row].reserve_percent = Percentage(number)
@@ -64,7 +66,9 @@ fn Model.add(edit self, kind: NewRow, row: Size) {
   match kind {
     :stage => {
       @tags.push((@tags.max() else 0) + 1)
-      @stages.push(Stage { name: "Stage {@tags.size}", tank_percent: 10 })
+      names = List.filled_by(@tags.size, later => "Stage {@tags.size + later}")
+      name = names.first_where(x => @stages.all(other => other.name != x)) else panic("one is free")
+      @stages.push(Stage { name, tank_percent: 10 })
     }
     :part => @parts.insert(min(row + 1, @parts.size), part(@parts.get(row)?.stage else @tags[0], 0))
     :burn => {
@@ -218,6 +222,31 @@ test "an edit changes what it names and nothing else, says what it cost, and is 
     } else {
       expect said == expected_notice(was, model)
     }
+  }
+}
+
+// These are few, so that they often clash with each other and with the stock names.
+type StageEdit = add | delete(Position) | move_down(Position) | rename(Position, Position) | undo
+
+test "however stages are edited, no two come to share a name" (changes: List<StageEdit>) {
+  var app = App.new(Design.new())
+  for change in changes.first_items(30) {
+    if change is :delete(row) | :move_down(row) | :rename(row, _) { _ = app.point_at(:stages, row) }
+    match change {
+      :add => app.add_row(:stage)
+      :delete(_) => app.remove_row()
+      :move_down(_) => app.move_row(1)
+      :rename(_, number) => {
+        app.open_cell()
+        app.typed = " Stage {number + 2}"
+        app.accept()
+      }
+      :undo => app.undo()
+    }
+
+    app.cancel()
+    names = app.worksheet.design.stages.map(row => row.name)
+    expect Set.of(names).size == names.size
   }
 }
 

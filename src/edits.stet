@@ -21,6 +21,8 @@ pub table sheet_of(kind: NewRow) -> Sheet {
 // Adds a row below the row `near`, which lends it its stage, and returns the new row's position.
 // A new stage goes at the end.
 pub fn add_row(edit design: Design, kind: NewRow, near: Size) -> Size {
+  claim repeats_no_new_name(design, old design)
+
   at = min(near + 1, sheet_of(kind).row_count(design))
   match kind {
     :stage => {
@@ -142,6 +144,8 @@ pub spec fn has_only_fixed_tanks(now: Design, was: Design, at: Size) -> Bool {
 
 // Puts what was typed in a cell.
 pub fn enter(edit design: Design, field: Field, row: Size, typed: Str) {
+  claim repeats_no_new_name(design, old design)
+
   match field {
     :stage_name => design.set_stage(row, Stage { ..design.stages[row], name: name(typed) })
     :tank => design.set_stage(row, Stage { ..design.stages[row], tank_percent: percent(typed) })
@@ -161,6 +165,15 @@ pub fn enter(edit design: Design, field: Field, row: Size, typed: Str) {
     :speed_margin =>
       set_burn(edit design, row, Burn { ..burn_in(design, row), margin_percent: percent(typed) })
     :part_stage | :event_stage => panic("a stage is chosen, and not typed")
+  }
+}
+
+// Any two stages that share a name both had it before, as they may in a file.
+spec fn repeats_no_new_name(now: Design, was: Design) -> Bool {
+  every i, a in now.stages {
+    every j, b in now.stages {
+      if i != j and a.name == b.name { i < was.stages.size and was.stages[i].name == a.name }
+    }
   }
 }
 
