@@ -68,6 +68,9 @@ The owner has settled the nine earlier questions. Their answers are the first ni
 - A mass is 0 to 1,000,000,000 kg, a percentage 0 to 1,000, a speed change 0 to 1,000,000 m/s and an
   Isp 1 to 1,000,000 s. Commas may only separate thousands. Standard gravity is 9.80665 m/s².
 - A new stage has tanks of 10%. A new burn has the Isp of its stage's first burn, or else 320 s.
+- A new stage's number starts at its position, and goes up until no other stage has that name.
+- Changing a stage's name to exactly another's, apart from spaces typed around it, is refused. A file
+  that repeats a name can still be opened and edited, and that name can be accepted unchanged.
 - On the name of a stage, part or step, a digit or a letter that isn't a command starts a new name.
   That's in any script. Other characters do nothing there, and `f` is a command in every table.
 - A blank answer leaves a cell as it was, but clears the capacity.

@@ -52,6 +52,8 @@ pub fn Design.to_json(self) -> Text { json.pretty(json.encode(self)) + "\n" }
 // Returns the part's mass with its growth allowance, in grams.
 pub fn Part.grown(self) -> Int { units.with_growth(@basic_kg.units, @growth_percent) }
 
+pub fn Design.has_stage_named(self, name: Str) -> Bool { @stages.any(stage => stage.name == name) }
+
 pub fn Design.set_capacity(edit self, capacity_kg: Mass?) { @capacity_kg = capacity_kg }
 
 pub fn Design.set_stage(edit self, at: Size, take stage: Stage) {

@@ -26,8 +26,7 @@ pub fn add_row(edit design: Design, kind: NewRow, near: Size) -> Size {
   at = min(near + 1, sheet_of(kind).row_count(design))
   match kind {
     :stage => {
-      // allow(slow-guard): the name is a few bytes long
-      design.push_stage(Stage { name: "Stage {design.stages.size + 1}", tank_percent: 10 })
+      design.push_stage(Stage { name: stock_stage_name(design), tank_percent: 10 })
       return design.stages.size - 1
     }
     :part =>
@@ -44,6 +43,17 @@ pub fn add_row(edit design: Design, kind: NewRow, near: Size) -> Size {
   }
 
   at
+}
+
+// Its number starts at the new stage's position, and goes up until the name is free.
+fn stock_stage_name(design: Design) -> Name {
+  var number = design.stages.size + 1
+  loop {
+    // allow(slow-guard): the name is a few bytes long
+    stock: Name = "Stage {number}"
+    if not design.has_stage_named(stock) { return stock }
+    number += 1
+  }
 }
 
 // That's the Isp of the stage's first burn, or else one that's typical of storable fuel.
@@ -147,7 +157,8 @@ pub fn enter(edit design: Design, field: Field, row: Size, typed: Str) {
   claim repeats_no_new_name(design, old design)
 
   match field {
-    :stage_name => design.set_stage(row, Stage { ..design.stages[row], name: name(typed) })
+    :stage_name =>
+      design.set_stage(row, Stage { ..design.stages[row], name: stage_name(design, row, typed) })
     :tank => design.set_stage(row, Stage { ..design.stages[row], tank_percent: percent(typed) })
     :tank_growth =>
       design.set_stage(row, Stage { ..design.stages[row], tank_growth_percent: percent(typed) })
@@ -192,6 +203,15 @@ fn set_burn(edit design: Design, row: Size, burn: Burn) {
 
 fn name(typed: Str) -> Name {
   Name.of(typed.trim()) else fail Refusal { message: "A name can't be blank." }
+}
+
+fn stage_name(design: Design, row: Size, typed: Str) -> Name {
+  (current, wanted) = (design.stages[row].name, name(typed))
+  if not design.has_stage_named(wanted) { return wanted }
+
+  // A file may repeat a name, or have spaces around one. Accepting that as it is changes nothing.
+  if current == wanted or current == typed { return current }
+  fail Refusal { message: "Another stage has that name." }
 }
 
 fn mass(typed: Str) -> Mass {
