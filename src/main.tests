@@ -204,6 +204,30 @@ test "e exports the statement, and a flagged one replaces it" with scenarios {
   })
 }
 
+// Exports the design that's in this file, and returns the statement's first table.
+fn first_table(file: Str, design: Design) -> List<Text> {
+  write_file(file, design.to_json())
+  press(open(file), "e", "Exported")
+  text = read_file("mass-statement.csv") else ""
+  text.trim_prefix("\u{feff}").cut_text("\r\n\r\n").0.lines().map(line => copy line)
+}
+
+test "a statement says which design it's from, flagged or not" with scenarios {
+  on_machine(() => {
+    expect first_table("tug.json", samples.named_tug()) == [
+      "Status,Settled",
+      "Launch mass kg,1464.084",
+      "Dry mass kg,1042.190",
+      "Design file,tug.json",
+    ]
+
+    heavy = first_table("heavy.json", samples.named_tug(8000))
+    expect heavy[0] == "Status,FLAGGED: no launch mass is claimed"
+      and heavy[1].starts_with("Reason,")
+    expect heavy[2..] == ["Design file,heavy.json"]
+  })
+}
+
 test "an export that can't be made says so, and never replaces the design" with scenarios {
   on_machine(() => {
     press(
