@@ -207,7 +207,7 @@ test "e exports the statement, and a flagged one replaces it" with scenarios {
 // Exports the design that's in this file, and returns the statement's first table.
 fn first_table(file: Str, design: Design) -> List<Text> {
   write_file(file, design.to_json())
-  press(open(file), "e", "Exported")
+  press(open("'{file}'"), "e", "Exported")
   text = read_file("mass-statement.csv") else ""
   text.trim_prefix("\u{feff}").cut_text("\r\n\r\n").0.lines().map(line => copy line)
 }
@@ -225,6 +225,22 @@ test "a statement says which design it's from, flagged or not" with scenarios {
     expect heavy[0] == "Status,FLAGGED: no launch mass is claimed"
       and heavy[1].starts_with("Reason,")
     expect heavy[2..] == ["Design file,heavy.json"]
+  })
+}
+
+test "however the design's file is named, its statement's first table ends with that very name"
+    with scenarios {
+  on_machine(() => {
+    (file, row) = each(
+      ("./a.json", "Design file,./a.json"),
+      ("ideas/a.json", "Design file,ideas/a.json"),
+      ("探査機 2", "Design file,探査機 2"),
+      (`a, "b".json`, `Design file,"a, ""b"".json"`),
+      ("=1+1", `"Design file","'=1+1"`),  // Like any name, it mustn't run as a formula.
+    )
+
+    design = each(samples.tug(), samples.tug(8000), samples.uranus_with_margins())
+    expect first_table(file, design).last() == row
   })
 }
 
