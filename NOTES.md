@@ -62,6 +62,8 @@ The owner has settled the nine earlier questions. Their answers are the first ni
 - A cost is rounded to the nearest gram. It's "too high" only if it's over a million kilograms, or
   the stage couldn't settle with any load, however many passes it had.
 - A flagged design's statement has the reason and the parts. Any export replaces the last one.
+- A statement's first table, flagged or not, ends with a row "Design file", with the file as it was
+  named at the start. Like any other name there, it gets a ' in front if it could run as a formula.
 - An export is refused if it would land on the design's file, even one that hasn't been made yet.
 - An export only replaces an ordinary file that, after any byte-order mark, is empty or begins with
   "Status". Any other is left alone with a warning, and so is one that can't be read.

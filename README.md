@@ -17,7 +17,7 @@ A spacecraft worksheet for the terminal. You enter stages, parts with growth all
     cp examples/uranus.json mission.json
     tmp/main mission.json
 
-A file that doesn't exist starts a new design. Each edit is saved to the file at once, so work on a copy to try ideas. The example's figures are made up. An export only replaces an earlier statement or an empty file.
+A file that doesn't exist starts a new design. Each edit is saved to the file at once, so work on a copy to try ideas. The example's figures are made up. A statement says which design's file it's from, and an export only replaces an earlier statement or an empty file.
 
 | Key | What it does |
 |-|-|

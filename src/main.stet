@@ -65,7 +65,7 @@ fn save_if_due(edit app: App, path: Path) {
   if is_due { save(edit app, path) }
 }
 
-fn export(edit app: App, target: Path, design_path: Path) {
+fn export(edit app: App, target: Path, design_path: Path, design_name: Str) {
   claim never uses files except [files.read, statement_file.save]
   claim before statement_file.save(written, _) {
     io.is_same_file(written, design_path) returned false
@@ -81,7 +81,7 @@ fn export(edit app: App, target: Path, design_path: Path) {
       return app.warn("Not exported: that's the design's own file.")
     }
 
-    statement_file.save(target, statement.to_csv(app.worksheet.value))
+    statement_file.save(target, statement.to_csv(app.worksheet.value, design_name))
   } catch e {
     return app.warn("Not exported: {e}")
   }
@@ -96,12 +96,12 @@ fn is_same_place(a: Path, b: Path) -> Bool {
 }
 
 // Takes over the terminal, runs the view until it ends, and then puts the terminal back.
-fn run_on_screen(edit app: App, path: Path, statement_path: Path) -> ui.Ending {
+fn run_on_screen(edit app: App, path: Path, name: Str, statement_path: Path) -> ui.Ending {
   (ending, received) = terminal.full_screen(time_to_stop, screen => with ScreenIo = screen.io() {
     ui.run(edit app, screen_options, (edit draft, edit provider) => with ui.View = edit provider {
       view.show(edit draft)
       save_if_due(edit draft, path)
-      if draft.is_export_due { export(edit draft, statement_path, path) }
+      if draft.is_export_due { export(edit draft, statement_path, path, name) }
     })
   })
 
@@ -110,10 +110,10 @@ fn run_on_screen(edit app: App, path: Path, statement_path: Path) -> ui.Ending {
   ending
 }
 
-// Returns the exit code.
-fn work_on(path: Path, statement_path: Path) -> u8 {
+// `name` is the design's file as it was typed. Returns the exit code.
+fn work_on(path: Path, name: Str, statement_path: Path) -> u8 {
   var app = App.new(DesignFile.expected().design.value)
-  exit_code: u8 = match run_on_screen(edit app, path, statement_path) {
+  exit_code: u8 = match run_on_screen(edit app, path, name, statement_path) {
     :quit => 0
     :interrupted => 130  // as a shell reports Ctrl-C
   } catch e {
@@ -153,5 +153,5 @@ fn main() -> u8 {
     return io.report(1, "burns: can't open the design: {e}")
   }
 
-  with DesignFile = expected { work_on(path, statement_path) }
+  with DesignFile = expected { work_on(path, options.file.text(), statement_path) }
 }

@@ -232,7 +232,7 @@ test "however the design's file is named, its statement's first table ends with 
     with scenarios {
   on_machine(() => {
     (file, row) = each(
-      ("./a.json", "Design file,./a.json"),
+      ("./a.json", `"Design file","./a.json"`),  // The CSV writer quotes this row.
       ("ideas/a.json", "Design file,ideas/a.json"),
       ("探査機 2", "Design file,探査機 2"),
       (`a, "b".json`, `Design file,"a, ""b"".json"`),
@@ -283,7 +283,7 @@ test "an export replaces an empty file, or a statement from before they named th
 fn is_replaced_by_export(contents: [u8]) -> Bool {
   io.save("other", contents)
   var app = App.new(samples.tug())
-  export(edit app, "other", "tug.json")
+  export(edit app, "other", "tug.json", "tug.json")
 
   is_replaced = io.read("other") != contents
   expect app.notice
@@ -362,7 +362,7 @@ test "however the two are named, an export is refused just when it would land on
     each("work/statement", "work/../work/statement", "shortcut/statement", "statement.link")
   }
 
-  export(edit app, target, design_path)
+  export(edit app, target, design_path, "design")
 
   expect design_file.open(design_path).design.value == design
   expect app.notice?.is_warning == is_clash

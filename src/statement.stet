@@ -9,9 +9,9 @@ import ./worksheet { Worksheet }
 type Rows = List<List<Text>>
 
 // A flagged design's statement has the flag and the parts, and nothing that depends on fuel.
-pub fn to_csv(worksheet: Worksheet) -> Text {
+pub fn to_csv(worksheet: Worksheet, design_file_name: Str) -> Text {
   design = worksheet.design
-  tables: List<Rows> = match worksheet.outcome {
+  var tables: List<Rows> = match worksheet.outcome {
     :settled(budget) => [
       totals(design, budget),
       items(design, budget.sizing),
@@ -23,6 +23,8 @@ pub fn to_csv(worksheet: Worksheet) -> Text {
       items(design, none),
     ]
   }
+
+  tables[0].push(["Design file", design_file_name])
 
   var writer = csv.Writer.for_people(',')
   var blocks = List<Text>()

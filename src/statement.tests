@@ -5,7 +5,7 @@ import ./samples {
 }
 
 fn lines_of(take design: Design) -> List<Text> {
-  to_csv(Worksheet.new(design)).trim_prefix("\u{feff}").lines().map(line => copy line)
+  to_csv(Worksheet.new(design), "a.json").trim_prefix("\u{feff}").lines().map(line => copy line)
 }
 
 test "a statement has the totals, the items, the stages and the sequence" {
@@ -17,6 +17,7 @@ test "a statement has the totals, the items, the stages and the sequence" {
     "Launch capacity kg,1700.000",
     `"Launch margin kg","-15.635"`,  // The CSV writer quotes a row with a cell that starts with -.
     "Dry mass kg,1284.649",
+    "Design file,a.json",
     "",
     "Stage,Item,Basic kg,Growth %,Growth kg,With growth kg",
     "Stage,Part,800.000,25.00,200.000,1000.000",
@@ -48,6 +49,7 @@ test "a flagged design's statement claims no launch mass" {
   expect lines[0] == "Status,FLAGGED: no launch mass is claimed"
   expect lines[1].starts_with(`Reason,"Tanks and fuel don't settle`)
   expect lines[2..] == [
+    "Design file,a.json",
     "",
     "Stage,Item,Basic kg,Growth %,Growth kg,With growth kg",
     "Stage,Part,100.000,5.00,5.000,105.000",
@@ -56,13 +58,13 @@ test "a flagged design's statement claims no launch mass" {
 
 test "with no margins, a statement has a dry mass, and no item for a margin" {
   lines = lines_of(uranus())
-  expect lines[4..6] == ["Dry mass kg,1541.376", ""]
+  expect lines[4..7] == ["Dry mass kg,1541.376", "Design file,a.json", ""]
   expect not lines.any(line => line.contains(",System margin,") or line.contains(",Reserve fuel,"))
 }
 
 test "a statement has each margin, and an item for each one that weighs anything" {
   tables = lines_of(uranus_with_margins()).split_where(line => line.is_empty())
-  expect tables[0][3..] == ["Launch margin kg,4.642", "Dry mass kg,1905.027"]
+  expect tables[0][3..] == ["Launch margin kg,4.642", "Dry mass kg,1905.027", "Design file,a.json"]
   expect tables[1][8..16] == [
     "Orbiter,Tanks,93.889,15.00,14.084,107.973",
     "Orbiter,System margin,191.903,0.00,0.000,191.903",
@@ -126,7 +128,8 @@ test "every figure in a statement is the design's" (sketch: Sketch) {
   design = sketch.design()
   tables = tables_of(design)
   :settled(figures) = budget.work_out(design) else {
-    expect tables.size == 2 and tables[0].size == 2 and tables[0][0].contains("FLAGGED")
+    expect tables.size == 2 and tables[0][0].contains("FLAGGED")
+    expect tables[0][2..] == ["Design file a.json"]
     expect tables[1][1..] == part_rows(design, 0) + part_rows(design, 1) + part_rows(design, 2)
     return
   }
@@ -140,6 +143,7 @@ test "every figure in a statement is the design's" (sketch: Sketch) {
 
   dry = sized.flight.launch - sized.fuels.sum() - sized.reserves.sum()
   top.push("Dry mass kg {written(dry, 3)}")
+  top.push("Design file a.json")
 
   var item_rows = List<Text>(), stage_rows = List<Text>()
   for at, on in design.stages {

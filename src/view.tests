@@ -761,7 +761,7 @@ test "a stage's long name keeps its end in all three tables, and is whole in the
   expect row_of(steps, "2.").contains(" Kick stage drop ")
 
   worksheet = screen.app.worksheet.value
-  for written_out in [worksheet.design.to_json(), statement.to_csv(worksheet)] {
+  for written_out in [worksheet.design.to_json(), statement.to_csv(worksheet, "probes.json")] {
     expect ["1", "2"].all(number => written_out.contains("Atmospheric probe {number}"))
   }
 }
