@@ -39,6 +39,8 @@ pub type App {
   claim every method except [record_save] {
     @saving == :due or (@saving == old @saving and @worksheet.design == old @worksheet.design)
   }
+  // Not even a save makes it look as if this run had changed nothing.
+  claim every method { old @saving == :untouched or @saving != :untouched }
 
 pub fn App.new(take design: Design) -> App { App { worksheet: Frozen.of(Worksheet.new(design)) } }
 

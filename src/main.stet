@@ -120,10 +120,21 @@ fn work_on(path: Path, name: Str, statement_path: Path) -> u8 {
     io.report(1, "burns: can't use the terminal: {e}")
   }
 
+  finish(edit app, path, exit_code)
+}
+
+// Returns `exit_code`, or 1 if the design had to be printed.
+fn finish(edit app: App, path: Path, exit_code: u8) -> u8 {
+  // Rule 10 of NOTES.md. An earlier save doesn't count, since the file may have changed since.
+  claim old app.saving == :untouched
+    or (design_file.holds(design: app.worksheet.design) returned true)
+    or (design_file.save(design: app.worksheet.design) returned _)
+    or (result == 1 and Console.print(app.worksheet.design.to_json()) called)
+  claim app.worksheet.design == old app.worksheet.design
+
   check_last_save(edit app)
   is_due = match app.saving {
     :untouched => false
-    // The file may have been deleted or changed since.
     :saved => not design_file.holds(path, app.worksheet.design)
     :due | :failed(_) => true
   }
