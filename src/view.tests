@@ -718,7 +718,7 @@ test "typing a name straight into a cell is the same as opening the cell first" 
   set_time_limit(120s)
   to_name = each("", "\t", to_stages) + "j"
   typed = "{each(name_starts())}{commands}\r"
-  var direct = Screen.new(uranus()), opened = Screen.new(uranus())
+  var direct = Screen.new(uranus(), (80, 8)), opened = Screen.new(uranus(), (80, 8))
   expect direct.press(to_name + typed) == opened.press("{to_name}\r\x15{typed}")
   expect direct.app.worksheet.design == opened.app.worksheet.design
   expect direct.app.earlier.size == 1 and not direct.app.is_export_due

@@ -56,6 +56,7 @@ def check_statement(path):
         totals, items, stages, steps = [list(rows) for has_cells, rows in groups if has_cells]
 
     launch = Decimal(dict(totals)["Launch mass kg"])
+    assert totals[-1] == ["Design file", "large.json"], totals
     assert items[1][:3] == ["S0", "P0", "77.000"], items[1]
     assert sum(Decimal(item[5]) for item in items[1:]) == launch
 
@@ -94,6 +95,9 @@ try:
     launch = check_statement("mass-statement.csv")
     program.press("\x1b[Zf", "part.")  # Shift-Tab goes to the stages.
     program.press("e", "statement.csv")
+    program.press("jS0\r", "Another")  # That's the first stage's name.
+    program.press("\x15" + "Atmospheric " * 9 + "probe 1\r", "…be")
+    os.remove("large.json")  # It's made again at the end.
     program.press("q", "\x1b[?1049l")  # This leaves the full screen.
     assert program.process.wait(30) == 0
 finally:
