@@ -112,6 +112,8 @@ fn run_on_screen(edit app: App, path: Path, name: Str, statement_path: Path) -> 
 
 // `name` is the design's file as it was typed. Returns the exit code.
 fn work_on(path: Path, name: Str, statement_path: Path) -> u8 {
+  claim finish called
+
   var app = App.new(DesignFile.expected().design.value)
   exit_code: u8 = match run_on_screen(edit app, path, name, statement_path) {
     :quit => 0
