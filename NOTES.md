@@ -1,13 +1,7 @@
 # Notes
 
 ## Open questions
-- **Is "Tanks kg" the mass of fixed tanks before growth, or after?** After. "Tanks kg" already has the
-  stage's growth in it, so as the part's "Basic kg" it would be grown twice, against rule 2. The part's
-  "Basic kg" is the tanks before growth, and its "With growth kg" is the stage's "Tanks kg".
-- **Which mass makes tanks too heavy for one part?** The one before growth, as for a part that's typed
-  in. So tanks that only pass 1,000,000,000 kg with their growth can be fixed.
-
-The owner has settled the nine earlier questions. Their answers are the first nine other rules.
+None. The owner has settled the eleven earlier questions. Their answers are the first eleven other rules.
 
 ## Rules that must always hold
 1. A dropped part counts in every burn before its separation, and in none after it. So do a stage's
@@ -44,7 +38,10 @@ The owner has settled the nine earlier questions. Their answers are the first ni
   is closed while the screen says NOT SAVED, or after something else has changed the file.
 - Esc with another key within 50 ms is one key, Alt and that key.
 - At 80 by 24, the costs of up to 13 stages are in sight while a margin is edited. With more, the
-  stages scroll as usual.
+  stages scroll as usual. Fewer may be in sight while the screen says NOT SAVED.
+- "Tanks kg" is the mass of fixed tanks after growth. So the part's "Basic kg" is the tanks before
+  growth, and its "With growth kg" is the stage's "Tanks kg".
+- Tanks are too heavy for one part by their mass before growth, as for a part that's typed in.
 - A burn is flown at its speed change plus its speed margin, unrounded, and is judged too large at
   that speed. Its cell, and the statement, keep the speed change that was typed.
 - A reserve is a percentage of the fuel that the stage's own burns use, and is never burned. A system
@@ -54,7 +51,7 @@ The owner has settled the nine earlier questions. Their answers are the first ni
 - The statement's dry mass is all the parts, tanks and system margins. Its items only list a system
   margin or a reserve whose mass isn't zero.
 - Worked-out masses are rounded up to a gram, so an edit may move the launch mass by slightly more or
-  less than the cost shown.
+  less than the cost shown. Each burn's fuel is rounded up by itself.
 - A design is also flagged if a stage burns or separates after it has been dropped, or if one burn
   needs over a million kilograms of fuel for each that it moves. The first such step is named.
 - A design that's over the launcher's capacity isn't flagged. The screen says by how much it's over.

@@ -43,6 +43,8 @@ A stage's name that's too long for its column is cut in the middle, and keeps it
 
 Once a stage's tanks have been ordered, `f` turns them into a part named "Fixed tanks", at the end of the parts, and sets the stage's `Tank %` and `Growth %` to 0. The part takes over that growth allowance, so its `Basic kg` is the tanks before growth and its `With growth kg` is what `Tanks kg` was. The launch mass stays the same. From then on it's an ordinary part, and whether the fuel still fits is yours to check.
 
+Each burn's fuel is rounded up to a gram, which adds up on a very small spacecraft. So enter many tiny burns as one.
+
 There are three margins besides the growth allowances. Each starts at 0.
 
 | Column | Where it is | What it does |
@@ -80,6 +82,8 @@ The rules below hold for every design. They rely on three jobs that are only tes
 - The figures that are worked out are always those of the current design, and never left over from before an edit.
 - When stages are reordered or one is deleted, each part and step stays on its own stage, even among stages that look alike, and keeps its other fields. Deleting one is refused just when it's in use or the only one.
 - Every change to the design, including undo and redo, asks for a save, and a save only counts once it has succeeded. That the save is then made, and what it writes, are only tested.
+- A run that has changed the design ends by finding that design in its file, saving it, or printing it. Comparing the file with the design, and that a signal leads to that ending, are only tested.
+- Adding a row or typing in a cell never gives a stage the same name as another. Which number a new stage gets, and that any other name is accepted, are only tested.
 - Only saving and exporting write files, and an export first checks that its file isn't the design's. That the check knows every name for that file is only tested.
 
 **Fixing tanks.**
@@ -95,8 +99,10 @@ The rules below hold for every design. They rely on three jobs that are only tes
 - That at 80 by 24 the costs of up to 13 stages stay in sight while a margin is edited, and that a file with no margins keeps its figures, on examples.
 - That fixing tanks doesn't get a design flagged, or move the launch mass or any fuel, reserve or system margin by a gram, on generated designs.
 - What each edit changes, and undo and redo, against a plain model. The keys, the dialogs and the wording of the flags are tested on examples.
-- Saving, with a full or failing disk, a signal, a panic or a power cut during a save, several runs on one file, and another program that changes it.
+- Saving, with a full or failing disk, a signal, a panic or a power cut during a save, several runs on one file, and another program that changes it, before an edit or after the last one.
+- That an export replaces nothing but a statement or an empty file, on generated designs and pieces of them, and while another run saves there.
+- Typing over a name, with every ASCII letter and digit that isn't a command, and how a stage's name is cut, at generated widths.
 - The built program with 50 stages, 5,000 parts and 550 steps. Its statement is flown forward to check it.
 
 ## What's checked as it runs
-Numbers are checked against their ranges as they're typed or read from a file, and so is the stage that a part or a step in a file names. Each save first checks that nothing else has changed the file. A run that has changed the design checks again as it ends. It makes a missing file again, and if something else has changed the file, it leaves that alone and prints the design.
+Numbers are checked against their ranges as they're typed or read from a file, and so is the stage that a part or a step in a file names. Each save first checks that nothing else has changed the file. A run that has changed the design checks again as it ends. It makes a missing file again, and if something else has changed the file, it leaves that alone and prints the design. Each export first checks what its file begins with.
