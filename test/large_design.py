@@ -33,11 +33,13 @@ def make_design():
 
 
 class Program:
-    def __init__(self, *arguments):
+    def __init__(self, *arguments, **options):
         self.terminal, its_end = pty.openpty()
         fcntl.ioctl(its_end, termios.TIOCSWINSZ, struct.pack("HHHH", 40, 100, 0, 0))
         command = [os.environ["PROGRAM"], *arguments]
-        self.process = subprocess.Popen(command, stdin=its_end, stdout=its_end, stderr=its_end)
+        self.process = subprocess.Popen(
+            command, stdin=its_end, stdout=its_end, stderr=its_end, **options
+        )
         os.close(its_end)
 
     def press(self, keys, expected):
@@ -108,3 +110,15 @@ with open("large.json") as file:
 assert parts[0]["basic_kg"] == 77
 assert (parts[-1]["name"], parts[-1]["stage"], parts[-1]["growth_percent"]) == ("Fixed tanks", 0, 10)
 assert check_statement("mass-statement.csv") == launch
+
+# A simulated disk has no descriptors, so this is the only test of a file that's named by one.
+for name, mode, answer in [("large.json", "r+", "own"), ("out.csv", "w", "/dev/fd/")]:
+    with open(name, mode) as file:
+        target = f"/dev/fd/{file.fileno()}"
+        program = Program("large.json", "--statement", target, pass_fds=[file.fileno()])
+        try:
+            program.press("", "Launch mass")
+            program.press("e", answer)
+        finally:
+            program.process.kill()
+assert check_statement("out.csv") == launch
