@@ -204,6 +204,29 @@ test "e exports the statement, and a flagged one replaces it" with scenarios {
   })
 }
 
+test "a new design's statement has no items or steps, and exporting it doesn't make its file"
+    with scenarios {
+  on_machine(() => {
+    program = open("new.json")
+    program.type_text("eq")
+    expect program.wait_for_exit(5s) == 0 and read_file("new.json") is none
+
+    text = read_file("mass-statement.csv") else ""
+    tables = text.trim_prefix("\u{feff}").lines().split_where(line => line.is_empty())
+    expect tables[0]
+      == ["Status,Settled", "Launch mass kg,0.000", "Dry mass kg,0.000", "Design file,new.json"]
+    expect tables[1] == ["Stage,Item,Basic kg,Growth %,Growth kg,With growth kg"]
+    expect tables[3].size == 1 and tables[3][0].starts_with("Step,Stage,")
+  })
+}
+
+test "a statement can be exported to a device" with scenarios {
+  on_machine(() => {
+    write_file("tug.json", samples.named_tug().to_json())
+    press(open("tug.json --statement /dev/null"), "e", "Exported the mass statement to /dev/null")
+  })
+}
+
 // Exports the design that's in this file, and returns the statement's first table.
 fn first_table(file: Str, design: Design) -> List<Text> {
   write_file(file, design.to_json())
@@ -252,6 +275,17 @@ test "an export that can't be made says so, and never replaces the design" with 
       "Not exported",
     )
     expect read_file("small.json") == small_design
+  })
+}
+
+test "an export says so if its file is a folder" with scenarios {
+  on_machine(() => {
+    write_file("tug.json", samples.named_tug().to_json())
+    write_file("mass-statement.csv/inside.txt", "")
+    program = open("tug.json")
+    press(program, "e", "Not exported")
+    warning = screen(program).lines()[22].trim()
+    expect warning.starts_with("Not exported:") and warning.ends_with("it's a folder")
   })
 }
 
@@ -427,6 +461,24 @@ test "a saved edit is printed at the end if an older copy has been put over the 
     expect printed.contains(`"Fixed tanks"`) and printed.contains(`"basic_kg": 42.190`)
     expect printed.contains("something else has changed the file")
     expect read_file("tug.json") == samples.named_tug().to_json()
+  })
+}
+
+test "a saved edit is printed at the end if as much as a space has been added to the file"
+    with scenarios {
+  on_machine(() => {
+    write_file("tug.json", samples.named_tug().to_json())
+    program = open("tug.json")
+    press(program, "ll2000\r", "Launch mass 2,928.167 kg")
+    saved = read_file("tug.json") else ""
+    write_file("tug.json", saved + " ")
+    program.type_text("q")
+    expect program.wait_for_exit(5s) == 1
+
+    printed = program.terminal_output().replace("\r\n", "\n")
+    expect saved.contains(`"basic_kg": 2000.000`) and printed.contains(saved)
+    expect printed.contains("something else has changed the file")
+    expect read_file("tug.json") == saved + " "
   })
 }
 

@@ -86,6 +86,19 @@ test "a tall screen shows every sheet" {
     and text.contains("Moon tour")
 }
 
+fn titles_in(text: Str) -> List<Text> {
+  titles: List<Text> = ["Stages", "Parts", "Sequence"]
+  titles.filter(title => text.contains("╭ {title} "))
+}
+
+test "under 34 rows the parts and the sequence take turns, and from 34 both are in sight" {
+  var short_screen = Screen.new(uranus(), (80, 33)), tall = Screen.new(uranus(), (80, 34))
+  for (typed, lower) in [("", "Parts"), ("\t", "Sequence"), ("\t", "Sequence")] {
+    expect titles_in(short_screen.press(typed)) == ["Stages", lower]
+    expect titles_in(tall.press(typed)) == ["Stages", "Parts", "Sequence"]
+  }
+}
+
 test "a kilogram that's added moves the launch mass by its stage's cost" {
   text = screen_of(uranus(), "aDust counter\rll1\r")
   expect row_of(text, "Dust counter") == "Dust counter Orbiter 1.000 0 1.000"
@@ -167,6 +180,14 @@ test "deleting the last row leaves the cursor on the one above" {
   var screen = Screen.new(uranus())
   expect screen.cursor_after("\x1b[Fx") == "Heat shield"
   expect screen.press("\t\tx").contains("Move or delete this stage's parts and steps first.")
+}
+
+test "the Delete key deletes a row as x does, and one u brings it back" {
+  var screen = Screen.new(uranus())
+  text = screen.press(each("\x1b[3~", "\x1b[F\x1b[Hx"))  // The second is End, Home and x.
+  expect not text.contains("Structure") and text.contains("Launch mass 2,646.161 kg")
+  expect text.contains("That took 1,235.199 kg off the launch mass.")
+  expect screen.press("u").contains("Launch mass 3,881.360 kg")
 }
 
 test "undo goes back to the edit, and redo makes it again" {
@@ -433,6 +454,16 @@ test "a cost near the design's limit is shown" {
 test "a adds a row to whichever table has the cursor" {
   expect row_of(screen_of(uranus(), "\taTrim\r"), "2.").starts_with("2. Trim Kick stage 0 292 ")
   expect row_of(screen_of(uranus(), "\t\taLander\r"), "Lander").starts_with("Lander 10 0 ")
+}
+
+test "a burn that's added from the stages follows the sequence's own cursor" {
+  var screen = Screen.new(uranus())
+  expect screen.cursor_after("{to_stages}j") == "Probe"
+
+  text = screen.press("b\r")
+  expect screen.app.sheet == :events and screen.cursor_after("") == "2. Burn"
+  expect row_of(text, "2.").starts_with("2. Burn Kick stage 0 292 ")
+  expect text.contains("Launch mass 3,881.360 kg")
 }
 
 test "a dialog opens on the value that's there, so Enter or Esc changes nothing" {
@@ -824,6 +855,18 @@ test "a stage can't take another's name, and its dialog stays open for a differe
 
   expect not screen.press("\x15tug\r").contains(name_taken)
   expect screen.app.mode == :browsing and screen.stage_names()[2] == "tug"
+}
+
+test "a new stage that's refused another's name keeps its stock one after Esc, until u" {
+  var screen = Screen.new(named_tug())
+  expect screen.press("{to_stages}aTug\r").contains(name_taken) and screen.app.mode == :cell
+
+  text = screen.press("\x1b")
+  expect screen.stage_names() == ["Tug", "Stage 2"] and not text.contains(name_taken)
+  expect row_of(text, "Stage 2").starts_with("Stage 2 10 ")
+
+  _ = screen.press("u")
+  expect screen.stage_names() == ["Tug"]
 }
 
 test "a file that repeats a stage's name opens, and either can be accepted as it is, or edited" {
