@@ -1,37 +1,14 @@
-import ./budget
 import ./design { Design, Stage }
 import ./samples {
   Sketch, burn, design_of, grown_grams, named_tug, part, separation, stage, tug, uranus,
   uranus_with_margins, written,
 }
+import ./screen { Screen, Stroke, row_of, screen_of, squeezed, table_in, to_stages }
+import ./screen_model {
+  Columns, expect_the_summary, figures_of, kg, lines_for, margin_columns, part_columns,
+  stage_columns, step_columns,
+}
 import ./statement
-
-// The view with no terminal.
-type Screen { app: App, session: ui.Session }
-
-fn Screen.new(take design: Design, size: (Int, Int) = (80, 24)) -> Screen {
-  Screen { app: App.new(design), session: ui.Session.new(size, theme) }
-}
-
-// Types the keys, and returns what's drawn after them.
-fn Screen.frame(edit self, typed: Str) -> tui.Frame {
-  @session.send_keys(typed, uses_alt: false)
-  @session.render((edit provider) => with ui.View = edit provider { show(edit @app) })
-}
-
-fn Screen.press(edit self, typed: Str) -> Text { @frame(typed).text() }
-fn Screen.cursor_after(edit self, typed: Str) -> Text { ui.highlighted_text(@frame(typed)).trim() }
-
-fn screen_of(take design: Design, typed: Str = "") -> Text {
-  var screen = Screen.new(design)
-  screen.press(typed)
-}
-
-// Returns the words of the first row that starts with this name, with one space between them.
-fn row_of(text: Str, name: Str) -> Text {
-  line = text.lines().first_where(each_line => each_line.starts_with("│{name}")) else return ""
-  line.replace("│", " ").words().list().join(" ")
-}
 
 test "the screen has the launch mass, and each stage's, part's and step's figures" {
   text = screen_of(uranus())
@@ -204,32 +181,6 @@ test "help opens and closes" {
   expect screen_of(uranus(), each("?\x1b", "??", "?q")) == screen_of(uranus())
 }
 
-table Stroke     | typed: Str {
-  next_sheet     | "\t"
-  down           | "j"
-  last_row       | "\x1b[F"
-  right          | "l"
-  last_column    | "llll"
-  left           | "h"
-  enter          | "\r"
-  escape         | "\x1b"
-  digit          | "9"
-  huge           | "9000\r"
-  add            | "a"
-  add_and_keep   | "a\r"
-  add_burn       | "b\r"
-  add_separation | "s\r"
-  delete         | "x"
-  move_down      | "J"
-  move_up        | "K"
-  margins        | "m"
-  fix_tanks      | "f"
-  capacity       | "c"
-  undo           | "u"
-  redo           | "r"
-  help           | "?"
-}
-
 test "whatever is typed, on a screen of any size, it can all be undone" (
   strokes: List<Stroke>,
   is_new: Bool,
@@ -261,139 +212,6 @@ test "whichever key moves the launch mass, the screen says by how much" (strokes
 test "a narrow screen keeps each stage's name and cost" {
   var screen = Screen.new(uranus(), (60, 18))
   expect row_of(screen.press(""), "Orbiter") == "Orbiter 8 15 797.849 3.465 kg"
-}
-
-// What a table should have in it: each column's heading, and its cell in each row.
-type Columns = List<(Text, List<Text>)>
-
-fn kg(grams: Int) -> Text { written(grams, 3).with_commas() }
-
-fn short(count: Int, places: Int) -> Text {
-  written(count, places).without_trailing_zeros().with_commas()
-}
-
-fn stage_columns(design: Design, figures: budget.Budget?) -> Columns {
-  unknown = List<Text>.filled(design.stages.size, "—")
-  costs =
-    figures.map(known => known.costs.map(cost => cost.map(x => "{kg(x.units)} kg") else "too high"))
-  [
-    ("Stage", design.stages.map(row => row.name)),
-    ("Tank %", design.stages.map(row => short(row.tank_percent.units, 2))),
-    ("Growth %", design.stages.map(row => short(row.tank_growth_percent.units, 2))),
-    ("Parts kg", figures.map(known => known.sizing.loads.map(x => kg(x))) else unknown),
-    ("Tanks kg", figures.map(known => known.sizing.tanks.map(x => kg(x))) else unknown),
-    ("Fuel kg", figures.map(known => known.sizing.fuels.map(x => kg(x))) else unknown),
-    ("+1 kg costs", costs else unknown),
-  ]
-}
-
-fn margin_columns(design: Design, figures: budget.Budget?) -> Columns {
-  unknown = List<Text>.filled(design.stages.size, "—")
-  usual = stage_columns(design, figures)
-  [
-    usual[0],
-    ("Reserve %", design.stages.map(row => short(row.reserve_percent.units, 2))),
-    ("System %", design.stages.map(row => short(row.system_margin_percent.units, 2))),
-    ("Reserve kg", figures.map(known => known.sizing.reserves.map(x => kg(x))) else unknown),
-    ("System kg", figures.map(known => known.sizing.system_margins.map(x => kg(x))) else unknown),
-    usual[usual.size - 1],
-  ]
-}
-
-fn part_columns(design: Design) -> Columns {
-  [
-    ("Part", design.parts.map(row => row.name)),
-    ("Stage", design.parts.map(row => design.stages[row.stage].name)),
-    ("Basic kg", design.parts.map(row => kg(row.basic_kg.units))),
-    ("Growth %", design.parts.map(row => short(row.growth_percent.units, 2))),
-    ("With growth kg", design.parts.map(row => kg(grown_grams(row)))),
-  ]
-}
-
-fn step_columns(design: Design, figures: budget.Budget?) -> Columns {
-  (events, steps) = (design.events, figures?.sizing.flight.steps)
-  unknown = List<Text>.filled(events.size, "—")
-  [
-    ("Step", List.filled_by(events.size, at => "{at + 1}. {events[at].name}")),
-    ("Stage", events.map(row => design.stages[row.stage].name)),
-    (
-      "Δv m/s",
-      events.map(row => if row.action is :burn(firing) {
-        short(firing.delta_v_m_s.units, 1)
-      } else {
-        "drop"
-      }),
-    ),
-    (
-      "Isp s",
-      events.map(row => if row.action is :burn(firing) {
-        short(firing.isp_s.units, 1)
-      } else {
-        ""
-      }),
-    ),
-    (
-      "+Δv %",
-      events.map(row => if row.action is :burn(firing) {
-        short(firing.margin_percent.units, 2)
-      } else {
-        ""
-      }),
-    ),
-    ("Sheds kg", steps.map(known => known.map(step => kg(step.shed))) else unknown),
-    ("Leaves kg", steps.map(known => known.map(step => kg(step.mass_after))) else unknown),
-  ]
-}
-
-fn squeezed(line: Str) -> Text { line.replace("│", " ").words().list().join(" ") }
-
-// Returns the headings, and then each row.
-fn lines_for(columns: Columns) -> List<Text> {
-  rows = List.filled_by(
-    columns[0].1.size,
-    row => squeezed(columns.map(column => column.1[row]).join(" ")),
-  )
-  [columns.map(column => column.0).join(" ")] + rows
-}
-
-fn table_in(text: Str, title: Str) -> List<Text> {
-  below = text.cut_text("╭ {title} ").1 else panic("there's no {title} table")
-  below.cut_text("╰").0.lines()[1..].map(line => squeezed(line)).filter(line => not line.is_empty())
-}
-
-fn figures_of(design: Design) -> budget.Budget? {
-  if budget.work_out(design) is :settled(figures) { figures } else { none }
-}
-
-fn expect_the_summary(text: Str, design: Design) {
-  (first, second) = (text.lines()[0].trim(), text.lines()[1].trim())
-  figures = figures_of(design) else {
-    expect first == "FLAGGED: no launch mass is claimed"
-    expect not ["Launch mass", "Margin", "OVER", "That added", "That took"].any(
-      x => text.contains(x)
-    )
-    return
-  }
-
-  launch = figures.sizing.flight.launch
-  expect first.starts_with("Launch mass {kg(launch)} kg ")
-  capacity = design.capacity_kg?.units else {
-    expect second.starts_with("No margin yet")
-    return
-  }
-
-  // The percentage is rounded toward the worse figure.
-  hundredths = (i128(capacity - launch) * 10_000).floor_div(max(capacity, 1)).abs()
-  percent = if capacity > 0 and Int.of(hundredths) is some(count) {
-    ", {written(count, 2)}%"
-  } else {
-    ""
-  }
-
-  verdict = if launch > capacity { "OVER by" } else { "Margin" }
-  expect second.starts_with(
-    "{verdict} {kg((capacity - launch).abs())} kg{percent} of {kg(capacity)} kg"
-  )
 }
 
 test "whatever is typed, every figure on the screen is that of the design on the screen" (
@@ -607,9 +425,6 @@ test "however much room the stages take, the speed margin at the cursor is in si
   _ = screen.press("\t\x1b[F")
   expect screen.cursor_after("llll") == "7.5"
 }
-
-// Shift-Tab goes from the parts to the stages, and leaves the parts in sight.
-const to_stages = "\x1b[Z"
 
 test "f turns a stage's tanks into a part, and leaves the cursor and the launch mass alone" {
   var screen = Screen.new(named_tug())
