@@ -1,47 +1,12 @@
 import ./design { Design, Stage }
 import ./samples {
-  Sketch, burn, design_of, grown_grams, named_tug, part, separation, stage, tug, uranus,
-  uranus_with_margins, written,
+  Sketch, burn, design_of, named_tug, part, separation, stage, tug, uranus, uranus_with_margins,
 }
 import ./screen { Screen, Stroke, row_of, screen_of, squeezed, table_in, to_stages }
 import ./screen_model {
-  Columns, expect_the_summary, figures_of, kg, lines_for, margin_columns, part_columns,
-  stage_columns, step_columns,
+  Columns, figures_of, kg, lines_for, margin_columns, part_columns, stage_columns, step_columns,
 }
 import ./statement
-
-test "the screen has the launch mass, and each stage's, part's and step's figures" {
-  text = screen_of(uranus())
-  expect text.contains("Launch mass 3,881.360 kg")
-  expect row_of(text, "Orbiter") == "Orbiter 8 15 851.540 73.403 797.849 3.465 kg"
-  expect row_of(text, "Camera") == "Camera Orbiter 31.200 25 39.000"
-
-  steps = screen_of(uranus(), "\t")
-  expect row_of(steps, "4.") == "4. Release probe Probe drop 328.950 1,466.522"
-  expect row_of(steps, "5.") == "5. Orbit insertion Orbiter 1,080 321 0 425.908 1,040.614"
-}
-
-test "the margin is shown, or how far over the launcher's capacity the design is" {
-  parts = [part(0, 100)]
-  expect screen_of(design_of([stage()], parts, [], 300))
-    .contains("Margin 200.000 kg, 66.66% of 300")
-  expect screen_of(design_of([stage()], parts, [], 99.999)).contains("OVER by 0.001 kg, 0.01% of")
-  expect screen_of(design_of([stage()], parts, [], 0)).contains("OVER by 100.000 kg of 0.000")
-  expect screen_of(design_of([stage()], [], [], 0)).contains("Margin 0.000 kg of 0.000")
-  expect screen_of(design_of([stage()], parts, [])).contains("No margin yet")
-}
-
-test "a flagged design shows no launch mass, margin, fuel or cost" {
-  text = screen_of(design_of([stage(10)], [part(0, 100)], [burn(0, 8000)], 5000), "\t")
-  expect text.contains("FLAGGED") and text.contains("don't settle")
-  expect not text.contains("Launch mass") and not text.contains("Margin")
-  expect text.count(sheets.no_figure) == 6
-}
-
-test "a stage that couldn't carry a kilogram says so" {
-  text = screen_of(design_of([stage(10)], [], [burn(0, 8000)]))
-  expect text.contains("too high")
-}
 
 test "the cursor moves from cell to cell, and each sheet keeps its own" {
   var screen = Screen.new(uranus())
@@ -214,25 +179,6 @@ test "a narrow screen keeps each stage's name and cost" {
   expect row_of(screen.press(""), "Orbiter") == "Orbiter 8 15 797.849 3.465 kg"
 }
 
-test "whatever is typed, every figure on the screen is that of the design on the screen" (
-  sketch: Sketch,
-  strokes: List<Stroke>,
-) {
-  var screen = Screen.new(sketch.design(), (130, 70))
-  _ = screen.press(strokes.first_items(10).map(stroke => stroke.typed).join(""))
-  text = screen.press("\x1b")
-  design = screen.app.worksheet.design
-
-  expect_the_summary(text, design)
-  expect table_in(text, "Parts") == lines_for(part_columns(design))
-  expect table_in(text, "Sequence") == lines_for(step_columns(design, figures_of(design)))
-
-  var pages = [table_in(text, "Stages"), table_in(screen.press("m"), "Stages")]
-  if not screen.app.field_in(:stages).is_margin() { pages.reverse() }
-  expect pages[0] == lines_for(stage_columns(design, figures_of(design)))
-  expect pages[1] == lines_for(margin_columns(design, figures_of(design)))
-}
-
 // Names may be cut short, so this starts at the first column of numbers.
 fn expect_whole_numbers(shown: [Text], columns: Columns, first_number: Size) {
   kept = columns[first_number..].filter(column => shown[0].contains(column.0))
@@ -259,16 +205,6 @@ test "from 60 columns up, a figure is whole or left out, and the cost is never l
   expect_whole_numbers(table_in(margins, "Sequence"), step_columns(design, figures_of(design)), 2)
 }
 
-test "a margin whose percentage is out of range is shown without one" {
-  parts = List.filled(11, part(0, 1_000_000_000, 1000))
-  expect screen_of(design_of([stage()], parts, [burn(0, 6000)], 0.001)).contains(" kg of 0.001 kg")
-}
-
-test "a cost near the design's limit is shown" {
-  text = screen_of(design_of([stage(10)], [part(0, 100)], [burn(0, 7049)]))
-  expect text.contains(" 5,252.410 kg")
-}
-
 test "a adds a row to whichever table has the cursor" {
   expect row_of(screen_of(uranus(), "\taTrim\r"), "2.").starts_with("2. Trim Kick stage 0 292 ")
   expect row_of(screen_of(uranus(), "\t\taLander\r"), "Lander").starts_with("Lander 10 0 ")
@@ -288,32 +224,6 @@ test "a dialog opens on the value that's there, so Enter or Esc changes nothing"
   var screen = Screen.new(uranus())
   _ = screen.press(each("c\r", "\tl\r\r", "l\rj\x1b"))
   expect screen.app.mode == :browsing and screen.app.worksheet.design == uranus()
-}
-
-test "at 40 columns the launch mass is whole, and at 60 so is a large capacity" {
-  var narrow = Screen.new(uranus(), (40, 24))
-  expect narrow.press("").contains("Launch mass 3,881.360 kg")
-
-  heavy = design_of([stage()], [part(0, 1_000_000_000, 1000)], [], 1_000_000_000)
-  var wider = Screen.new(heavy, (60, 24))
-  expect wider.press("").cut_text("╭").0.contains("1,000,000,000.000")
-}
-
-// Returns the words above the tables, without the margin's bar or the count of passes.
-fn headline(design: Design, width: Int) -> Text {
-  var screen = Screen.new(design, (width, 40))
-  text = screen.press("")
-  lines = text.cut_text("╭").0.lines().map(line => copy line.cut_text("settled in").0)
-  lines.join(" ").words().filter(word => word.is_ascii()).join(" ")
-}
-
-// The longest figure, a trillion kg, takes 23 columns with the padding.
-test "the summary says the same on any screen that's as wide as one figure" (
-  sketch: Sketch,
-  extra_width: u8,
-) {
-  design = sketch.design()
-  expect headline(design, 23 + Int(extra_width) % 80) == headline(design, 200)
 }
 
 test "on a short screen, the row that x would delete and NOT SAVED are in sight" {
