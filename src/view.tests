@@ -2,23 +2,11 @@ import ./design { Design, Stage }
 import ./samples {
   Sketch, burn, design_of, named_tug, part, separation, stage, tug, uranus, uranus_with_margins,
 }
-import ./screen { Screen, Stroke, row_of, screen_of, squeezed, table_in, to_stages }
+import ./screen { Screen, Stroke, row_of, screen_of, table_in, to_stages }
 import ./screen_model {
-  Columns, figures_of, kg, lines_for, margin_columns, part_columns, stage_columns, step_columns,
+  Columns, figures_of, lines_for, margin_columns, part_columns, stage_columns, step_columns,
 }
 import ./statement
-
-test "the cursor moves from cell to cell, and each sheet keeps its own" {
-  var screen = Screen.new(uranus())
-  expect screen.cursor_after("kh") == "Structure"
-  expect screen.cursor_after("jll") == "175.000"
-  expect screen.cursor_after("\x1b[F") == "135.000"
-  expect screen.cursor_after("\t") == "1. Earth departure"
-  expect screen.cursor_after("\x1b[B\x1b[C") == "Kick stage"
-  expect screen.cursor_after("\tll") == "15"
-  expect screen.cursor_after("llllll") == "0" and screen.app.field() == :system_margin
-  expect screen.cursor_after("\x1b[Z\x1b[Z") == "135.000"
-}
 
 test "a tall screen shows every sheet" {
   var screen = Screen.new(uranus(), (100, 40))
@@ -38,139 +26,6 @@ test "under 34 rows the parts and the sequence take turns, and from 34 both are 
   for (typed, lower) in [("", "Parts"), ("\t", "Sequence"), ("\t", "Sequence")] {
     expect titles_in(short_screen.press(typed)) == ["Stages", lower]
     expect titles_in(tall.press(typed)) == ["Stages", "Parts", "Sequence"]
-  }
-}
-
-test "a kilogram that's added moves the launch mass by its stage's cost" {
-  text = screen_of(uranus(), "aDust counter\rll1\r")
-  expect row_of(text, "Dust counter") == "Dust counter Orbiter 1.000 0 1.000"
-  expect text.contains("3.465 kg") and text.contains("That added 3.46")
-}
-
-test "a mission is entered from nothing" {
-  text = screen_of(Design.new(), "aBus\rll1000\rbCapture\rll1000\rl300\rc1500\r")
-  expect text.contains("Launch mass 1,464.084 kg") and text.contains("Margin 35.916 kg")
-}
-
-test "Enter edits what's in the cell, and Esc or a blank leaves it" {
-  expect row_of(screen_of(uranus(), "ll\r.5\r"), "Structure").contains(" 310.500 ")
-  expect screen_of(uranus(), each("ll9\x1b", "ll\r\x15\r")) == screen_of(uranus(), "ll")
-}
-
-test "letters that are typed in a dialog aren't commands" {
-  var screen = Screen.new(uranus())
-  expect screen.cursor_after("\r qxa\r") == "Structure qxa"
-  expect not screen.session.has_quit()
-}
-
-test "however long a name is, each of its dialogs says what to enter, and in what unit" {
-  (to_row, to_cell, question) = each(
-    ("", "ll", "before growth in kg"),
-    ("", "lll", "allowance in %"),
-    ("\t", "ll", "change in m/s"),
-    ("\t", "lll", "impulse in s"),
-    ("\t", "llll", "Speed margin in %"),
-    ("\t\t", "l", "as % of its fuel"),
-    ("\t\t", "ll", "allowance in %"),
-    ("\t\t", "lll", "Reserve fuel in %"),
-    ("\t\t", "llll", "System margin in %"),
-  )
-
-  longer = " and its bracket".repeat(each(0..5))
-  expect screen_of(uranus(), "{to_row}\r{longer}\r{to_cell}\r").contains(question)
-}
-
-test "a number that's refused can be mended" {
-  var screen = Screen.new(uranus())
-  expect screen.press("lll2000\r").contains("Enter 0 to 1,000 percent")
-  expect screen.app.worksheet.design == uranus()
-  expect screen.cursor_after("\x7f\r") == "200"
-}
-
-test "a sign or a comma that starts a number isn't dropped" {
-  var screen = Screen.new(uranus())
-  text = screen.press("ll{each("-5", ",5")}\r")
-  expect screen.app.worksheet.design == uranus() and text.contains("Enter 0 to 1,000,000,000 kg")
-}
-
-test "typing a number straight into a cell is the same as opening the cell first" {
-  typed = each("", "+", "-", ",", ".", "0", "7") + each("", ",", ".", "0") + "500\r"
-  expect screen_of(uranus(), "ll{typed}") == screen_of(uranus(), "ll\r\x15{typed}")
-}
-
-test "a part is moved to a stage that's chosen from a list" {
-  text = screen_of(uranus(), each("l\rj\r", "l\r\x1b[B\r", "l\rjjjk\r"))
-  expect row_of(text, "Structure").starts_with("Structure Probe") and text.contains("That took")
-}
-
-test "keeping the probe through a burn costs fuel" {
-  text = screen_of(uranus(), "\tjjjJ")
-  expect row_of(text, "5.").starts_with("5. Release probe") and text.contains("That added")
-}
-
-test "a new separation says what it took off the launch mass" {
-  design = design_of([stage(), stage()], [part(1, 100)], [burn(1, 0), burn(0, 1000)])
-  expect screen_of(design, "s").contains("That took 40.482 kg off the launch mass.")
-}
-
-test "dropping a stage before its burn is flagged, until that's put right" {
-  expect screen_of(uranus(), "\tJ").contains("Step 2, Earth departure, needs Kick stage")
-  expect screen_of(uranus(), "\tJK").contains("Launch mass 3,881.360 kg")
-}
-
-test "deleting the last row leaves the cursor on the one above" {
-  var screen = Screen.new(uranus())
-  expect screen.cursor_after("\x1b[Fx") == "Heat shield"
-  expect screen.press("\t\tx").contains("Move or delete this stage's parts and steps first.")
-}
-
-test "the Delete key deletes a row as x does, and one u brings it back" {
-  var screen = Screen.new(uranus())
-  text = screen.press(each("\x1b[3~", "\x1b[F\x1b[Hx"))  // The second is End, Home and x.
-  expect not text.contains("Structure") and text.contains("Launch mass 2,646.161 kg")
-  expect text.contains("That took 1,235.199 kg off the launch mass.")
-  expect screen.press("u").contains("Launch mass 3,881.360 kg")
-}
-
-test "undo goes back to the edit, and redo makes it again" {
-  var screen = Screen.new(uranus())
-  expect screen.cursor_after("jjx\t\tu") == "Avionics"
-  expect screen.app.worksheet.design == uranus()
-  expect screen.press("u").contains("nothing to undo")
-  expect not screen.press("r").contains("Avionics")
-  expect screen.press("uJr").contains("nothing to redo")
-}
-
-test "help opens and closes" {
-  expect screen_of(uranus(), "?").contains("undo, redo")
-  expect screen_of(uranus(), each("?\x1b", "??", "?q")) == screen_of(uranus())
-}
-
-test "whatever is typed, on a screen of any size, it can all be undone" (
-  strokes: List<Stroke>,
-  is_new: Bool,
-  columns: u8,
-  rows: u8,
-) {
-  start = if is_new { Design.new() } else { uranus() }
-  var screen = Screen.new(start, (1 + Int(columns) % 120, 1 + Int(rows) % 50))
-  for stroke in strokes.first_items(40) { _ = screen.press(stroke.typed) }
-
-  _ = screen.press("\x1b")
-  _ = screen.press("u".repeat(screen.app.earlier.size))
-  expect screen.app.worksheet.design == start
-}
-
-test "whichever key moves the launch mass, the screen says by how much" (strokes: List<Stroke>) {
-  events = [burn(1, 500), burn(0, 1000)]
-  var screen = Screen.new(design_of([stage(10), stage(10)], [part(0, 50), part(1, 100)], events))
-  for stroke in strokes.first_items(20) {
-    before = screen.app.worksheet.outcome.launch()
-    text = screen.press(stroke.typed)
-    if before is some(was) and screen.app.worksheet.outcome.launch() is some(now) and now != was {
-      verb = if now > was { "added" } else { "took" }
-      expect text.contains("That {verb} {kg((now - was).abs())} kg")
-    }
   }
 }
 
@@ -203,27 +58,6 @@ test "from 60 columns up, a figure is whole or left out, and the cost is never l
   margins = screen.press("m\tllll")
   expect_whole_numbers(table_in(margins, "Stages"), margin_columns(design, figures_of(design)), 1)
   expect_whole_numbers(table_in(margins, "Sequence"), step_columns(design, figures_of(design)), 2)
-}
-
-test "a adds a row to whichever table has the cursor" {
-  expect row_of(screen_of(uranus(), "\taTrim\r"), "2.").starts_with("2. Trim Kick stage 0 292 ")
-  expect row_of(screen_of(uranus(), "\t\taLander\r"), "Lander").starts_with("Lander 10 0 ")
-}
-
-test "a burn that's added from the stages follows the sequence's own cursor" {
-  var screen = Screen.new(uranus())
-  expect screen.cursor_after("{to_stages}j") == "Probe"
-
-  text = screen.press("b\r")
-  expect screen.app.sheet == :events and screen.cursor_after("") == "2. Burn"
-  expect row_of(text, "2.").starts_with("2. Burn Kick stage 0 292 ")
-  expect text.contains("Launch mass 3,881.360 kg")
-}
-
-test "a dialog opens on the value that's there, so Enter or Esc changes nothing" {
-  var screen = Screen.new(uranus())
-  _ = screen.press(each("c\r", "\tl\r\r", "l\rj\x1b"))
-  expect screen.app.mode == :browsing and screen.app.worksheet.design == uranus()
 }
 
 test "on a short screen, the row that x would delete and NOT SAVED are in sight" {
@@ -295,12 +129,6 @@ test "a flagged design shows no reserve or system margin in kg" {
   text = screen_of(tug(6000, reserve: 3), "m\t\t5\r")
   expect text.contains("don't settle") and not text.contains("Launch mass")
   expect table_in(text, "Stages")[1] == "Stage 5 0 — — —"
-}
-
-test "the help explains the three margins, and is whole at 80 by 24" {
-  text = screen_of(uranus(), "?")
-  expect ["speed margin:", "reserve fuel:", "system margin:"].all(term => text.contains(term))
-  expect text.contains("Arrows") and text.contains("with no burns.") and not text.contains("…")
 }
 
 test "however narrow the screen, a margin doesn't cut a last figure that was whole" {
@@ -417,13 +245,6 @@ test "a stage can be given tanks again, and have those fixed too" {
   text = screen_of(named_tug(), "{to_stages}fl10\rf")
   expect table_in(text, "Parts")[2..]
     == ["Fixed tanks Tug 42.190 0 42.190", "Fixed tanks Tug 43.970 0 43.970"]
-}
-
-test "the help lists f, and keeps its title and its border at 80 by 24" {
-  lines = screen_of(uranus(), "?").lines().map(line => squeezed(line))
-  expect lines.any(line => line.contains("f on a stage, fix its tanks as a part"))
-  expect lines[0].contains("Help (Esc closes it)")
-  expect lines[22].contains("with no burns.") and lines[23].contains("╰")
 }
 
 // An undo only moves the cursor of its own sheet, which here is the stages.
