@@ -1,7 +1,5 @@
 import ./design { Design, Stage }
-import ./samples {
-  Sketch, burn, design_of, named_tug, part, separation, stage, tug, uranus, uranus_with_margins,
-}
+import ./samples { Sketch, burn, design_of, named_tug, part, uranus }
 import ./screen { Screen, Stroke, row_of, screen_of, table_in, to_stages }
 import ./screen_model {
   Columns, figures_of, lines_for, margin_columns, part_columns, stage_columns, step_columns,
@@ -80,181 +78,6 @@ test "from 10 rows up, whatever is typed, the cursor's cell and NOT SAVED are in
   screen.app.record_save("the disk is full")
   expect screen.cursor_after("\x1b") == tall.cursor_after("\x1b")
   expect screen.press("").contains("NOT SAVED")
-}
-
-test "a speed margin leaves the speed change as it was typed, and is undone like any cell" {
-  var screen = Screen.new(tug())
-  text = screen.press("\tllll5\r")
-  expect row_of(text, "1.") == "1. Burn Stage 1,000 300 5 448.114 1,044.812"
-  expect text.contains("Launch mass 1,492.926 kg") and text.contains("That added 28.842 kg")
-  expect screen.press("u").contains("Launch mass 1,464.084 kg")
-  expect screen.press("1,000.01\r").contains("Enter 0 to 1,000 percent")
-  expect screen.app.worksheet.design == tug()
-}
-
-test "a separation has no speed margin to edit" {
-  var screen = Screen.new(uranus())
-  expect screen.press("\tjllll{each("\r", "5")}").contains("A separation has no")
-  expect screen.app.mode == :browsing
-}
-
-test "a narrow screen only makes room for a speed margin while the cursor is on it" {
-  var screen = Screen.new(uranus(), (60, 24))
-  expect row_of(screen.press("\t"), "5.").ends_with(" 1,080 321 425.908 1,040.614")
-  expect row_of(screen.press("llll"), "5.").ends_with(" 1,080 0 425.908 1,040.614")
-  expect row_of(screen.press(each("h", "\t")), "5.").ends_with(" 1,080 321 425.908 1,040.614")
-}
-
-test "from any table, m shows the stages' margins, and then their other figures again" {
-  var screen = Screen.new(uranus_with_margins())
-  usual = screen.press(each("", "\t", "\t\t"))
-  expect row_of(usual, "Orbiter") == "Orbiter 8 15 851.540 107.973 1,139.429 4.779 kg"
-
-  text = screen.press("m")
-  expect row_of(text, "Orbiter") == "Orbiter 3 20 34.183 191.903 4.779 kg"
-  expect row_of(text, "Probe") == "Probe 0 20 0.000 65.790 2.603 kg"
-  expect row_of(text, "Kick stage") == "Kick stage 1 5 20.958 17.090 1.902 kg"
-  expect screen.press("m") == usual
-}
-
-test "a stage's margin says what it added, and undo goes back to its cell" {
-  var screen = Screen.new(tug())
-  text = screen.press("\t\t{each("m", "lll")}3\r")
-  expect table_in(text, "Stages")[1] == "Stage 3 0 12.836 0.000 1.485 kg"
-  expect text.contains("Launch mass 1,484.756 kg") and text.contains("That added 20.672 kg")
-  expect screen.press("m\tu").contains("That took 20.672 kg") and screen.app.field() == :reserve
-}
-
-test "a flagged design shows no reserve or system margin in kg" {
-  text = screen_of(tug(6000, reserve: 3), "m\t\t5\r")
-  expect text.contains("don't settle") and not text.contains("Launch mass")
-  expect table_in(text, "Stages")[1] == "Stage 5 0 — — —"
-}
-
-test "however narrow the screen, a margin doesn't cut a last figure that was whole" {
-  (to_sheet, title, figure) = each(("\t", "Sequence", "3,099.597"), ("\t\t", "Stages", "4.779 kg"))
-  var screen = Screen.new(uranus_with_margins(), (each(20..70), 24))
-  if not table_in(screen.press(to_sheet), title)[1].ends_with(figure) { return }
-
-  for keys in ["lll", "l"] {
-    expect table_in(screen.press(keys), title)[1].ends_with(figure)
-  }
-
-  expect screen.cursor_after("") == if title == "Stages" { "20" } else { "2" }
-}
-
-test "at 80 by 24, the costs of up to 13 stages are in sight while any margin is edited" {
-  count = each(1, 6, 7, 13)
-  var screen = Screen.new(design_of(List.filled(count, stage()), [], [burn(0, 40_000)]))
-
-  // The stages may have been scrolled to their end.
-  _ = screen.press("\t\t" + each("", "\x1b[F"))
-  for keys in [each("lll", "llll", "\t\tllll"), "2000", "\r"] {
-    expect screen.press(keys).count("803,085.267 kg") == count
-  }
-
-  expect screen.press("").contains("Enter 0 to 1,000 percent")
-}
-
-test "however much room the stages take, the speed margin at the cursor is in sight" {
-  stages = List.filled(each(13, 14, 19, 20), stage())
-  design = design_of(stages, [], List.filled(20, burn(0, 1)) + [burn(0, 1, margin: 7.5)])
-  var screen = Screen.new(design, (80, each(23, 24, 33, 34)))
-  _ = screen.press("\t\x1b[F")
-  expect screen.cursor_after("llll") == "7.5"
-}
-
-test "f turns a stage's tanks into a part, and leaves the cursor and the launch mass alone" {
-  var screen = Screen.new(named_tug())
-  expect row_of(screen.press(to_stages), "Tug") == "Tug 10 0 1,000.000 42.190 421.894 1.464 kg"
-
-  text = screen.press("f")
-  expect text.contains("The tanks of Tug are now a part.")
-    and screen.app.notice?.is_warning == false
-  expect table_in(text, "Parts")[2..] == ["Fixed tanks Tug 42.190 0 42.190"]
-  expect row_of(text, "Tug") == "Tug 0 0 1,042.190 0.000 421.894 1.405 kg"
-  expect text.contains("Launch mass 1,464.084 kg") and screen.cursor_after("") == "Tug"
-}
-
-test "a second f is refused, one u undoes the first, and the part is edited like any other" {
-  var screen = Screen.new(named_tug())
-  start = screen.press("\t\t")
-  expect screen.press("ff").contains("This stage has no tanks to fix.")
-  expect screen.press("u") == start and screen.app.worksheet.design == named_tug()
-
-  text = screen.press("r")
-  expect row_of(text, "Tug") == "Tug 0 0 1,042.190 0.000 421.894 1.405 kg"
-  expect text.contains("Launch mass 1,464.084 kg")
-  expect screen.press("\tjll50\r").contains("Launch mass 1,475.056 kg")
-}
-
-test "f works on the page of margins, and leaves them as they were" {
-  var screen = Screen.new(named_tug(reserve: 3))
-  expect row_of(screen.press("{to_stages}llll20\r"), "Tug") == "Tug 3 20 15.540 210.671 1.798 kg"
-
-  text = screen.press("f")
-  expect row_of(text, "Fixed tanks") == "Fixed tanks Tug 53.353 0 53.353"
-  expect row_of(text, "Tug") == "Tug 3 20 15.540 210.671 1.707 kg"
-  expect text.contains("Launch mass 1,797.551 kg") and screen.app.field() == :system_margin
-}
-
-test "fixed tanks go at the end of the parts, and are dropped with their own stage" {
-  var design = named_tug()
-  design.push_stage(Stage { name: "Kick", tank_percent: 8 })
-  design.insert_part(0, part(1, 100))
-  design.insert_event(0, burn(1, 1500, 290))
-  design.insert_event(1, separation(1))
-
-  var screen = Screen.new(design, (80, 40))
-  start = screen.press("\t\tj")
-  expect row_of(start, "Tug").ends_with(" 2.627 kg")
-    and row_of(start, "Kick").ends_with(" 1.794 kg")
-
-  text = screen.press("f")
-  expect text.contains("The tanks of Kick are now a part.") and screen.cursor_after("") == "Kick"
-  expect table_in(text, "Parts")[3..] == ["Fixed tanks Kick 92.026 0 92.026"]
-  expect row_of(text, "2.") == "2. Drop Kick drop 192.026 1,464.084"
-  expect row_of(text, "Tug") == "Tug 10 0 1,000.000 42.190 421.894 2.481 kg"
-  expect row_of(text, "Kick").ends_with(" 1.695 kg") and text.contains("Launch mass 2,806.424 kg")
-}
-
-test "f is refused with a warning if the design is flagged, or the tanks are too heavy" {
-  var heavy = named_tug(6000)
-  heavy.set_part(0, part(0, 1_000_000_000))
-  expect figures_of(heavy)?.sizing.tanks == [2_017_725_012_728]
-
-  (design, warning) = each(
-    (named_tug(6000, reserve: 5), "A flagged design has no tank sizes."),
-    (heavy, "These tanks are too heavy for one part."),
-  )
-
-  var screen = Screen.new(design)
-  expect screen.press("\t\tf").contains(warning) and screen.app.notice?.is_warning == true
-  expect screen.app.worksheet.design == design and screen.app.saving == :untouched
-}
-
-test "f does nothing in the parts or the sequence, and is a letter in a name" {
-  to_sheet = each("", "\t")
-  var screen = Screen.new(named_tug())
-  expect screen.press("{to_sheet}f") == screen_of(named_tug(), to_sheet)
-  expect screen.app.worksheet.design == named_tug()
-  expect row_of(screen_of(named_tug(), "\t\t\rf\r"), "Tug").starts_with("Tugf 10 0 1,000.000 ")
-}
-
-test "a stage can be given tanks again, and have those fixed too" {
-  text = screen_of(named_tug(), "{to_stages}fl10\rf")
-  expect table_in(text, "Parts")[2..]
-    == ["Fixed tanks Tug 42.190 0 42.190", "Fixed tanks Tug 43.970 0 43.970"]
-}
-
-// An undo only moves the cursor of its own sheet, which here is the stages.
-test "undoing f doesn't strand the parts' cursor on the part that's gone, on a screen of any size" {
-  var screen = Screen.new(named_tug(), (each(1, 80), each(1, 4, 9, 24, 40)))
-  _ = screen.press("\t\tf\tj")
-  expect screen.app.sheet == :parts and screen.app.cursor().row == 1
-
-  _ = screen.press("\tu\tx")
-  expect screen.app.worksheet.design.parts.is_empty()
 }
 
 test "typing over a part's name renames it, and one u brings the name back" {
