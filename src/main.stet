@@ -2,16 +2,14 @@
 //
 // A worksheet for a spacecraft's mass and burns.
 import cli
-import file_details
 import io
 import screen_io { ScreenIo }
 import system
 import terminal
 import extra/term_ui as ui
-import ./app { App, Notice }
+import ./app { App }
 import ./design_file { DesignFile }
-import ./statement
-import ./statement_file
+import ./exporting
 import ./view
 
 // Works out a spacecraft's launch mass from the design in FILE, and saves each edit there.
@@ -30,7 +28,7 @@ const time_between_tries = 5s
 const screen_options = ui.Options { theme: view.theme, uses_mouse: false }
 
 // Nothing else writes a file, so nothing can go around the checks in these two.
-claim never uses files except [files.read, design_file.save, export]
+claim never uses files except [files.read, design_file.save, exporting.export]
 
 // Nothing else can say that the design has been saved.
 claim never uses App.record_save except [save, check_last_save]
@@ -65,43 +63,13 @@ fn save_if_due(edit app: App, path: Path) {
   if is_due { save(edit app, path) }
 }
 
-fn export(edit app: App, target: Path, design_path: Path, design_name: Str) {
-  claim never uses files except [files.read, statement_file.save]
-  claim before statement_file.save(written, _) {
-    io.is_same_file(written, design_path) returned false
-  }
-
-  claim before statement_file.save(written, _) {
-    is_same_place(written, design_path) returned false
-  }
-
-  app.is_export_due = false
-  {
-    if is_same_place(target, design_path) {
-      return app.warn("Not exported: that's the design's own file.")
-    }
-
-    statement_file.save(target, statement.to_csv(app.worksheet.value, design_name))
-  } catch e {
-    return app.warn("Not exported: {e}")
-  }
-
-  app.notice = Notice { text: "Exported the mass statement to {target.display()}" }
-}
-
-// A new design has no file yet, so this also compares the names that a save would write to. Both
-// paths are the user's own, so their links are safe to follow.
-fn is_same_place(a: Path, b: Path) -> Bool {
-  io.is_same_file(a, b) or io.is_within(file_details.resolve_link(a), file_details.resolve_link(b))
-}
-
 // Takes over the terminal, runs the view until it ends, and then puts the terminal back.
 fn run_on_screen(edit app: App, path: Path, name: Str, statement_path: Path) -> ui.Ending {
   (ending, received) = terminal.full_screen(time_to_stop, screen => with ScreenIo = screen.io() {
     ui.run(edit app, screen_options, (edit draft, edit provider) => with ui.View = edit provider {
       view.show(edit draft)
       save_if_due(edit draft, path)
-      if draft.is_export_due { export(edit draft, statement_path, path, name) }
+      if draft.is_export_due { exporting.export(edit draft, statement_path, path, name) }
     })
   })
 

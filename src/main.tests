@@ -1,7 +1,5 @@
 // These tests run the real main on a simulated machine, with a terminal and a disk.
-import file_details
 import sim
-import system { FakeDisk }
 import extra/tui
 import server/scenarios {
   HostProcess, becomes_true, read_file, remove_file, run_command, start_command, write_file,
@@ -9,35 +7,40 @@ import server/scenarios {
 import ./design { Design }
 import ./samples
 
-const small_design = `
+pub const small_design = `
   {
     "stages": [{"name": "Bus"}],
     "parts": [{"name": "Camera", "stage": 0, "basic_kg": 100, "growth_percent": 30}]
   }
   `
 
-fn on_machine(scene: fn()) {
+pub fn on_machine(scene: fn()) {
   files = [("small.json", small_design), ("notes.txt", "shopping list")]
   scenarios.run(main, autostart: false, files: files.map(x => (x.0, x.1.bytes)), scene)
 }
 
 // Returns the last frame that was drawn, even if the program has left the full screen since.
-fn screen(program: HostProcess) -> Text {
+pub fn screen(program: HostProcess) -> Text {
   var pane = tui.Pane.new(80, 24, 0)
   _ = pane.push(program.terminal_output().cut_text("\x1b[?1049l").0.bytes)
   pane.frame(0).text()
 }
 
 // Types the keys, and waits for the screen to show the text.
-fn press(program: HostProcess, keys: Str, expected: Str) {
+pub fn press(program: HostProcess, keys: Str, expected: Str) {
   program.type_text(keys)
   expect becomes_true(5s, () => screen(program).contains(expected))
 }
 
-fn open(arguments: Str) -> HostProcess {
+pub fn open(arguments: Str) -> HostProcess {
   program = start_command(arguments, has_terminal: true)
   press(program, "", "quit")
   program
+}
+
+pub fn saved_parts(path: Str) -> List<Text> {
+  design = Design.from_json(read_file(path) else return []) catch e { panic("{e}") }
+  design.parts.map(part => "{part.name} {part.basic_kg}")
 }
 
 test "it shows the file's design until q" with scenarios {
@@ -70,11 +73,6 @@ test "it says so if there's no terminal" with scenarios {
     result = run_command("small.json")
     expect result.exit_code == 1 and result.stderr.contains("can't use the terminal")
   })
-}
-
-fn saved_parts(path: Str) -> List<Text> {
-  design = Design.from_json(read_file(path) else return []) catch e { panic("{e}") }
-  design.parts.map(part => "{part.name} {part.basic_kg}")
 }
 
 test "an edit is saved at once, and is there after a power cut" with scenarios {
@@ -116,16 +114,6 @@ test "fixed tanks are there when the design is opened again" with scenarios {
 
     expect saved_parts("tug.json") == ["Part 1000.000", "Fixed tanks 42.190"]
     expect screen(open("tug.json")).starts_with(figures)
-  })
-}
-
-test "the statement lists fixed tanks among their stage's parts" with scenarios {
-  on_machine(() => {
-    write_file("tug.json", samples.named_tug(reserve: 3).to_json())
-    press(open("tug.json"), "\t\tllll20\rfe", "Exported")
-    text = read_file("mass-statement.csv") else ""
-    expect text.contains("1000.000\r\nTug,Fixed tanks,53.353,0.00,0.000,53.353\r\n")
-    expect text.lines().has("Dry mass kg,1264.024")
   })
 }
 
@@ -187,220 +175,6 @@ test "a save that fails is shown, and is tried again" with scenarios {
     expect becomes_true(10s, () => not screen(program).contains("NOT SAVED"))
     expect saved_parts("small.json") == ["Camera 200.000"]
   })
-}
-
-test "e exports the statement, and a flagged one replaces it" with scenarios {
-  on_machine(() => {
-    (arguments, target) = each(("", "mass-statement.csv"), (" --statement out.csv", "out.csv"))
-    program = open("small.json{arguments}")
-    press(program, "e", "Exported the mass statement to {target}")
-    expect (read_file(target) else "").contains("Launch mass kg,130.000")
-
-    press(program, "s\rs\r", "FLAGGED")
-    press(program, "e", "Exported")
-    expect read_file(target) is some(text)
-      and text.contains("FLAGGED")
-      and not text.contains("Launch")
-  })
-}
-
-test "a new design's statement has no items or steps, and exporting it doesn't make its file"
-    with scenarios {
-  on_machine(() => {
-    program = open("new.json")
-    program.type_text("eq")
-    expect program.wait_for_exit(5s) == 0 and read_file("new.json") is none
-
-    text = read_file("mass-statement.csv") else ""
-    tables = text.trim_prefix("\u{feff}").lines().split_where(line => line.is_empty())
-    expect tables[0]
-      == ["Status,Settled", "Launch mass kg,0.000", "Dry mass kg,0.000", "Design file,new.json"]
-    expect tables[1] == ["Stage,Item,Basic kg,Growth %,Growth kg,With growth kg"]
-    expect tables[3].size == 1 and tables[3][0].starts_with("Step,Stage,")
-  })
-}
-
-test "a statement can be exported to a device" with scenarios {
-  on_machine(() => {
-    write_file("tug.json", samples.named_tug().to_json())
-    press(open("tug.json --statement /dev/null"), "e", "Exported the mass statement to /dev/null")
-  })
-}
-
-// Exports the design that's in this file, and returns the statement's first table.
-fn first_table(file: Str, design: Design) -> List<Text> {
-  write_file(file, design.to_json())
-  press(open("'{file}'"), "e", "Exported")
-  text = read_file("mass-statement.csv") else ""
-  text.trim_prefix("\u{feff}").cut_text("\r\n\r\n").0.lines().map(line => copy line)
-}
-
-test "a statement says which design it's from, flagged or not" with scenarios {
-  on_machine(() => {
-    expect first_table("tug.json", samples.named_tug()) == [
-      "Status,Settled",
-      "Launch mass kg,1464.084",
-      "Dry mass kg,1042.190",
-      "Design file,tug.json",
-    ]
-
-    heavy = first_table("heavy.json", samples.named_tug(8000))
-    expect heavy[0] == "Status,FLAGGED: no launch mass is claimed"
-      and heavy[1].starts_with("Reason,")
-    expect heavy[2..] == ["Design file,heavy.json"]
-  })
-}
-
-test "however the design's file is named, its statement's first table ends with that very name"
-    with scenarios {
-  on_machine(() => {
-    (file, row) = each(
-      ("./a.json", `"Design file","./a.json"`),  // The CSV writer quotes this row.
-      ("ideas/a.json", "Design file,ideas/a.json"),
-      ("探査機 2", "Design file,探査機 2"),
-      (`a, "b".json`, `Design file,"a, ""b"".json"`),
-      ("=1+1", `"Design file","'=1+1"`),  // Like any name, it mustn't run as a formula.
-    )
-
-    design = each(samples.tug(), samples.tug(8000), samples.uranus_with_margins())
-    expect first_table(file, design).last() == row
-  })
-}
-
-test "an export that can't be made says so, and never replaces the design" with scenarios {
-  on_machine(() => {
-    press(
-      open("small.json --statement {each("./small.json", "missing/out.csv")}"),
-      "e",
-      "Not exported",
-    )
-    expect read_file("small.json") == small_design
-  })
-}
-
-test "an export says so if its file is a folder" with scenarios {
-  on_machine(() => {
-    write_file("tug.json", samples.named_tug().to_json())
-    write_file("mass-statement.csv/inside.txt", "")
-    program = open("tug.json")
-    press(program, "e", "Not exported")
-    warning = screen(program).lines()[22].trim()
-    expect warning.starts_with("Not exported:") and warning.ends_with("it's a folder")
-  })
-}
-
-const not_a_statement = "Not exported: that file isn't a mass statement."
-
-test "an export leaves another design alone, or even half of one" with scenarios {
-  on_machine(() => {
-    whole = samples.uranus_json
-    other = each(whole, whole[..whole.size / 2])
-    write_file("tug.json", samples.named_tug().to_json())
-    write_file("other.json", other)
-    press(open("tug.json --statement other.json"), "e", not_a_statement)
-    expect scenarios.read_file_bytes("other.json") == copy other
-  })
-}
-
-test "an export replaces an empty file, or a statement from before they named their design"
-    with scenarios {
-  on_machine(() => {
-    settled = "\u{feff}Status,Settled\r\nLaunch mass kg,1.000\r\nDry mass kg,1.000\r\n"
-    flagged = "\u{feff}Status,FLAGGED: no launch mass is claimed\r\nReason,None\r\n"
-    write_file("other.json", each("", settled, flagged))
-    press(open("small.json --statement other.json"), "e", "Exported")
-    expect (read_file("other.json") else "").contains("Launch mass kg,130.000")
-  })
-}
-
-// Exports over a file with these contents, and returns true if it was replaced.
-fn is_replaced_by_export(contents: [u8]) -> Bool {
-  io.save("other", contents)
-  var app = App.new(samples.tug())
-  export(edit app, "other", "tug.json", "tug.json")
-
-  is_replaced = io.read("other") != contents
-  expect app.notice
-    == if is_replaced {
-      Notice { text: "Exported the mass statement to other" }
-    } else {
-      Notice { text: not_a_statement, is_warning: true }
-    }
-
-  is_replaced
-}
-
-test "an export never replaces a design, or any piece of one" (design: Design, cut: u16)
-    with Fs, Disk, FileInfo, FileControl = FakeDisk.new() {
-  text = design.to_json()
-  piece = each(text.bytes, text.bytes.first_items(1 + Int(cut) % text.size))
-  expect not is_replaced_by_export(concat([each("", "\u{feff}", "\n"), piece]))
-}
-
-test "an export replaces a file just when it's empty or begins with Status" (rest: List<u8>)
-    with Fs, Disk, FileInfo, FileControl = FakeDisk.new() {
-  mark = each("", "\u{feff}")
-  expect is_replaced_by_export(mark) and is_replaced_by_export(concat([mark, "Status", rest]))
-
-  other = each("Statu,", "status", " Status", `"Status"`, "\u{feff}\u{feff}Status", "\nStatus")
-  expect not is_replaced_by_export(concat([mark, other, rest]))
-  expect not is_replaced_by_export(concat([mark, "Status".first_bytes(each(1..6))]))
-}
-
-test "an export doesn't replace a design that another run is saving for the first time"
-    with scenarios {
-  on_machine(() => {
-    (exporter, saver) = (open("small.json --statement new.json"), open("new.json"))
-    scenarios.set_disk_fault(:slow(10ms))
-    var turns = [(saver, "c5\r"), (exporter, "e")]
-    if each(false, true) { turns.reverse() }
-    gap = 5ms * each(0..12)
-    for (program, keys) in turns {
-      program.type_text(keys)
-      scenarios.wait(gap)
-    }
-
-    scenarios.wait(3s)
-
-    // Whichever wrote second was refused.
-    is_design = (read_file("new.json") else "").contains("capacity_kg")
-    expect screen(saver).contains("NOT SAVED") != is_design
-    expect screen(exporter).contains("Not exported") == is_design
-  })
-}
-
-test "an export doesn't take the name of a design that hasn't been saved yet" with scenarios {
-  on_machine(() => {
-    program = open("new.json --statement new.json")
-    press(program, "e", "Not exported")
-    program.type_text("aDish\rq")
-    expect program.wait_for_exit(5s) == 0 and saved_parts("new.json") == ["Dish 0.000"]
-  })
-}
-
-test "however the two are named, an export is refused just when it would land on the design"
-    with Fs, Disk, FileInfo, FileControl = FakeDisk.new() {
-  io.make_folders("work")
-  file_details.make_symlink("work", "shortcut")
-  file_details.make_symlink("work/design", "design.link")
-  file_details.make_symlink("work/statement", "statement.link")
-  if each(false, true) { io.save("work/design", small_design) }
-
-  design_path: Path = each("work/design", "work/../work/design", "shortcut/design", "design.link")
-  design = design_file.open(design_path).design.value
-  var app = App.new(design)
-  is_clash = each(true, false)
-  target: Path = if is_clash {
-    each("work/design", "work/../work/design", "shortcut/design", "design.link")
-  } else {
-    each("work/statement", "work/../work/statement", "shortcut/statement", "statement.link")
-  }
-
-  export(edit app, target, design_path, "design")
-
-  expect design_file.open(design_path).design.value == design
-  expect app.notice?.is_warning == is_clash
-  expect io.exists("work/statement") != is_clash
 }
 
 test "work that couldn't be saved is printed, even after SIGTERM" with scenarios {

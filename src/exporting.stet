@@ -1,7 +1,10 @@
-// The file that the mass statement is exported to.
+// Exports the mass statement to its file.
+import file_details
 import io
+import ./app { App, Notice }
+import ./statement
 
-pub data NotAStatement {}
+data NotAStatement {}
 
 NotAStatement is Shown {
   fn text(self) -> LogLine { "that file isn't a mass statement." }
@@ -14,11 +17,37 @@ const opening_size = byte_order_mark.size + first_word.size
 // How long to wait for another run that's writing the same file.
 const max_wait = 2s
 
+pub fn export(edit app: App, target: Path, design_path: Path, design_name: Str) {
+  claim never uses files except [files.read, save]
+  claim before save(written, _) { io.is_same_file(written, design_path) returned false }
+
+  claim before save(written, _) { is_same_place(written, design_path) returned false }
+
+  app.is_export_due = false
+  {
+    if is_same_place(target, design_path) {
+      return app.warn("Not exported: that's the design's own file.")
+    }
+
+    save(target, statement.to_csv(app.worksheet.value, design_name))
+  } catch e {
+    return app.warn("Not exported: {e}")
+  }
+
+  app.notice = Notice { text: "Exported the mass statement to {target.display()}" }
+}
+
+// A new design has no file yet, so this also compares the names that a save would write to. Both
+// paths are the user's own, so their links are safe to follow.
+fn is_same_place(a: Path, b: Path) -> Bool {
+  io.is_same_file(a, b) or io.is_within(file_details.resolve_link(a), file_details.resolve_link(b))
+}
+
 // Fails, and leaves an ordinary file alone, unless that's empty or a statement.
-pub fn save(path: Path, statement: Str) {
+fn save(path: Path, text: Str) {
   if io.stat(path) is some(found) {
     // A device such as /dev/null has nothing to lose, and reading it could wait forever.
-    if found.kind != :file { return io.save(path, statement) }
+    if found.kind != :file { return io.save(path, text) }
 
     // This saves reading all of some large file, only to refuse it.
     if io.open(path).read_exact(0, min(found.size, opening_size)) is some(opening) {
@@ -29,10 +58,10 @@ pub fn save(path: Path, statement: Str) {
   // An update takes turns with a design's saves, so none can land between the check and the write.
   io.update(path, wait: max_wait, found => {
     if found is some(contents) { check_replaceable(contents) }
-    copy statement.bytes
+    copy text.bytes
   }) catch io.Error { reason: :invalid, .. } {
     // A file that's named by its descriptor, as /dev/fd/3 is, can only be written directly.
-    io.save(path, statement)
+    io.save(path, text)
   }
 }
 
