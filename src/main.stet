@@ -4,12 +4,12 @@
 import cli
 import io
 import screen_io { ScreenIo }
-import system
 import terminal
 import extra/term_ui as ui
 import ./app { App }
 import ./design_file { DesignFile }
 import ./exporting
+import ./saving
 import ./view
 
 // Works out a spacecraft's launch mass from the design in FILE, and saves each edit there.
@@ -22,7 +22,6 @@ Options is cli.Cli { file as "FILE", statement as "--statement CSV" }
 
 // How long the program has to finish after a signal such as SIGTERM.
 const time_to_stop = 5s
-const time_between_tries = 5s
 
 // With the mouse off, the terminal can select and copy figures.
 const screen_options = ui.Options { theme: view.theme, uses_mouse: false }
@@ -31,44 +30,14 @@ const screen_options = ui.Options { theme: view.theme, uses_mouse: false }
 claim never uses files except [files.read, design_file.save, exporting.export]
 
 // Nothing else can say that the design has been saved.
-claim never uses App.record_save except [save, check_last_save]
-
-fn save(edit app: App, path: Path) {
-  // The design only counts as saved once the save of that very design has succeeded.
-  claim if app.saving == :saved { design_file.save(design: app.worksheet.design) returned _ }
-
-  design_file.save(path, app.worksheet.design) catch e { return app.record_save("{e}") }
-
-  app.record_save(none)
-}
-
-// A panic takes back its key's edit, which may be in the file by then.
-fn check_last_save(edit app: App) {
-  claim if app.saving == :saved { old app.saving == :saved }
-
-  if app.saving is :untouched | :saved
-      and DesignFile.expected().design.value != app.worksheet.design {
-    app.record_save("the last save was cut short")
-  }
-}
-
-fn save_if_due(edit app: App, path: Path) {
-  check_last_save(edit app)
-  is_due = match app.saving {
-    :untouched | :saved => false
-    :due => true
-    :failed(_) => ui.every("save again", time_between_tries)
-  }
-
-  if is_due { save(edit app, path) }
-}
+claim never uses App.record_save except [saving.save, saving.check_last_save]
 
 // Takes over the terminal, runs the view until it ends, and then puts the terminal back.
 fn run_on_screen(edit app: App, path: Path, name: Str, statement_path: Path) -> ui.Ending {
   (ending, received) = terminal.full_screen(time_to_stop, screen => with ScreenIo = screen.io() {
     ui.run(edit app, screen_options, (edit draft, edit provider) => with ui.View = edit provider {
       view.show(edit draft)
-      save_if_due(edit draft, path)
+      saving.save_if_due(edit draft, path)
       if draft.is_export_due { exporting.export(edit draft, statement_path, path, name) }
     })
   })
@@ -80,7 +49,7 @@ fn run_on_screen(edit app: App, path: Path, name: Str, statement_path: Path) -> 
 
 // `name` is the design's file as it was typed. Returns the exit code.
 fn work_on(path: Path, name: Str, statement_path: Path) -> u8 {
-  claim finish called
+  claim saving.finish called
 
   var app = App.new(DesignFile.expected().design.value)
   exit_code: u8 = match run_on_screen(edit app, path, name, statement_path) {
@@ -90,35 +59,7 @@ fn work_on(path: Path, name: Str, statement_path: Path) -> u8 {
     io.report(1, "burns: can't use the terminal: {e}")
   }
 
-  finish(edit app, path, exit_code)
-}
-
-// Returns `exit_code`, or 1 if the design had to be printed.
-fn finish(edit app: App, path: Path, exit_code: u8) -> u8 {
-  // Rule 10 of NOTES.md. An earlier save doesn't count, since the file may have changed since.
-  claim old app.saving == :untouched
-    or (design_file.holds(design: app.worksheet.design) returned true)
-    or (design_file.save(design: app.worksheet.design) returned _)
-    or (result == 1 and Console.print(app.worksheet.design.to_json()) called)
-  claim app.worksheet.design == old app.worksheet.design
-
-  check_last_save(edit app)
-  is_due = match app.saving {
-    :untouched => false
-    :saved => not design_file.holds(path, app.worksheet.design)
-    :due | :failed(_) => true
-  }
-
-  if is_due { save(edit app, path) }
-  if app.saving is :failed(reason) {
-    Console.print(app.worksheet.design.to_json())
-    return io.report(
-      1,
-      "burns: can't save the design, so it's printed above: {system.unquoted_line(reason)}",
-    )
-  }
-
-  exit_code
+  saving.finish(edit app, path, exit_code)
 }
 
 fn main() -> u8 {
