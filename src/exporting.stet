@@ -2,6 +2,7 @@
 import file_details
 import io
 import ./app { App, Notice }
+import ./run_paths { RunPaths }
 import ./statement
 
 data NotAStatement {}
@@ -17,24 +18,24 @@ const opening_size = byte_order_mark.size + first_word.size
 // How long to wait for another run that's writing the same file.
 const max_wait = 2s
 
-pub fn export(edit app: App, target: Path, design_path: Path, design_name: Str) {
+pub fn export(edit app: App, paths: RunPaths) {
   claim never uses files except [files.read, save]
-  claim before save(written, _) { io.is_same_file(written, design_path) returned false }
+  claim before save(written, _) { io.is_same_file(written, paths.design) returned false }
 
-  claim before save(written, _) { is_same_place(written, design_path) returned false }
+  claim before save(written, _) { is_same_place(written, paths.design) returned false }
 
   app.is_export_due = false
   {
-    if is_same_place(target, design_path) {
+    if is_same_place(paths.statement, paths.design) {
       return app.warn("Not exported: that's the design's own file.")
     }
 
-    save(target, statement.to_csv(app.worksheet.value, design_name))
+    save(paths.statement, statement.to_csv(app.worksheet.value, paths.design_as_typed))
   } catch e {
     return app.warn("Not exported: {e}")
   }
 
-  app.notice = Notice { text: "Exported the mass statement to {target.display()}" }
+  app.notice = Notice { text: "Exported the mass statement to {paths.statement.display()}" }
 }
 
 // A new design has no file yet, so this also compares the names that a save would write to. Both

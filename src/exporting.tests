@@ -129,7 +129,7 @@ test "however the two are named, an export is refused just when it would land on
     each("work/statement", "work/../work/statement", "shortcut/statement", "statement.link")
   }
 
-  export(edit app, target, design_path, "design")
+  export(edit app, RunPaths { design: design_path, design_as_typed: "design", statement: target })
 
   expect design_file.open(design_path).design.value == design
   expect app.notice?.is_warning == is_clash
@@ -166,7 +166,7 @@ test "an export replaces an empty file, or a statement from before they named th
 fn is_replaced_by_export(contents: [u8]) -> Bool {
   io.save("other", contents)
   var app = App.new(samples.tug())
-  export(edit app, "other", "tug.json", "tug.json")
+  export(edit app, RunPaths { design: "tug.json", design_as_typed: "tug.json", statement: "other" })
 
   is_replaced = io.read("other") != contents
   expect app.notice

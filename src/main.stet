@@ -9,6 +9,7 @@ import extra/term_ui as ui
 import ./app { App }
 import ./design_file { DesignFile }
 import ./exporting
+import ./run_paths { RunPaths }
 import ./saving
 import ./view
 
@@ -19,6 +20,11 @@ data Options {
 }
 
 Options is cli.Cli { file as "FILE", statement as "--statement CSV" }
+
+fn Options.paths(self) -> RunPaths {
+  statement: Path = if @statement is some(given) { given.path() } else { "mass-statement.csv" }
+  RunPaths { design: @file.path(), design_as_typed: @file.text(), statement }
+}
 
 // How long the program has to finish after a signal such as SIGTERM.
 const time_to_stop = 5s
@@ -33,12 +39,12 @@ claim never uses files except [files.read, design_file.save, exporting.export]
 claim never uses App.record_save except [saving.save, saving.check_last_save]
 
 // Takes over the terminal, runs the view until it ends, and then puts the terminal back.
-fn run_on_screen(edit app: App, path: Path, name: Str, statement_path: Path) -> ui.Ending {
+fn run_on_screen(edit app: App, paths: RunPaths) -> ui.Ending {
   (ending, received) = terminal.full_screen(time_to_stop, screen => with ScreenIo = screen.io() {
     ui.run(edit app, screen_options, (edit draft, edit provider) => with ui.View = edit provider {
       view.show(edit draft)
-      saving.save_if_due(edit draft, path)
-      if draft.is_export_due { exporting.export(edit draft, statement_path, path, name) }
+      saving.save_if_due(edit draft, paths.design)
+      if draft.is_export_due { exporting.export(edit draft, paths) }
     })
   })
 
@@ -47,33 +53,27 @@ fn run_on_screen(edit app: App, path: Path, name: Str, statement_path: Path) -> 
   ending
 }
 
-// `name` is the design's file as it was typed. Returns the exit code.
-fn work_on(path: Path, name: Str, statement_path: Path) -> u8 {
+// Returns the exit code.
+fn work_on(paths: RunPaths) -> u8 {
   claim saving.finish called
 
   var app = App.new(DesignFile.expected().design.value)
-  exit_code: u8 = match run_on_screen(edit app, path, name, statement_path) {
+  exit_code: u8 = match run_on_screen(edit app, paths) {
     :quit => 0
     :interrupted => 130  // as a shell reports Ctrl-C
   } catch e {
     io.report(1, "burns: can't use the terminal: {e}")
   }
 
-  saving.finish(edit app, path, exit_code)
+  saving.finish(edit app, paths.design, exit_code)
 }
 
 fn main() -> u8 {
   options = cli.read<Options>("burns") catch e { return cli.report(e) }
-  path = options.file.path()
-  statement_path: Path = if options.statement is some(given) {
-    given.path()
-  } else {
-    "mass-statement.csv"
-  }
-
-  expected = design_file.open(path) catch e {
+  paths = options.paths()
+  expected = design_file.open(paths.design) catch e {
     return io.report(1, "burns: can't open the design: {e}")
   }
 
-  with DesignFile = expected { work_on(path, options.file.text(), statement_path) }
+  with DesignFile = expected { work_on(paths) }
 }

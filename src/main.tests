@@ -1,10 +1,7 @@
 // These tests run the real main on a simulated machine, with a terminal and a disk. They cover
 // starting and quitting. saving.tests and exporting.tests use the same machine.
-import sim
 import extra/tui
-import server/scenarios {
-  HostProcess, becomes_true, read_file, remove_file, run_command, start_command, write_file,
-}
+import server/scenarios { HostProcess, becomes_true, read_file, run_command, start_command }
 import ./design { Design }
 
 pub const small_design = `

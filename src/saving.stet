@@ -7,11 +7,11 @@ import ./design_file { DesignFile }
 
 const time_between_tries = 5s
 
-fn save(edit app: App, path: Path) {
+fn save(edit app: App, design_path: Path) {
   // The design only counts as saved once the save of that very design has succeeded.
   claim if app.saving == :saved { design_file.save(design: app.worksheet.design) returned _ }
 
-  design_file.save(path, app.worksheet.design) catch e { return app.record_save("{e}") }
+  design_file.save(design_path, app.worksheet.design) catch e { return app.record_save("{e}") }
 
   app.record_save(none)
 }
@@ -26,7 +26,7 @@ fn check_last_save(edit app: App) {
   }
 }
 
-pub fn save_if_due(edit app: App, path: Path) {
+pub fn save_if_due(edit app: App, design_path: Path) {
   check_last_save(edit app)
   is_due = match app.saving {
     :untouched | :saved => false
@@ -34,11 +34,11 @@ pub fn save_if_due(edit app: App, path: Path) {
     :failed(_) => ui.every("save again", time_between_tries)
   }
 
-  if is_due { save(edit app, path) }
+  if is_due { save(edit app, design_path) }
 }
 
 // Returns `exit_code`, or 1 if the design had to be printed.
-pub fn finish(edit app: App, path: Path, exit_code: u8) -> u8 {
+pub fn finish(edit app: App, design_path: Path, exit_code: u8) -> u8 {
   // Rule 10 of NOTES.md. An earlier save doesn't count, since the file may have changed since.
   claim old app.saving == :untouched
     or (design_file.holds(design: app.worksheet.design) returned true)
@@ -49,11 +49,11 @@ pub fn finish(edit app: App, path: Path, exit_code: u8) -> u8 {
   check_last_save(edit app)
   is_due = match app.saving {
     :untouched => false
-    :saved => not design_file.holds(path, app.worksheet.design)
+    :saved => not design_file.holds(design_path, app.worksheet.design)
     :due | :failed(_) => true
   }
 
-  if is_due { save(edit app, path) }
+  if is_due { save(edit app, design_path) }
   if app.saving is :failed(reason) {
     Console.print(app.worksheet.design.to_json())
     return io.report(
