@@ -36,7 +36,7 @@ const screen_options = ui.Options { theme: view.theme, uses_mouse: false }
 claim never uses files except [files.read, design_file.save, exporting.export]
 
 // Nothing else can say that the design has been saved.
-claim never uses App.record_save except [saving.save, saving.check_last_save]
+claim never uses App.record_save except [saving.save, saving.record_interrupted_save]
 
 // Takes over the terminal, runs the view until it ends, and then puts the terminal back.
 fn run_on_screen(edit app: App, paths: RunPaths) -> ui.Ending {
