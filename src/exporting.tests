@@ -105,7 +105,7 @@ test "an export that can't be made says so, and never replaces the design" with 
 test "an export doesn't take the name of a design that hasn't been saved yet" with scenarios {
   on_machine(() => {
     program = open("new.json --statement new.json")
-    press(program, "e", "Not exported")
+    press(program, "e", "Not exported: that's the design's own file.")
     program.type_text("aDish\rq")
     expect program.wait_for_exit(5s) == 0 and saved_parts("new.json") == ["Dish 0.000"]
   })
