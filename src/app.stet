@@ -79,23 +79,19 @@ pub fn App.open_cell(edit self, key: Char? = none) {
   row = @cursor().row
   if @row_count() == 0 or (key is some(first) and not field.can_start_with(first)) { return }
 
-  match field {
-    :part_stage => @mode = :stage_list(@worksheet.design.parts[row].stage)
-    :event_stage => @mode = :stage_list(@worksheet.design.events[row].stage)
-    :delta_v | :isp | :speed_margin if sheets.burn_at(@worksheet.design, row) is none =>
+  match field.kind {
+    :chosen_stage => @mode = :stage_list(@sheet.stage_of(@worksheet.design, row))
+    // Every number in the sequence belongs to a burn.
+    :number if @sheet == :events and sheets.burn_at(@worksheet.design, row) is none =>
       @warn(edits.not_a_burn)
-    else => {
-      @mode = :cell
-      shown = field.shown(@worksheet.design, row)
-      @typed = if key is some(first) {
-        "{first}"
-      } else if field.is_number {
-        editable(shown)
-      } else {
-        shown
-      }
-    }
+    :number => @start_typing(key, editable(field.shown(@worksheet.design, row)))
+    :name => @start_typing(key, field.shown(@worksheet.design, row))
   }
+}
+
+fn App.start_typing(edit self, key: Char?, take current: Text) {
+  @mode = :cell
+  @typed = if key is some(first) { "{first}" } else { current }
 }
 
 pub fn App.open_capacity(edit self) {

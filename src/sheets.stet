@@ -10,33 +10,39 @@ pub table Sheet | title: Str {
   events        | "Sequence"
 }
 
+// A name or a number is typed, and the stage of a part or an event is chosen from a list.
+pub type Kind = name | chosen_stage | number
+
 // A column that the designer fills in.
-pub table Field | title: Str  | is_number: Bool | question: Str {
-  stage_name    | "Stage"     | false           | "Name"
-  tank          | "Tank %"    | true            | "Tank mass as % of its fuel and reserve"
-  tank_growth   | "Growth %"  | true            | "Tanks' growth allowance in %"
-  reserve       | "Reserve %" | true            | "Reserve fuel in %"
-  system_margin | "System %"  | true            | "System margin in %"
-  part_name     | "Part"      | false           | "Name"
-  part_stage    | "Stage"     | false           | "Stage"
-  basic_mass    | "Basic kg"  | true            | "Mass before growth in kg"
-  growth        | "Growth %"  | true            | "Growth allowance in %"
-  event_name    | "Step"      | false           | "Name"
-  event_stage   | "Stage"     | false           | "Stage"
-  delta_v       | "Δv m/s"    | true            | "Speed change in m/s"
-  isp           | "Isp s"     | true            | "Specific impulse in s"
-  speed_margin  | "+Δv %"     | true            | "Speed margin in %"
+pub table Field | title: Str  | kind: Kind    | question: Str {
+  stage_name    | "Stage"     | :name         | "Name"
+  tank          | "Tank %"    | :number       | "Tank mass as % of its fuel and reserve"
+  tank_growth   | "Growth %"  | :number       | "Tanks' growth allowance in %"
+  reserve       | "Reserve %" | :number       | "Reserve fuel in %"
+  system_margin | "System %"  | :number       | "System margin in %"
+  part_name     | "Part"      | :name         | "Name"
+  part_stage    | "Stage"     | :chosen_stage | "Stage"
+  basic_mass    | "Basic kg"  | :number       | "Mass before growth in kg"
+  growth        | "Growth %"  | :number       | "Growth allowance in %"
+  event_name    | "Step"      | :name         | "Name"
+  event_stage   | "Stage"     | :chosen_stage | "Stage"
+  delta_v       | "Δv m/s"    | :number       | "Speed change in m/s"
+  isp           | "Isp s"     | :number       | "Specific impulse in s"
+  speed_margin  | "+Δv %"     | :number       | "Speed margin in %"
 }
 
 pub fn Field.is_margin(self) -> Bool { self is :reserve | :system_margin | :speed_margin }
 
+pub fn Field.shows_stage_name(self) -> Bool { self == :stage_name or @kind == :chosen_stage }
+
 // Returns true if typing this on one of the field's cells starts a new value.
 pub fn Field.can_start_with(self, key: Char) -> Bool {
-  // If a minus or a comma were ignored, the digits after it would be taken for the number.
-  if @is_number { return key is '0'..='9' | '.' | ',' | '-' | '+' }
-
-  self is :stage_name | :part_name | :event_name
-    and (unicode.is_letter(key) or unicode.is_digit(key))
+  match @kind {
+    :name => unicode.is_letter(key) or unicode.is_digit(key)
+    :chosen_stage => false
+    // If a minus or a comma were ignored, the digits after it would be taken for the number.
+    :number => key is '0'..='9' | '.' | ',' | '-' | '+'
+  }
 }
 
 // A column that's worked out.
@@ -88,6 +94,15 @@ pub fn Sheet.row_count(self, design: Design) -> Size {
     :stages => design.stages.size
     :parts => design.parts.size
     :events => design.events.size
+  }
+}
+
+// Returns the position of the stage that a part or an event is on.
+pub fn Sheet.stage_of(self, design: Design, row: Size) -> Size {
+  match self {
+    :parts => design.parts[row].stage
+    :events => design.events[row].stage
+    :stages => panic("a stage isn't on a stage")
   }
 }
 

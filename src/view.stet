@@ -94,7 +94,7 @@ fn show_sheet(edit app: App, sheet: Sheet, screen_width: Size, height: ui.Length
       }
 
       text = cell_text(worksheet.value, columns[at].content, row)
-      if columns[at].content is :field(:stage_name | :part_stage | :event_stage) {
+      if columns[at].content is :field(field) and field.shows_stage_name() {
         stage_label.show(text, style)
       } else {
         ui.label(text, style: style, align: headings[at].align)
@@ -138,7 +138,7 @@ fn spare_columns(app: App, sheet: Sheet, page: Page) -> List<Content> {
     return [Content.field(:speed_margin)] + lesser_figures
   }
 
-  other_numbers = page.fields.filter(field => field.is_number and field != at_cursor)
+  other_numbers = page.fields.filter(field => field.kind == :number and field != at_cursor)
   other_numbers.reversed().map(field => Content.field(field)) + lesser_figures
 }
 
@@ -153,7 +153,7 @@ fn all_columns(worksheet: Worksheet, sheet: Sheet, page: Page) -> List<Column> {
   }
 
   for edit column in columns {
-    if column.content is :field(field) and not field.is_number { continue }
+    if column.content is :field(field) and field.kind != :number { continue }
     var widest = column.title.char_count()
     for row in 0..sheet.row_count(worksheet.design) {
       widest = max(widest, cell_text(worksheet, column.content, row).char_count())
@@ -170,7 +170,7 @@ fn heading(column: Column) -> ui.TableColumn {
     return ui.TableColumn { title: column.title, width: :fixed(width), align: :right }
   }
 
-  is_stage = column.content is :field(:part_stage | :event_stage)
+  is_stage = column.content is :field(field) and field.kind == :chosen_stage
   ui.TableColumn { title: column.title, width: :weighted(if is_stage { 2 } else { 3 }) }
 }
 
