@@ -131,15 +131,18 @@ fn columns_that_fit(app: App, sheet: Sheet, screen_width: Size) -> List<Column> 
 // Returns what a narrow screen may leave out, with the first to go first. A margin never takes
 // another column's room, unless the cursor is on it.
 fn spare_columns(app: App, sheet: Sheet, page: Page) -> List<Content> {
-  figures = page.figures.map(figure => Content.figure(figure))
-  lesser_figures = figures[..figures.size - 1]
+  // A sheet's cursor only counts while it's the current sheet, except that the stages' cursor
+  // chooses their page, and `m` moves it from any sheet.
   at_cursor = app.field_in(sheet)
-  if not at_cursor.is_margin() or (sheet == :events and app.sheet != :events) {
-    return [Content.field(:speed_margin)] + lesser_figures
+  is_on_margin = at_cursor.is_margin() and (sheet == app.sheet or sheet == :stages)
+  fields = if is_on_margin {
+    page.fields.filter(field => field.kind == :number and field != at_cursor).reversed()
+  } else {
+    page.fields.filter(field => field.is_margin())
   }
 
-  other_numbers = page.fields.filter(field => field.kind == :number and field != at_cursor)
-  other_numbers.reversed().map(field => Content.field(field)) + lesser_figures
+  lesser_figures = page.figures[..page.figures.size - 1]
+  fields.map(field => Content.field(field)) + lesser_figures.map(figure => Content.figure(figure))
 }
 
 fn all_columns(worksheet: Worksheet, sheet: Sheet, page: Page) -> List<Column> {
