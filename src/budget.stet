@@ -21,6 +21,10 @@ pub type Flag = impossible(Problem) | unsettled(Unsettled)
 // A flagged design has no masses, so nothing can show one by mistake.
 pub type Outcome = settled(Budget) | flagged(Flag)
 
+// What the screen and the statement say in place of a launch mass, and in place of a cost.
+pub const flagged_heading = "FLAGGED: no launch mass is claimed"
+pub const too_high = "too high"
+
 pub fn work_out(design: Design) -> Outcome {
   claim terminates
   claim never panics except ["deep recursion"]  // Big numbers are divided by halves.

@@ -16,6 +16,9 @@ pub data Stage {
   system_margin_percent: Percent = 0,
 }
 
+// Returns a stage as it starts out, in a new design or a new row.
+pub fn Stage.new(take name: Name) -> Stage { Stage { name, tank_percent: 10 } }
+
 // `stage` is a position in the design's stages.
 pub data Part { name: Name, stage: Size, basic_kg: Mass = 0, growth_percent: Percent = 0 }
 
@@ -40,9 +43,7 @@ pub type Design {
 
 pub Design is Json { is_saved = true }
 
-pub fn Design.new() -> Design {
-  Design { stages: [Stage { name: "Spacecraft", tank_percent: 10 }] }
-}
+pub fn Design.new() -> Design { Design { stages: [Stage.new("Spacecraft")] } }
 
 // An unknown field is refused, because the next save would drop it.
 pub fn Design.from_json(bytes: [u8]) -> Design { json.decode_saved<Design>(bytes) }

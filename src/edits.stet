@@ -26,7 +26,7 @@ pub fn add_row(edit design: Design, kind: NewRow, near: Size) -> Size {
   at = min(near + 1, sheet_of(kind).row_count(design))
   match kind {
     :stage => {
-      design.push_stage(Stage { name: stock_stage_name(design), tank_percent: 10 })
+      design.push_stage(Stage.new(stock_stage_name(design)))
       return design.stages.size - 1
     }
     :part =>

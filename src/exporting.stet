@@ -14,10 +14,6 @@ Refusal is Shown {
   fn text(self) -> LogLine { @message }
 }
 
-const byte_order_mark = "\u{feff}"
-const first_word = "Status"
-const opening_size = byte_order_mark.size + first_word.size
-
 // How long to wait for another run that's writing the same file.
 const max_wait = 2s
 
@@ -54,12 +50,11 @@ fn is_same_place(a: Path, b: Path) -> Bool {
 fn opening_of(path: Path) -> List<u8> {
   found = io.stat(path) else return []
   if found.kind != :file { return [] }
-  io.open(path).read_exact(0, min(found.size, opening_size)) else []
+  io.open(path).read_exact(0, min(found.size, statement.opening_size)) else []
 }
 
 fn check_replaceable(contents: [u8]) {
-  text = contents.strip_prefix(byte_order_mark) else contents
-  if not (text.is_empty() or text.starts_with(first_word)) { fail Refusal.not_a_statement }
+  if not statement.is_empty_or_statement(contents) { fail Refusal.not_a_statement }
 }
 
 fn save(path: Path, text: Str) {

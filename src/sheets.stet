@@ -1,6 +1,6 @@
 // The worksheet's three tables, as text.
 import unicode
-import ./budget { Budget, Outcome }
+import ./budget { Budget, Outcome, too_high }
 import ./design { Burn, Design }
 import ./units { kilograms }
 
@@ -146,7 +146,7 @@ pub fn Figure.shown(self, design: Design, outcome: Outcome, row: Size) -> Text {
 }
 
 fn cost_text(budget: Budget, stage: Size) -> Text {
-  if budget.costs[stage] is some(cost) { "{kilograms(cost.units)} kg" } else { "too high" }
+  if budget.costs[stage] is some(cost) { "{kilograms(cost.units)} kg" } else { too_high }
 }
 
 pub fn burn_at(design: Design, row: Size) -> Burn? {

@@ -1,6 +1,6 @@
 // The mass statement: a CSV file of several tables, with a blank line between them.
 import csv
-import ./budget { Budget }
+import ./budget { Budget, flagged_heading, too_high }
 import ./design { Design, Stage }
 import ./sizing { Sizing }
 import ./units { Kilograms, Percent }
@@ -8,23 +8,35 @@ import ./worksheet { Worksheet }
 
 type Rows = List<List<Text>>
 
+// Without the byte-order mark, Excel garbles names that aren't ASCII.
+const byte_order_mark = "\u{feff}"
+
+// An export knows an earlier statement by this, including one from an earlier version.
+const first_word = "Status"
+
+// `is_empty_or_statement` needs no more of a file than this.
+pub const opening_size = byte_order_mark.size + first_word.size
+
+pub fn is_empty_or_statement(contents: [u8]) -> Bool {
+  text = contents.strip_prefix(byte_order_mark) else contents
+  text.is_empty() or text.starts_with(first_word)
+}
+
 // A flagged design's statement has the flag and the parts, and nothing that depends on fuel.
 pub fn to_csv(worksheet: Worksheet, design_file_name: Str) -> Text {
   design = worksheet.design
-  var tables: List<Rows> = match worksheet.outcome {
+  tables: List<Rows> = match worksheet.outcome {
     :settled(budget) => [
-      totals(design, budget),
+      first_table("Settled", totals(design, budget), design_file_name),
       items(design, budget.sizing),
       stages(design, budget),
       sequence(design, budget.sizing),
     ]
     :flagged(flag) => [
-      [["Status", "FLAGGED: no launch mass is claimed"], ["Reason", flag.explain(design)]],
+      first_table(flagged_heading, [["Reason", flag.explain(design)]], design_file_name),
       items(design, none),
     ]
   }
-
-  tables[0].push(["Design file", design_file_name])
 
   var writer = csv.Writer.for_people(',')
   var blocks = List<Text>()
@@ -33,12 +45,16 @@ pub fn to_csv(worksheet: Worksheet, design_file_name: Str) -> Text {
     blocks.push(writer.take_text())
   }
 
-  // Without the byte-order mark, Excel garbles names that aren't ASCII.
-  "\u{feff}" + blocks.join("\r\n")
+  byte_order_mark + blocks.join("\r\n")
+}
+
+fn first_table(status: Str, details: Rows, design_file_name: Str) -> Rows {
+  top: Rows = [[first_word, status]]
+  top + details + [["Design file", design_file_name]]
 }
 
 fn totals(design: Design, budget: Budget) -> Rows {
-  var rows: Rows = [["Status", "Settled"], ["Launch mass kg", kg(budget.sizing.flight.launch)]]
+  var rows: Rows = [["Launch mass kg", kg(budget.sizing.flight.launch)]]
   if design.capacity_kg is some(capacity) { rows.push(["Launch capacity kg", capacity.text()]) }
   if budget.margin is some(margin) { rows.push(["Launch margin kg", kg(margin)]) }
   rows.push(["Dry mass kg", kg(budget.sizing.dry_mass())])
@@ -100,7 +116,7 @@ fn stages(design: Design, budget: Budget) -> Rows {
   sized = budget.sizing
   for at, stage in design.stages {
     (load, tank, fuel) = (sized.loads[at], sized.tanks[at], sized.fuels[at])
-    cost = if budget.costs[at] is some(known) { known.text() } else { "too high" }
+    cost = if budget.costs[at] is some(known) { known.text() } else { too_high }
     total = kg(sized.inert[at] + fuel)
     rows.push([
       stage.name,

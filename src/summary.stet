@@ -1,7 +1,7 @@
 // The top of the screen: the launch mass and the margin, or why there aren't any.
 import extra/term_ui as ui
 import extra/tui { Run, Style }
-import ./budget { Budget }
+import ./budget { Budget, flagged_heading }
 import ./units { Percentage, kilograms }
 import ./worksheet { Worksheet }
 
@@ -13,7 +13,7 @@ pub fn show(worksheet: Worksheet, screen_width: Size) {
   ui.column(padding: (1, 0), () => match worksheet.outcome {
     :settled(budget) => show_budget(budget, screen_width - 2)
     :flagged(flag) => {
-      ui.text("FLAGGED: no launch mass is claimed", style: alarm)
+      ui.text(flagged_heading, style: alarm)
       ui.text(flag.explain(worksheet.design))
     }
   })
