@@ -41,7 +41,7 @@ test "a new design's statement has no items or steps, and exporting it doesn't m
 
 test "the statement lists fixed tanks among their stage's parts" with scenarios {
   on_machine(() => {
-    write_file("tug.json", samples.named_tug(reserve: 3).to_json())
+    write_file("tug.json", samples.tug(reserve: 3).to_json())
     press(open("tug.json"), "\t\tllll20\rfe", "Exported")
     text = read_file("mass-statement.csv") else ""
     expect text.contains("1000.000\r\nTug,Fixed tanks,53.353,0.00,0.000,53.353\r\n")
@@ -59,14 +59,14 @@ fn first_table(file: Str, design: Design) -> List<Text> {
 
 test "a statement says which design it's from, flagged or not" with scenarios {
   on_machine(() => {
-    expect first_table("tug.json", samples.named_tug()) == [
+    expect first_table("tug.json", samples.tug()) == [
       "Status,Settled",
       "Launch mass kg,1464.084",
       "Dry mass kg,1042.190",
       "Design file,tug.json",
     ]
 
-    heavy = first_table("heavy.json", samples.named_tug(8000))
+    heavy = first_table("heavy.json", samples.tug(8000))
     expect heavy[0] == "Status,FLAGGED: no launch mass is claimed"
       and heavy[1].starts_with("Reason,")
     expect heavy[2..] == ["Design file,heavy.json"]
@@ -144,7 +144,7 @@ test "an export leaves another design alone, or even half of one" with scenarios
   on_machine(() => {
     whole = samples.uranus_json
     other = each(whole, whole[..whole.size / 2])
-    write_file("tug.json", samples.named_tug().to_json())
+    write_file("tug.json", samples.tug().to_json())
     write_file("other.json", other)
     press(open("tug.json --statement other.json"), "e", not_a_statement)
     expect scenarios.read_file_bytes("other.json") == copy other
@@ -222,14 +222,14 @@ test "an export doesn't replace a design that another run is saving for the firs
 
 test "a statement can be exported to a device" with scenarios {
   on_machine(() => {
-    write_file("tug.json", samples.named_tug().to_json())
+    write_file("tug.json", samples.tug().to_json())
     press(open("tug.json --statement /dev/null"), "e", "Exported the mass statement to /dev/null")
   })
 }
 
 test "an export says so if its file is a folder" with scenarios {
   on_machine(() => {
-    write_file("tug.json", samples.named_tug().to_json())
+    write_file("tug.json", samples.tug().to_json())
     write_file("mass-statement.csv/inside.txt", "")
     program = open("tug.json")
     press(program, "e", "Not exported")

@@ -1,13 +1,13 @@
 // Fixing a stage's tanks with `f`, on the screen. edits.tests has the arithmetic.
 import ./design { Stage }
-import ./samples { burn, named_tug, part, separation }
+import ./samples { burn, part, separation, tug }
 import ./screen { Screen, row_of, screen_of, table_in, to_stages }
 import ./screen_model { figures_of }
 
 // What it does
 
 test "f turns a stage's tanks into a part, and leaves the cursor and the launch mass alone" {
-  var screen = Screen.new(named_tug())
+  var screen = Screen.new(tug())
   expect row_of(screen.press(to_stages), "Tug") == "Tug 10 0 1,000.000 42.190 421.894 1.464 kg"
 
   text = screen.press("f")
@@ -19,7 +19,7 @@ test "f turns a stage's tanks into a part, and leaves the cursor and the launch 
 }
 
 test "f works on the page of margins, and leaves them as they were" {
-  var screen = Screen.new(named_tug(reserve: 3))
+  var screen = Screen.new(tug(reserve: 3))
   expect row_of(screen.press("{to_stages}llll20\r"), "Tug") == "Tug 3 20 15.540 210.671 1.798 kg"
 
   text = screen.press("f")
@@ -29,7 +29,7 @@ test "f works on the page of margins, and leaves them as they were" {
 }
 
 test "fixed tanks go at the end of the parts, and are dropped with their own stage" {
-  var design = named_tug()
+  var design = tug()
   design.push_stage(Stage { name: "Kick", tank_percent: 8 })
   design.insert_part(0, part(1, 100))
   design.insert_event(0, burn(1, 1500, 290))
@@ -49,7 +49,7 @@ test "fixed tanks go at the end of the parts, and are dropped with their own sta
 }
 
 test "a stage can be given tanks again, and have those fixed too" {
-  text = screen_of(named_tug(), "{to_stages}fl10\rf")
+  text = screen_of(tug(), "{to_stages}fl10\rf")
   expect table_in(text, "Parts")[2..]
     == ["Fixed tanks Tug 42.190 0 42.190", "Fixed tanks Tug 43.970 0 43.970"]
 }
@@ -57,12 +57,12 @@ test "a stage can be given tanks again, and have those fixed too" {
 // When it's refused
 
 test "f is refused with a warning if the design is flagged, or the tanks are too heavy" {
-  var heavy = named_tug(6000)
+  var heavy = tug(6000)
   heavy.set_part(0, part(0, 1_000_000_000))
   expect figures_of(heavy)?.sizing.tanks == [2_017_725_012_728]
 
   (design, warning) = each(
-    (named_tug(6000, reserve: 5), "A flagged design has no tank sizes."),
+    (tug(6000, reserve: 5), "A flagged design has no tank sizes."),
     (heavy, "These tanks are too heavy for one part."),
   )
 
@@ -73,19 +73,19 @@ test "f is refused with a warning if the design is flagged, or the tanks are too
 
 test "f does nothing in the parts or the sequence, and is a letter in a name" {
   to_sheet = each("", "\t")
-  var screen = Screen.new(named_tug())
-  expect screen.press("{to_sheet}f") == screen_of(named_tug(), to_sheet)
-  expect screen.app.worksheet.design == named_tug()
-  expect row_of(screen_of(named_tug(), "\t\t\rf\r"), "Tug").starts_with("Tugf 10 0 1,000.000 ")
+  var screen = Screen.new(tug())
+  expect screen.press("{to_sheet}f") == screen_of(tug(), to_sheet)
+  expect screen.app.worksheet.design == tug()
+  expect row_of(screen_of(tug(), "\t\t\rf\r"), "Tug").starts_with("Tugf 10 0 1,000.000 ")
 }
 
 // Undoing it
 
 test "a second f is refused, one u undoes the first, and the part is edited like any other" {
-  var screen = Screen.new(named_tug())
+  var screen = Screen.new(tug())
   start = screen.press("\t\t")
   expect screen.press("ff").contains("This stage has no tanks to fix.")
-  expect screen.press("u") == start and screen.app.worksheet.design == named_tug()
+  expect screen.press("u") == start and screen.app.worksheet.design == tug()
 
   text = screen.press("r")
   expect row_of(text, "Tug") == "Tug 0 0 1,042.190 0.000 421.894 1.405 kg"
@@ -95,7 +95,7 @@ test "a second f is refused, one u undoes the first, and the part is edited like
 
 // An undo only moves the cursor of its own sheet, which here is the stages.
 test "undoing f doesn't strand the parts' cursor on the part that's gone, on a screen of any size" {
-  var screen = Screen.new(named_tug(), (each(1, 80), each(1, 4, 9, 24, 40)))
+  var screen = Screen.new(tug(), (each(1, 80), each(1, 4, 9, 24, 40)))
   _ = screen.press("\t\tf\tj")
   expect screen.app.sheet == :parts and screen.app.cursor().row == 1
 

@@ -1,11 +1,9 @@
-import ./design { Event }
-import ./samples { burn, design_of, separation, stage }
+import ./route { route_of }
+import ./samples { burn, separation }
 
 // At 300 s, a burn of 1,000 m/s takes 0.4048147 kg of fuel for each kilogram that's left.
 const orbiter: Grams = 1_000_000
 const probe: Grams = 300_000
-
-fn route_of(events: List<Event>) -> Route { Route.of(design_of([stage(), stage()], [], events)) }
 
 test "with no events, everything that's launched arrives" {
   expect fly_backward(route_of([]), [orbiter, probe]) == Flight { launch: 1_300_000, steps: [] }

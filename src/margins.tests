@@ -7,7 +7,7 @@ import ./screen { Screen, row_of, screen_of, table_in }
 test "a speed margin leaves the speed change as it was typed, and is undone like any cell" {
   var screen = Screen.new(tug())
   text = screen.press("\tllll5\r")
-  expect row_of(text, "1.") == "1. Burn Stage 1,000 300 5 448.114 1,044.812"
+  expect row_of(text, "1.") == "1. Burn Tug 1,000 300 5 448.114 1,044.812"
   expect text.contains("Launch mass 1,492.926 kg") and text.contains("That added 28.842 kg")
   expect screen.press("u").contains("Launch mass 1,464.084 kg")
   expect screen.press("1,000.01\r").contains("Enter 0 to 1,000 percent")
@@ -35,7 +35,7 @@ test "from any table, m shows the stages' margins, and then their other figures 
 test "a stage's margin says what it added, and undo goes back to its cell" {
   var screen = Screen.new(tug())
   text = screen.press("\t\t{each("m", "lll")}3\r")
-  expect table_in(text, "Stages")[1] == "Stage 3 0 12.836 0.000 1.485 kg"
+  expect table_in(text, "Stages")[1] == "Tug 3 0 12.836 0.000 1.485 kg"
   expect text.contains("Launch mass 1,484.756 kg") and text.contains("That added 20.672 kg")
   expect screen.press("m\tu").contains("That took 20.672 kg") and screen.app.field() == :reserve
 }
@@ -43,7 +43,7 @@ test "a stage's margin says what it added, and undo goes back to its cell" {
 test "a flagged design shows no reserve or system margin in kg" {
   text = screen_of(tug(6000, reserve: 3), "m\t\t5\r")
   expect text.contains("don't settle") and not text.contains("Launch mass")
-  expect table_in(text, "Stages")[1] == "Stage 5 0 — — —"
+  expect table_in(text, "Stages")[1] == "Tug 5 0 — — —"
 }
 
 // Making room for them

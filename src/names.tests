@@ -1,6 +1,6 @@
 // Giving a row a name. stage_label.tests has how a long one is shown.
 import ./design { Design, Stage }
-import ./samples { design_of, named_tug, uranus }
+import ./samples { design_of, tug, uranus }
 import ./screen { Screen, row_of, screen_of, table_in, to_stages }
 
 // Typing over a name
@@ -69,7 +69,7 @@ fn Screen.stage_names(self) -> List<Text> { @app.worksheet.design.stages.map(row
 
 // Adds two stages to the tug, deletes the first of them, and adds another.
 fn three_stages() -> Screen {
-  var screen = Screen.new(named_tug())
+  var screen = Screen.new(tug())
   _ = screen.press("{to_stages}a\ra\rkxa\r")
   screen
 }
@@ -87,7 +87,7 @@ test "a stage can't take another's name, and its dialog stays open for a differe
 }
 
 test "a new stage that's refused another's name keeps its stock one after Esc, until u" {
-  var screen = Screen.new(named_tug())
+  var screen = Screen.new(tug())
   expect screen.press("{to_stages}aTug\r").contains(name_taken) and screen.app.mode == :cell
 
   text = screen.press("\x1b")

@@ -1,6 +1,9 @@
 import ./samples { burn, design_of, separation, stage }
 
-fn route_of(events: List<Event>) -> Route { Route.of(design_of([stage(), stage()], [], events)) }
+// The route of a design with two stages.
+pub fn route_of(events: List<Event>) -> Route {
+  Route.of(design_of([stage(), stage()], [], events))
+}
 
 test "a stage arrives unless it's dropped" {
   expect route_of([]).arrives == [true, true]

@@ -66,16 +66,10 @@ pub fn uranus_with_margins() -> Design {
   design
 }
 
-// One stage that pushes 1,000 kg through one burn.
+// One stage, named Tug, that pushes 1,000 kg through one burn.
 pub fn tug(delta_v_m_s: Speed = 1000, margin: Percent = 0, reserve: Percent = 0) -> Design {
-  design_of([stage(10, reserve: reserve)], [part(0, 1000)], [burn(0, delta_v_m_s, margin: margin)])
-}
-
-// The same, with its stage named Tug.
-pub fn named_tug(delta_v_m_s: Speed = 1000, reserve: Percent = 0) -> Design {
-  var design = tug(delta_v_m_s, reserve: reserve)
-  design.set_stage(0, Stage { ..design.stages[0], name: "Tug" })
-  design
+  only_stage = Stage { ..stage(10, reserve: reserve), name: "Tug" }
+  design_of([only_stage], [part(0, 1000)], [burn(0, delta_v_m_s, margin: margin)])
 }
 
 // A speed margin for each step, and a reserve and a system margin for each stage.

@@ -54,7 +54,7 @@ test "margins that are typed into a file without any are there when it's opened 
 
 test "fixed tanks are there when the design is opened again" with scenarios {
   on_machine(() => {
-    write_file("tug.json", samples.named_tug().to_json())
+    write_file("tug.json", samples.tug().to_json())
     program = open("tug.json")
     press(program, "\x1b[Zf", "The tanks of Tug are now a part.")
     figures = screen(program).lines()[..22].join("\n")
@@ -154,7 +154,7 @@ test "an edit that was refused isn't mistaken for the other run's, when that one
 
 // Opens the tug, and fixes its tanks.
 fn edited_tug() -> HostProcess {
-  write_file("tug.json", samples.named_tug().to_json())
+  write_file("tug.json", samples.tug().to_json())
   program = open("tug.json")
   press(program, "\x1b[Zf", "are now a part.")
   program
@@ -164,21 +164,21 @@ test "a saved edit is printed at the end if an older copy has been put over the 
     with scenarios {
   on_machine(() => {
     program = edited_tug()
-    write_file("tug.json", samples.named_tug().to_json())
+    write_file("tug.json", samples.tug().to_json())
     program.type_text(each("q", "\x03"))
     expect program.wait_for_exit(5s) == 1
 
     printed = program.terminal_output().cut_text("\x1b[?1049l").1 else ""
     expect printed.contains(`"Fixed tanks"`) and printed.contains(`"basic_kg": 42.190`)
     expect printed.contains("something else has changed the file")
-    expect read_file("tug.json") == samples.named_tug().to_json()
+    expect read_file("tug.json") == samples.tug().to_json()
   })
 }
 
 test "a saved edit is printed at the end if as much as a space has been added to the file"
     with scenarios {
   on_machine(() => {
-    write_file("tug.json", samples.named_tug().to_json())
+    write_file("tug.json", samples.tug().to_json())
     program = open("tug.json")
     press(program, "ll2000\r", "Launch mass 2,928.167 kg")
     saved = read_file("tug.json") else ""
@@ -206,7 +206,7 @@ test "a file that's deleted after the last edit is made again at the end" with s
 test "a run that made no edit ends quietly, whatever has happened to the file" with scenarios {
   on_machine(() => {
     program = open("small.json")
-    theirs: Text? = each(none, samples.named_tug().to_json())
+    theirs: Text? = each(none, samples.tug().to_json())
     if theirs is some(text) { write_file("small.json", text) } else { remove_file("small.json") }
     program.type_text("q")
     expect program.wait_for_exit(5s) == 0 and read_file("small.json") == theirs

@@ -58,12 +58,13 @@ pub table Stroke | typed: Str {
   help           | "?"
 }
 
+// Returns a line's words, with one space between them, and no borders.
 pub fn squeezed(line: Str) -> Text { line.replace("│", " ").words().list().join(" ") }
 
-// Returns the words of the first row that starts with this name, with one space between them.
+// Returns the words of the first row that starts with this name.
 pub fn row_of(text: Str, name: Str) -> Text {
   line = text.lines().first_where(each_line => each_line.starts_with("│{name}")) else return ""
-  line.replace("│", " ").words().list().join(" ")
+  squeezed(line)
 }
 
 pub fn table_in(text: Str, title: Str) -> List<Text> {
