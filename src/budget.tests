@@ -1,8 +1,7 @@
 import ./design { Event, Part, Stage }
 import ./units
 import ./samples {
-  Drawn, Margins, Position, burn, design_of, drawn_design, part, separation, stage, tug, uranus,
-  uranus_with_margins,
+  DrawnDesign, Position, burn, design_of, part, separation, stage, tug, uranus, uranus_with_margins,
 }
 
 fn budget_of(design: Design) -> Budget {
@@ -259,12 +258,9 @@ fn solve(take rows: List<List<F64>>) -> List<F64>? {
 const float_error = 1e-9
 
 test "the launch mass is the model's, rounded up, and only a hopeless design is flagged" (
-  tanks: [(u8, u8); 3],
-  parts: List<(Position, u32, u8)>,
-  drawn: List<Drawn>,
-  margins: Margins?,
+  drawn: DrawnDesign,
 ) {
-  design = drawn_design(tanks, parts, drawn, margins)
+  design = drawn.design()
   if work_out(design).launch() is some(launch) {
     exact = model_launch(design)
     if exact is some(least) { expect F64(launch) >= least * (1 - float_error) }
@@ -317,13 +313,8 @@ fn expect_the_models_cost(design: Design, on: Size) {
 // With no parts, any design settles, however much a kilogram would cost.
 fn emptied(design: Design) -> Design { design_of(design.stages, [], design.events) }
 
-test "a kilogram costs what the model's launch mass gains by it" (
-  tanks: [(u8, u8); 3],
-  parts: List<(Position, u32, u8)>,
-  drawn: List<Drawn>,
-  margins: Margins?,
-) {
-  design = drawn_design(tanks, parts, drawn, margins)
+test "a kilogram costs what the model's launch mass gains by it" (drawn: DrawnDesign) {
+  design = drawn.design()
   for on in 0..3 {
     expect_the_models_cost(emptied(design), on)
     if work_out(design) is :settled(_) { expect_the_models_cost(design, on) }
@@ -331,14 +322,12 @@ test "a kilogram costs what the model's launch mass gains by it" (
 }
 
 test "the cost is the model's all the way up to a design's limit" (
-  tanks: [(u8, u8); 3],
-  drawn: List<Drawn>,
-  margins: Margins?,
+  drawn: DrawnDesign,
   by: Position,
   on: Position,
 ) {
   // This searches for the largest first burn that leaves the stage a cost, and checks each try.
-  design = drawn_design(tanks, [], drawn, margins)
+  design = drawn.design()
   var low = 0, high = 400_000
   while high - low > 1 {
     middle = (low + high) / 2

@@ -79,21 +79,24 @@ pub data Margins { speeds: [u8; 8], reserves: [u8; 3], systems: [u8; 3] }
 fn drawn_margin(drawn: u8?) -> Percent { units.Percentage.units(Int(drawn else 0) * 13) }
 
 pub type Position = Int where 0 <= it <= 2
-pub type Drawn = burns(Position, u16, u8) | drops(Position)
+pub type DrawnEvent = burns(Position, u16, u8) | drops(Position)
 
-// Three stages, with speed changes of up to 6,553.5 m/s and tanks of up to 25.5%. Events that need
-// a stage that's gone are left out, since route.tests has those.
-pub fn drawn_design(
+// A generated design of three stages, with speed changes of up to 6,553.5 m/s and tanks of up to
+// 25.5%.
+pub data DrawnDesign {
   tanks: [(u8, u8); 3],
-  parts: [(Position, u32, u8)],
-  drawn: [Drawn],
+  parts: List<(Position, u32, u8)>,
+  events: List<DrawnEvent>,
   margins: Margins?,
-) -> Design {
+}
+
+// Events that need a stage that's gone are left out, since route.tests has those.
+pub fn DrawnDesign.design(self) -> Design {
   var events = List<Event>(), gone = Set<Int>()
-  for at, item in drawn.first_items(8) {
+  for at, item in @events.first_items(8) {
     match item {
       :burns(by, speed, impulse) => if not gone.has(by) {
-        margin = drawn_margin(margins.map(all => all.speeds[at]))
+        margin = drawn_margin(@margins.map(all => all.speeds[at]))
         events.push(burn(by, units.Tenths.units(speed), units.Tenths(200 + Int(impulse)), margin))
       }
       :drops(of) => if not gone.has(of) {
@@ -106,34 +109,28 @@ pub fn drawn_design(
   stages = List.filled_by(
     3,
     at => stage(
-      units.Percentage.units(Int(tanks[at].0) * 10),
-      units.Percentage(tanks[at].1),
-      drawn_margin(margins.map(all => all.reserves[at])),
-      drawn_margin(margins.map(all => all.systems[at])),
+      units.Percentage.units(Int(@tanks[at].0) * 10),
+      units.Percentage(@tanks[at].1),
+      drawn_margin(@margins.map(all => all.reserves[at])),
+      drawn_margin(@margins.map(all => all.systems[at])),
     ),
   )
 
   design_of(
     stages,
-    [part(0, 1)] + parts.map(((on, grams, growth)) => {
+    [part(0, 1)] + @parts.map(((on, grams, growth)) => {
       part(on, Kilograms.units(grams), units.Percentage(growth))
     }),
     events,
   )
 }
 
-// A drawn design in which each row has its own name. Its last step may be impossible.
-pub data Sketch {
-  tanks: [(u8, u8); 3],
-  parts: List<(Position, u32, u8)>,
-  drawn: List<Drawn>,
-  margins: Margins?,
-  last_drop: Position?,
-  capacity_kg: Mass?,
-}
+// A drawn design that's small enough for one screen, and in which each row has its own name. Its
+// last step may be impossible.
+pub data Sketch { drawn: DrawnDesign, last_drop: Position?, capacity_kg: Mass? }
 
 pub fn Sketch.design(self) -> Design {
-  plain = drawn_design(@tanks, @parts.first_items(8), @drawn, @margins)
+  plain = DrawnDesign { ..@drawn, parts: @drawn.parts.first_items(8) }.design()
   var events = copy plain.events
   if @last_drop is some(of) { events.push(separation(of)) }
 
