@@ -1,6 +1,6 @@
 // The dialogs, and what's typed in them. The tests of typing a name are in names.tests.
 import ./samples { uranus }
-import ./screen { Screen, row_of, screen_of, squeezed }
+import ./screen { Screen, row_of, screen_of, squeezed, to_stages_with_sequence }
 
 // Editing a cell
 
@@ -28,10 +28,10 @@ test "however long a name is, each of its dialogs says what to enter, and in wha
     ("\t", "ll", "change in m/s"),
     ("\t", "lll", "impulse in s"),
     ("\t", "llll", "Speed margin in %"),
-    ("\t\t", "l", "as % of its fuel"),
-    ("\t\t", "ll", "allowance in %"),
-    ("\t\t", "lll", "Reserve fuel in %"),
-    ("\t\t", "llll", "System margin in %"),
+    (to_stages_with_sequence, "l", "as % of its fuel"),
+    (to_stages_with_sequence, "ll", "allowance in %"),
+    (to_stages_with_sequence, "lll", "Reserve fuel in %"),
+    (to_stages_with_sequence, "llll", "System margin in %"),
   )
 
   longer = " and its bracket".repeat(each(0..5))

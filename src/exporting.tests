@@ -3,8 +3,9 @@ import system { FakeDisk }
 import server/scenarios { read_file, write_file }
 import ./design { Design }
 import ./design_file
-import ./main { on_machine, open, press, saved_parts, screen, small_design }
+import ./main { last_frame, on_machine, open, press, saved_parts, small_design }
 import ./samples
+import ./screen { to_stages_with_sequence }
 
 // What an export writes
 
@@ -42,7 +43,7 @@ test "a new design's statement has no items or steps, and exporting it doesn't m
 test "the statement lists fixed tanks among their stage's parts" with scenarios {
   on_machine(() => {
     write_file("tug.json", samples.tug(reserve: 3).to_json())
-    press(open("tug.json"), "\t\tllll20\rfe", "Exported")
+    press(open("tug.json"), "{to_stages_with_sequence}llll20\rfe", "Exported")
     text = read_file("mass-statement.csv") else ""
     expect text.contains("1000.000\r\nTug,Fixed tanks,53.353,0.00,0.000,53.353\r\n")
     expect text.lines().has("Dry mass kg,1264.024")
@@ -213,8 +214,8 @@ test "an export doesn't replace a design that another run is saving for the firs
 
     // Whichever wrote second was refused.
     is_design = (read_file("new.json") else "").contains("capacity_kg")
-    expect screen(saver).contains("NOT SAVED") != is_design
-    expect screen(exporter).contains("Not exported") == is_design
+    expect last_frame(saver).contains("NOT SAVED") != is_design
+    expect last_frame(exporter).contains("Not exported") == is_design
   })
 }
 
@@ -233,7 +234,7 @@ test "an export says so if its file is a folder" with scenarios {
     write_file("mass-statement.csv/inside.txt", "")
     program = open("tug.json")
     press(program, "e", "Not exported")
-    warning = screen(program).lines()[22].trim()
+    warning = last_frame(program).lines()[22].trim()
     expect warning.starts_with("Not exported:") and warning.ends_with("it's a folder")
   })
 }

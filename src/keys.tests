@@ -2,7 +2,7 @@
 // fixed_tanks.tests.
 import ./design { Design }
 import ./samples { burn, design_of, part, stage, uranus }
-import ./screen { Screen, Stroke, row_of, screen_of, to_stages }
+import ./screen { Screen, Stroke, row_of, screen_of, to_stages_with_parts, to_stages_with_sequence }
 import ./screen_model { kg }
 
 // Moving the cursor
@@ -28,12 +28,13 @@ test "a mission is entered from nothing" {
 
 test "a adds a row to whichever table has the cursor" {
   expect row_of(screen_of(uranus(), "\taTrim\r"), "2.").starts_with("2. Trim Kick stage 0 292 ")
-  expect row_of(screen_of(uranus(), "\t\taLander\r"), "Lander").starts_with("Lander 10 0 ")
+  expect row_of(screen_of(uranus(), "{to_stages_with_sequence}aLander\r"), "Lander")
+    .starts_with("Lander 10 0 ")
 }
 
 test "a burn that's added from the stages follows the sequence's own cursor" {
   var screen = Screen.new(uranus())
-  expect screen.cursor_after("{to_stages}j") == "Probe"
+  expect screen.cursor_after("{to_stages_with_parts}j") == "Probe"
 
   text = screen.press("b\r")
   expect screen.app.sheet == :events and screen.cursor_after("") == "2. Burn"
@@ -57,7 +58,8 @@ test "the Delete key deletes a row as x does, and one u brings it back" {
 test "deleting the last row leaves the cursor on the one above" {
   var screen = Screen.new(uranus())
   expect screen.cursor_after("\x1b[Fx") == "Heat shield"
-  expect screen.press("\t\tx").contains("Move or delete this stage's parts and steps first.")
+  expect screen.press("{to_stages_with_sequence}x")
+    .contains("Move or delete this stage's parts and steps first.")
 }
 
 // Saying what an edit cost
@@ -95,7 +97,7 @@ test "whichever key moves the launch mass, the screen says by how much" (strokes
 
 test "undo goes back to the edit, and redo makes it again" {
   var screen = Screen.new(uranus())
-  expect screen.cursor_after("jjx\t\tu") == "Avionics"
+  expect screen.cursor_after("jjx{to_stages_with_sequence}u") == "Avionics"
   expect screen.app.worksheet.design == uranus()
   expect screen.press("u").contains("nothing to undo")
   expect not screen.press("r").contains("Avionics")

@@ -17,7 +17,7 @@ pub fn on_machine(scene: fn()) {
 }
 
 // Returns the last frame that was drawn, even if the program has left the full screen since.
-pub fn screen(program: HostProcess) -> Text {
+pub fn last_frame(program: HostProcess) -> Text {
   var pane = tui.Pane.new(80, 24, 0)
   _ = pane.push(program.terminal_output().cut_text("\x1b[?1049l").0.bytes)
   pane.frame(0).text()
@@ -26,7 +26,7 @@ pub fn screen(program: HostProcess) -> Text {
 // Types the keys, and waits for the screen to show the text.
 pub fn press(program: HostProcess, keys: Str, expected: Str) {
   program.type_text(keys)
-  expect becomes_true(5s, () => screen(program).contains(expected))
+  expect becomes_true(5s, () => last_frame(program).contains(expected))
 }
 
 pub fn open(arguments: Str) -> HostProcess {
@@ -43,7 +43,7 @@ pub fn saved_parts(path: Str) -> List<Text> {
 test "it shows the file's design until q" with scenarios {
   on_machine(() => {
     program = open("small.json")
-    expect screen(program).contains("130.000")
+    expect last_frame(program).contains("130.000")
     program.type_text("q")
     expect program.wait_for_exit(5s) == 0
   })

@@ -1,6 +1,6 @@
 // Speed margins, reserves and system margins on the screen. budget.tests has their arithmetic.
 import ./samples { burn, design_of, stage, tug, uranus, uranus_with_margins }
-import ./screen { Screen, row_of, screen_of, table_in }
+import ./screen { Screen, row_of, screen_of, table_in, to_stages_with_sequence }
 
 // Showing and editing them
 
@@ -22,7 +22,7 @@ test "a separation has no speed margin to edit" {
 
 test "from any table, m shows the stages' margins, and then their other figures again" {
   var screen = Screen.new(uranus_with_margins())
-  usual = screen.press(each("", "\t", "\t\t"))
+  usual = screen.press(each("", "\t", to_stages_with_sequence))
   expect row_of(usual, "Orbiter") == "Orbiter 8 15 851.540 107.973 1,139.429 4.779 kg"
 
   text = screen.press("m")
@@ -34,14 +34,14 @@ test "from any table, m shows the stages' margins, and then their other figures 
 
 test "a stage's margin says what it added, and undo goes back to its cell" {
   var screen = Screen.new(tug())
-  text = screen.press("\t\t{each("m", "lll")}3\r")
+  text = screen.press("{to_stages_with_sequence}{each("m", "lll")}3\r")
   expect table_in(text, "Stages")[1] == "Tug 3 0 12.836 0.000 1.485 kg"
   expect text.contains("Launch mass 1,484.756 kg") and text.contains("That added 20.672 kg")
   expect screen.press("m\tu").contains("That took 20.672 kg") and screen.app.field() == :reserve
 }
 
 test "a flagged design shows no reserve or system margin in kg" {
-  text = screen_of(tug(6000, reserve: 3), "m\t\t5\r")
+  text = screen_of(tug(6000, reserve: 3), "m{to_stages_with_sequence}5\r")
   expect text.contains("don't settle") and not text.contains("Launch mass")
   expect table_in(text, "Stages")[1] == "Tug 5 0 — — —"
 }
@@ -56,7 +56,8 @@ test "a narrow screen only makes room for a speed margin while the cursor is on 
 }
 
 test "however narrow the screen, a margin doesn't cut a last figure that was whole" {
-  (to_sheet, title, figure) = each(("\t", "Sequence", "3,099.597"), ("\t\t", "Stages", "4.779 kg"))
+  (to_sheet, title, figure) =
+    each(("\t", "Sequence", "3,099.597"), (to_stages_with_sequence, "Stages", "4.779 kg"))
   var screen = Screen.new(uranus_with_margins(), (each(20..70), 24))
   if not table_in(screen.press(to_sheet), title)[1].ends_with(figure) { return }
 
@@ -71,8 +72,8 @@ test "at 80 by 24, the costs of up to 13 stages are in sight while any margin is
   count = each(1, 6, 7, 13)
   var screen = Screen.new(design_of(List.filled(count, stage()), [], [burn(0, 40_000)]))
 
-  // The stages may have been scrolled to their end.
-  _ = screen.press("\t\t" + each("", "\x1b[F"))
+  // The stages may have been scrolled to their end. From there, two Tabs go to the sequence.
+  _ = screen.press(to_stages_with_sequence + each("", "\x1b[F"))
   for keys in [each("lll", "llll", "\t\tllll"), "2000", "\r"] {
     expect screen.press(keys).count("803,085.267 kg") == count
   }

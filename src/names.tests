@@ -1,7 +1,7 @@
 // Giving a row a name. stage_label.tests has how a long one is shown.
 import ./design { Design, Stage }
 import ./samples { design_of, tug, uranus }
-import ./screen { Screen, row_of, screen_of, table_in, to_stages }
+import ./screen { Screen, row_of, screen_of, table_in, to_stages_with_parts }
 
 // Typing over a name
 
@@ -17,7 +17,8 @@ test "typing over a part's name renames it, and one u brings the name back" {
 
 test "typing over a step's or a stage's name renames it" {
   expect row_of(screen_of(uranus(), "\tTrim burn\r"), "1.").starts_with("1. Trim burn Kick stage ")
-  expect table_in(screen_of(uranus(), "{to_stages}Bus\r"), "Stages")[1].starts_with("Bus 8 15 ")
+  expect table_in(screen_of(uranus(), "{to_stages_with_parts}Bus\r"), "Stages")[1]
+    .starts_with("Bus 8 15 ")
 }
 
 test "Esc gives up a name that was typed over, and a letter does nothing on another cell" {
@@ -41,7 +42,7 @@ fn name_starts() -> List<Char> {
 
 test "typing a name straight into a cell is the same as opening the cell first" {
   set_time_limit(120s)
-  to_name = each("", "\t", to_stages) + "j"
+  to_name = each("", "\t", to_stages_with_parts) + "j"
   typed = "{each(name_starts())}{commands}\r"
   var direct = Screen.new(uranus(), (80, 8)), opened = Screen.new(uranus(), (80, 8))
   expect direct.press(to_name + typed) == opened.press("{to_name}\r\x15{typed}")
@@ -54,7 +55,7 @@ test "off a name, or in an empty table, a letter that isn't a command does nothi
   (design, to_cell): (Design, Text) = if each(false, true) {
     (Design.new(), each("", "\t"))
   } else {
-    (uranus(), each("", "\t", to_stages) + "l".repeat(each(1..5)))
+    (uranus(), each("", "\t", to_stages_with_parts) + "l".repeat(each(1..5)))
   }
 
   letters = name_starts().filter(key => not key.is_digit()).map(key => "{key}").join("")
@@ -70,7 +71,7 @@ fn Screen.stage_names(self) -> List<Text> { @app.worksheet.design.stages.map(row
 // Adds two stages to the tug, deletes the first of them, and adds another.
 fn three_stages() -> Screen {
   var screen = Screen.new(tug())
-  _ = screen.press("{to_stages}a\ra\rkxa\r")
+  _ = screen.press("{to_stages_with_parts}a\ra\rkxa\r")
   screen
 }
 
@@ -88,7 +89,8 @@ test "a stage can't take another's name, and its dialog stays open for a differe
 
 test "a new stage that's refused another's name keeps its stock one after Esc, until u" {
   var screen = Screen.new(tug())
-  expect screen.press("{to_stages}aTug\r").contains(name_taken) and screen.app.mode == :cell
+  expect screen.press("{to_stages_with_parts}aTug\r").contains(name_taken)
+    and screen.app.mode == :cell
 
   text = screen.press("\x1b")
   expect screen.stage_names() == ["Tug", "Stage 2"] and not text.contains(name_taken)
@@ -101,7 +103,7 @@ test "a new stage that's refused another's name keeps its stock one after Esc, u
 test "a file that repeats a stage's name opens, and either can be accepted as it is, or edited" {
   design = design_of([Stage { name: "Tug" }, Stage { name: each("Tug", " Tug ") }], [], [])
   var screen = Screen.new(design)
-  expect not screen.press("{to_stages}{each("", "j")}\r\r").contains(name_taken)
+  expect not screen.press("{to_stages_with_parts}{each("", "j")}\r\r").contains(name_taken)
   expect screen.app.mode == :browsing and screen.app.worksheet.design == design
 
   expect table_in(screen.press("l5\rhBus\r"), "Stages").any(row => row.starts_with("Bus 5 "))

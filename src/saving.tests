@@ -1,8 +1,9 @@
 import sim
 import server/scenarios { HostProcess, becomes_true, read_file, remove_file, write_file }
 import ./design { Design }
-import ./main { on_machine, open, press, saved_parts, screen, small_design }
+import ./main { last_frame, on_machine, open, press, saved_parts, small_design }
 import ./samples
+import ./screen { to_stages_with_parts, to_stages_with_sequence }
 
 // Saving each edit
 
@@ -10,7 +11,7 @@ test "an edit is saved at once, and is there after a power cut" with scenarios {
   on_machine(() => {
     press(open("small.json"), "ll200\r", "Launch mass 260.000 kg")
     scenarios.power_loss()
-    expect screen(open("small.json")).contains("Launch mass 260.000 kg")
+    expect last_frame(open("small.json")).contains("Launch mass 260.000 kg")
   })
 }
 
@@ -26,7 +27,7 @@ test "an edit or an undo just before the end is saved" with scenarios {
 test "looking at a design doesn't write it" with scenarios {
   on_machine(() => {
     program = open(each("small.json", "new.json"))
-    program.type_text("jl\t\tq")
+    program.type_text("jl{to_stages_with_sequence}q")
     expect program.wait_for_exit(5s) == 0
     expect read_file("small.json") == small_design and read_file("new.json") is none
   })
@@ -44,11 +45,11 @@ test "margins that are typed into a file without any are there when it's opened 
     expect Design.from_json(read_file("uranus.json") else "") == samples.uranus_with_margins()
 
     again = open("uranus.json")
-    expect screen(again).contains("Launch mass 5,195.358 kg")
-      and screen(again).contains("Margin 4.642 kg")
+    expect last_frame(again).contains("Launch mass 5,195.358 kg")
+      and last_frame(again).contains("Margin 4.642 kg")
     press(again, "jjjjjjjaNephelometer\rll10\r", "That added 26.042 kg")
-    expect screen(again).contains("Launch mass 5,221.400 kg")
-      and screen(again).contains("OVER by 21.400 kg")
+    expect last_frame(again).contains("Launch mass 5,221.400 kg")
+      and last_frame(again).contains("OVER by 21.400 kg")
   })
 }
 
@@ -56,13 +57,13 @@ test "fixed tanks are there when the design is opened again" with scenarios {
   on_machine(() => {
     write_file("tug.json", samples.tug().to_json())
     program = open("tug.json")
-    press(program, "\x1b[Zf", "The tanks of Tug are now a part.")
-    figures = screen(program).lines()[..22].join("\n")
+    press(program, "{to_stages_with_parts}f", "The tanks of Tug are now a part.")
+    figures = last_frame(program).lines()[..22].join("\n")
     program.type_text("q")
     expect program.wait_for_exit(5s) == 0
 
     expect saved_parts("tug.json") == ["Part 1000.000", "Fixed tanks 42.190"]
-    expect screen(open("tug.json")).starts_with(figures)
+    expect last_frame(open("tug.json")).starts_with(figures)
   })
 }
 
@@ -76,7 +77,7 @@ test "a save that fails is shown, and is tried again" with scenarios {
     expect saved_parts("small.json") == ["Camera 100.000"]
 
     scenarios.set_disk_fault(:ok)
-    expect becomes_true(10s, () => not screen(program).contains("NOT SAVED"))
+    expect becomes_true(10s, () => not last_frame(program).contains("NOT SAVED"))
     expect saved_parts("small.json") == ["Camera 200.000"]
   })
 }
@@ -146,7 +147,8 @@ test "an edit that was refused isn't mistaken for the other run's, when that one
     expect theirs.wait_for_exit(5s) == 0
 
     scenarios.wait(11s)
-    expect saved_parts("small.json") == ["Camera 300.000"] and screen(mine).contains("NOT SAVED")
+    expect saved_parts("small.json") == ["Camera 300.000"]
+      and last_frame(mine).contains("NOT SAVED")
   })
 }
 
@@ -156,7 +158,7 @@ test "an edit that was refused isn't mistaken for the other run's, when that one
 fn edited_tug() -> HostProcess {
   write_file("tug.json", samples.tug().to_json())
   program = open("tug.json")
-  press(program, "\x1b[Zf", "are now a part.")
+  press(program, "{to_stages_with_parts}f", "are now a part.")
   program
 }
 
@@ -332,9 +334,9 @@ fn edit_under_faults(replay: Str = "", only: [sim.FaultKind] = sim.FaultKind.all
       program.type_text("ll")
       for (basic, launch) in [(200, 260), (300, 390)] {
         program.type_text("\x15{basic}\r")
-        if becomes_true(10s, () => screen(program).contains("Launch mass {launch}")) {
+        if becomes_true(10s, () => last_frame(program).contains("Launch mass {launch}")) {
           shown.push(basic)
-          was_warned = screen(program).contains("NOT SAVED")
+          was_warned = last_frame(program).contains("NOT SAVED")
         }
       }
 

@@ -29,8 +29,10 @@ pub fn screen_of(take design: Design, typed: Str = "") -> Text {
   screen.press(typed)
 }
 
-// Shift-Tab goes from the parts to the stages, and leaves the parts in sight.
-pub const to_stages = "\x1b[Z"
+// Both go from the parts, where the cursor starts, to the stages. Each is named for the table that
+// it leaves in sight below them, on a screen that has room for only one.
+pub const to_stages_with_parts = "\x1b[Z"  // Shift-Tab
+pub const to_stages_with_sequence = "\t\t"
 
 pub table Stroke | typed: Str {
   next_sheet     | "\t"

@@ -1,13 +1,13 @@
 // How a stage's long name is cut, in the tables and in the list of stages.
 import ./design { Stage }
 import ./samples { burn, design_of, part, uranus }
-import ./screen { Screen, row_of, screen_of, table_in, to_stages }
+import ./screen { Screen, row_of, screen_of, table_in, to_stages_with_parts }
 import ./statement
 
 // The example, with its heat shield on a second probe.
 fn two_probes() -> Screen {
   var screen = Screen.new(uranus())
-  _ = screen.press("{to_stages}jAtmospheric probe 1\raAtmospheric probe 2\r")
+  _ = screen.press("{to_stages_with_parts}jAtmospheric probe 1\raAtmospheric probe 2\r")
   _ = screen.press("\t\x1b[Fkl\r\x1b[F\r")
   screen
 }
@@ -44,7 +44,7 @@ test "in any table at any width, a stage's name is whole, or else keeps as much 
   extra_columns: u8,
   extra_letters: u8,
 ) {
-  (to_cell, columns) = (each(to_stages, "l", "\tl"), 30 + Int(extra_columns) % 70)
+  (to_cell, columns) = (each(to_stages_with_parts, "l", "\tl"), 30 + Int(extra_columns) % 70)
   room = stage_cell("W".repeat(100), to_cell, columns).char_count()
   for size in [max(room, 1), room + 1, 1 + Int(extra_letters) % 60] {
     name = "abcdefghijklmnopqrstuvwxyz".repeat(4).first_bytes(size)
@@ -62,7 +62,8 @@ test "in any table at any width, a stage's name is whole, or else keeps as much 
 test "a stage's name keeps its last four characters, whatever room they take" {
   start = each("Probe ", "探査機", "e\u{301}", "a\tb", "🛰️").repeat(30)
   end = each("be 1", "探査機1", "e\u{301}e\u{301}e\u{301}1", "🚀🚀🚀1")
-  expect stage_cell(start + end, each(to_stages, "l", "\tl"), each(80, 81)).ends_with("…{end}")
+  expect stage_cell(start + end, each(to_stages_with_parts, "l", "\tl"), each(80, 81))
+    .ends_with("…{end}")
 }
 
 test "a long name keeps its end in the list that a stage is chosen from" {
