@@ -257,10 +257,7 @@ fn solve(take rows: List<List<F64>>) -> List<F64>? {
 // Floats have rounding of their own.
 const float_error = 1e-9
 
-test "the launch mass is the model's, rounded up, and only a hopeless design is flagged" (
-  drawn: DrawnDesign,
-) {
-  design = drawn.design()
+fn expect_the_models_launch(design: Design) {
   if work_out(design).launch() is some(launch) {
     exact = model_launch(design)
     if exact is some(least) { expect F64(launch) >= least * (1 - float_error) }
@@ -275,6 +272,19 @@ test "the launch mass is the model's, rounded up, and only a hopeless design is 
     nearby = model_launch(design, slack: 1, tank_scale: 1.005)
     expect (nearby else F64.infinity()) > F64(units.max_grams)
   }
+}
+
+test "the launch mass is the model's, rounded up, and only a hopeless design is flagged" (
+  drawn: DrawnDesign,
+) {
+  expect_the_models_launch(drawn.design())
+}
+
+// Few generated designs are like this one.
+test "a design that the model can't solve still settles if its hopeless stage carries nothing" {
+  design = design_of([stage(), stage(10)], [part(0, 1)], [separation(0), burn(1, 8000)])
+  expect model_launch(design) is none and work_out(design).launch() == 1000
+  expect_the_models_launch(design)
 }
 
 // Returns the model's launch mass for each kilogram on a stage, with nothing else aboard.
