@@ -1,4 +1,4 @@
-// What a design comes to: its launch mass, its margin and the cost of a kilogram, or else a flag.
+// What a design comes to: its launch mass and launch margin and the cost of a kilogram, or a flag.
 import ./cost
 import ./design { Design, Event, Part }
 import ./flight { TooHeavy, aboard, fuel_from, in_range }
@@ -10,7 +10,7 @@ import ./units { Grams, Kilograms, exact_growth }
 pub data Budget {
   sizing: Sizing,
   // The launcher's capacity less the launch mass, in grams. It's none if there's no capacity.
-  margin: Int?,
+  launch_margin: Int?,
   // For each stage, the launch mass that one more kilogram there would add. It's none if that's
   // over a million kilograms, or the stage couldn't settle with any load.
   costs: List<Kilograms?>,
@@ -65,8 +65,8 @@ pub fn work_out(design: Design) -> Outcome {
   }
 
   claim if result is :settled(budget) {
-    match (design.capacity_kg, budget.margin) {
-      (some(capacity), some(margin)) => budget.sizing.flight.launch + margin == capacity.units
+    match (design.capacity_kg, budget.launch_margin) {
+      (some(capacity), some(left)) => budget.sizing.flight.launch + left == capacity.units
       (none, none) => true
       else => false
     }
@@ -107,8 +107,8 @@ pub fn work_out(design: Design) -> Outcome {
   proof parts_are_counted(design, sized.loads)
   proof sizing.inert_adds_up(design.stages, design.events, sized)
 
-  margin = design.capacity_kg.map(capacity => capacity.units - sized.flight.launch)
-  :settled(Budget { sizing: sized, margin, costs: cost.of_a_kilogram(design.stages, route) })
+  launch_margin = design.capacity_kg.map(capacity => capacity.units - sized.flight.launch)
+  :settled(Budget { sizing: sized, launch_margin, costs: cost.of_a_kilogram(design.stages, route) })
 }
 
 // This is the one place where parts' allowances enter the launch mass.

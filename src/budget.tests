@@ -14,12 +14,12 @@ fn explanation(design: Design) -> Text {
   flag.explain(design)
 }
 
-test "the margin is what the launcher has left, and may be negative" {
+test "the launch margin is what the launcher has left, and may be negative" {
   parts = [part(0, 100, 30), part(0, 50)]
-  expect budget_of(design_of([stage()], parts, [], 200)).margin == 20_000
-  expect budget_of(design_of([stage()], parts, [], 180)).margin == 0
-  expect budget_of(design_of([stage()], parts, [], 179.999)).margin == -1
-  expect budget_of(design_of([stage()], parts, [])).margin is none
+  expect budget_of(design_of([stage()], parts, [], 200)).launch_margin == 20_000
+  expect budget_of(design_of([stage()], parts, [], 180)).launch_margin == 0
+  expect budget_of(design_of([stage()], parts, [], 179.999)).launch_margin == -1
+  expect budget_of(design_of([stage()], parts, [])).launch_margin is none
 }
 
 test "a kilogram costs less on a stage that's dropped sooner" {
@@ -130,7 +130,7 @@ test "a reserve and a system margin are rounded up once for the stage" {
 test "with ordinary margins, the example has under 5 kg to spare" {
   budget = budget_of(uranus_with_margins())
   (sized, steps) = (budget.sizing, budget.sizing.flight.steps)
-  expect sized.flight.launch == 5_195_358 and budget.margin == 4642
+  expect sized.flight.launch == 5_195_358 and budget.launch_margin == 4642
   expect steps[1].shed == 379_829 and steps[3].shed == 394_740 and steps[5].mass_after == 1_185_599
   expect sized.loads == [851_540, 328_950, 141_750]
   expect sized.tanks == [107_973, 0, 200_031]
@@ -143,7 +143,7 @@ test "with ordinary margins, the example has under 5 kg to spare" {
 test "with those margins, 10 kg more on the probe is too much" {
   var design = uranus_with_margins()
   design.insert_part(0, part(1, 10))
-  expect work_out(design).launch() == 5_221_400 and budget_of(design).margin == -21_400
+  expect work_out(design).launch() == 5_221_400 and budget_of(design).launch_margin == -21_400
 }
 
 test "a reserve can keep a design from settling, even with weightless tanks" {

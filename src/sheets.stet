@@ -31,6 +31,8 @@ pub table Field | title: Str  | kind: Kind    | question: Str {
   speed_margin  | "+Δv %"     | :number       | "Speed margin in %"
 }
 
+// These are the three margins that the designer enters. The launch margin is worked out, and is
+// always called by its full name in the code.
 pub fn Field.is_margin(self) -> Bool { self is :reserve | :system_margin | :speed_margin }
 
 pub fn Field.shows_stage_name(self) -> Bool { self == :stage_name or @kind == :chosen_stage }

@@ -56,7 +56,7 @@ fn first_table(status: Str, details: Rows, design_file_name: Str) -> Rows {
 fn totals(design: Design, budget: Budget) -> Rows {
   var rows: Rows = [["Launch mass kg", kg(budget.sizing.flight.launch)]]
   if design.capacity_kg is some(capacity) { rows.push(["Launch capacity kg", capacity.text()]) }
-  if budget.margin is some(margin) { rows.push(["Launch margin kg", kg(margin)]) }
+  if budget.launch_margin is some(grams) { rows.push(["Launch margin kg", kg(grams)]) }
   rows.push(["Dry mass kg", kg(budget.sizing.dry_mass())])
   rows
 }

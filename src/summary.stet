@@ -1,4 +1,4 @@
-// The top of the screen: the launch mass and the margin, or why there aren't any.
+// The top of the screen: the launch mass and the launch margin, or why there aren't any.
 import extra/term_ui as ui
 import extra/tui { Run, Style }
 import ./budget { Budget, flagged_heading }
@@ -34,11 +34,12 @@ fn show_budget(budget: Budget, width: Int) {
     ui.text(mass, style: strong)
   }
 
-  margin = budget.margin else return ui.text("No margin yet: press c for the launcher's capacity")
-  capacity = launch + margin
-  style = if margin < 0 { alarm } else { Style { color: :green, bold: true } }
+  launch_margin =
+    budget.launch_margin else return ui.text("No margin yet: press c for the launcher's capacity")
+  capacity = launch + launch_margin
+  style = if launch_margin < 0 { alarm } else { Style { color: :green, bold: true } }
   runs: List<Run> = [
-    Run { text: margin_text(margin, capacity), style },
+    Run { text: launch_margin_text(launch_margin, capacity), style },
     Run { text: " of {kilograms(capacity)} kg" },
   ]
 
@@ -49,12 +50,13 @@ fn show_budget(budget: Budget, width: Int) {
   })
 }
 
-fn margin_text(margin: Int, capacity: Int) -> Text {
-  amount = "{if margin < 0 { "OVER by" } else { "Margin" }} {kilograms(margin.abs())} kg"
+fn launch_margin_text(launch_margin: Int, capacity: Int) -> Text {
+  amount =
+    "{if launch_margin < 0 { "OVER by" } else { "Margin" }} {kilograms(launch_margin.abs())} kg"
   if capacity == 0 { return amount }
 
   // Rounding never makes a margin look better than it is.
-  rounding: Round = if margin < 0 { :up } else { :down }
-  percent = Percentage.from_ratio(margin.abs() * 100, capacity, rounding) else return amount
+  rounding: Round = if launch_margin < 0 { :up } else { :down }
+  percent = Percentage.from_ratio(launch_margin.abs() * 100, capacity, rounding) else return amount
   "{amount}, {percent}%"
 }

@@ -3,7 +3,7 @@ import ./design { Design }
 import ./samples { Sketch, burn, design_of, part, stage, uranus }
 import ./screen { Screen, screen_of }
 
-test "the margin is shown, or how far over the launcher's capacity the design is" {
+test "the launch margin is shown, or how far over the launcher's capacity the design is" {
   parts = [part(0, 100)]
   expect screen_of(design_of([stage()], parts, [], 300))
     .contains("Margin 200.000 kg, 66.66% of 300")
@@ -13,7 +13,7 @@ test "the margin is shown, or how far over the launcher's capacity the design is
   expect screen_of(design_of([stage()], parts, [])).contains("No margin yet")
 }
 
-test "a margin whose percentage is out of range is shown without one" {
+test "a launch margin whose percentage is out of range is shown without one" {
   parts = List.filled(11, part(0, 1_000_000_000, 1000))
   expect screen_of(design_of([stage()], parts, [burn(0, 6000)], 0.001)).contains(" kg of 0.001 kg")
 }
@@ -27,7 +27,7 @@ test "at 40 columns the launch mass is whole, and at 60 so is a large capacity" 
   expect wider.press("").cut_text("╭").0.contains("1,000,000,000.000")
 }
 
-// Returns the words above the tables, without the margin's bar or the count of passes.
+// Returns the words above the tables, without the launch margin's bar or the count of passes.
 fn headline(design: Design, width: Int) -> Text {
   var screen = Screen.new(design, (width, 40))
   text = screen.press("")
