@@ -32,11 +32,11 @@ pub fn work_out(design: Design) -> Outcome {
 
   // No burn is short of fuel, or takes it from a stage that has gone.
   claim if result is :settled(budget) {
-    every at, step in budget.sizing.flight.steps {
+    every at, leg in budget.sizing.flight.legs {
       if design.events[at].action is :burn(burn) {
         not is_dropped_before(design.events, design.events[at].stage, at)
           and rocket.fuel_rate(burn) is some(rate)
-          and is_fuel_for(step.shed, step.mass_after, rate)
+          and is_fuel_for(leg.shed, leg.mass_after, rate)
       }
     }
   }
@@ -52,10 +52,10 @@ pub fn work_out(design: Design) -> Outcome {
 
   // A stage that's dropped leaves nothing behind, and takes nothing of another's.
   claim if result is :settled(budget) {
-    every at, step in budget.sizing.flight.steps {
+    every at, leg in budget.sizing.flight.legs {
       (sized, stage) = (budget.sizing, design.events[at].stage)
       if design.events[at].action is :separation {
-        step.shed
+        leg.shed
           == load_of(design.parts, stage)
             + sized.tanks[stage]
             + sized.system_margins[stage]
@@ -189,22 +189,22 @@ pub proof fn a_part_adds_its_cost(before: Design, after: Design, row: Size) {
 // Rules 1 to 4 of NOTES.md, in terms of the parts as they were entered.
 spec fn follows_the_rules(design: Design, budget: Budget) -> Bool {
   (events, sized) = (design.events, budget.sizing)
-  (launch, steps) = (sized.flight.launch, sized.flight.steps)
-  steps.size == events.size
+  (launch, legs) = (sized.flight.launch, sized.flight.legs)
+  legs.size == events.size
     and launch
       == design.parts.sum(part => grown_once(part))
         + sized.tanks.sum()
         + sized.system_margins.sum()
-        + fuel_from(events, steps, 0)
+        + fuel_from(events, legs, 0)
         + sized.reserves.sum()
     and are_loads(design.parts, sized.loads)
     and sizing.fits_fuel(design.stages, events, sized)
-    and every at, step in steps {
-      step.mass_after
+    and every at, leg in legs {
+      leg.mass_after
         == parts_aboard(design.parts, events, at + 1)
           + aboard(events, sized.tanks, at + 1)
           + aboard(events, sized.system_margins, at + 1)
-          + fuel_from(events, steps, at + 1)
+          + fuel_from(events, legs, at + 1)
           + aboard(events, sized.reserves, at + 1)
     }
 }

@@ -110,7 +110,7 @@ test "a reserve has tanks, and is still aboard after the burn" {
   budget = budget_of(tug(reserve: 3))
   sized = budget.sizing
   expect sized.fuels == [427_851] and sized.reserves == [12_836] and sized.tanks == [44_069]
-  expect sized.flight.steps[0].mass_after == 1_056_905 and sized.flight.launch == 1_484_756
+  expect sized.flight.legs[0].mass_after == 1_056_905 and sized.flight.launch == 1_484_756
   expect budget.costs == [1.485]
 }
 
@@ -129,9 +129,9 @@ test "a reserve and a system margin are rounded up once for the stage" {
 
 test "with ordinary margins, the example has under 5 kg to spare" {
   budget = budget_of(uranus_with_margins())
-  (sized, steps) = (budget.sizing, budget.sizing.flight.steps)
+  (sized, legs) = (budget.sizing, budget.sizing.flight.legs)
   expect sized.flight.launch == 5_195_358 and budget.launch_margin == 4642
-  expect steps[1].shed == 379_829 and steps[3].shed == 394_740 and steps[5].mass_after == 1_185_599
+  expect legs[1].shed == 379_829 and legs[3].shed == 394_740 and legs[5].mass_after == 1_185_599
   expect sized.loads == [851_540, 328_950, 141_750]
   expect sized.tanks == [107_973, 0, 200_031]
   expect sized.system_margins == [191_903, 65_790, 17_090]

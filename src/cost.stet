@@ -5,7 +5,7 @@
 // wouldn't do, because near a stage's limit that takes millions of passes.
 import big { Integer }
 import ./design { Event, Stage }
-import ./flight { Step, aboard, burned_by, fuel_from }
+import ./flight { Leg, aboard, burned_by, fuel_from }
 import ./rocket { FuelRate, is_fuel_for, rate_scale }
 import ./route { Route, is_dropped_before }
 import ./sizing { Sizing, all_are_launched, exact_inert, is_settled, mass_at, over_an_event }

@@ -27,6 +27,8 @@ pub data Burn { delta_v_m_s: Speed, isp_s: Impulse, margin_percent: Percent = 0 
 
 // A burn takes its fuel from the event's stage, and a separation drops that stage.
 pub type Action = burn(Burn) | separation
+
+// The screen and the statement call this a step, and the list of them the sequence.
 pub data Event { name: Name, stage: Size, action: Action }
 
 // The events are in the order that they're flown.

@@ -56,7 +56,7 @@ pub fn part_columns(design: Design) -> Columns {
 }
 
 pub fn step_columns(design: Design, figures: budget.Budget?) -> Columns {
-  (events, steps) = (design.events, figures?.sizing.flight.steps)
+  (events, legs) = (design.events, figures?.sizing.flight.legs)
   unknown = List<Text>.filled(events.size, "—")
   [
     ("Step", List.filled_by(events.size, at => "{at + 1}. {events[at].name}")),
@@ -85,8 +85,8 @@ pub fn step_columns(design: Design, figures: budget.Budget?) -> Columns {
         ""
       }),
     ),
-    ("Sheds kg", steps.map(known => known.map(step => kg(step.shed))) else unknown),
-    ("Leaves kg", steps.map(known => known.map(step => kg(step.mass_after))) else unknown),
+    ("Sheds kg", legs.map(known => known.map(leg => kg(leg.shed))) else unknown),
+    ("Leaves kg", legs.map(known => known.map(leg => kg(leg.mass_after))) else unknown),
   ]
 }
 

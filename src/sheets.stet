@@ -142,8 +142,8 @@ pub fn Figure.shown(self, design: Design, outcome: Outcome, row: Size) -> Text {
     (:stage_reserve, :settled(budget)) => kilograms(budget.sizing.reserves[row])
     (:stage_system_margin, :settled(budget)) => kilograms(budget.sizing.system_margins[row])
     (:cost, :settled(budget)) => cost_text(budget, row)
-    (:shed, :settled(budget)) => kilograms(budget.sizing.flight.steps[row].shed)
-    (:mass_after, :settled(budget)) => kilograms(budget.sizing.flight.steps[row].mass_after)
+    (:shed, :settled(budget)) => kilograms(budget.sizing.flight.legs[row].shed)
+    (:mass_after, :settled(budget)) => kilograms(budget.sizing.flight.legs[row].mass_after)
   }
 }
 

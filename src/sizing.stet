@@ -1,7 +1,7 @@
 // Sizes the fuel, and the tanks, reserves and system margins that both depend on it and add to it.
 import ./design { Event, Stage }
 import ./flight {
-  Flight, Step, TooHeavy, aboard, burned_by, fuel_from, in_range, is_flight, mass_needed,
+  Flight, Leg, TooHeavy, aboard, burned_by, fuel_from, in_range, is_flight, mass_needed,
 }
 import ./route { Route }
 import ./units { Grams, exact_growth, exact_share }
@@ -81,7 +81,7 @@ fn one_pass(stages: [Stage], route: Route, loads: [Grams], inert: [Grams], passe
   proof needs_no_more(stages, route, loads, inert)
   flown = flight.fly_backward(route, inert)
   proof burns_no_more(stages, route, loads, inert, flown)
-  fuels = flight.fuel_by_stage(route, flown.steps)
+  fuels = flight.fuel_by_stage(route, flown.legs)
 
   var tanks = List<Grams>(), system_margins = List<Grams>(), reserves = List<Grams>()
   var needed = List<Grams>()
@@ -172,7 +172,7 @@ pub spec fn fits_fuel(stages: [Stage], events: [Event], sized: Sizing) -> Bool {
     and every at, stage in stages {
       (load, tank, fuel) = (sized.loads[at], sized.tanks[at], sized.fuels[at])
       (reserve, system_margin) = (sized.reserves[at], sized.system_margins[at])
-      fuel == burned_by(events, sized.flight.steps, at, events.size)
+      fuel == burned_by(events, sized.flight.legs, at, events.size)
         and reserve == exact_share(fuel, stage.reserve_percent)
         and tank == exact_tanks(stage, fuel + reserve)
         and system_margin == exact_share(load + tank, stage.system_margin_percent)

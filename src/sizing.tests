@@ -27,7 +27,7 @@ test "a tank's allowance is applied once, however many passes it takes" {
 test "a dropped stage takes its tanks with it" {
   result =
     sized([stage(), stage(10)], [burn(1, 1000), separation(1), burn(0, 1000)], [1_000_000, 0])
-  expect result.tanks[1] > 0 and result.flight.steps[2].mass_after == 1_000_000
+  expect result.tanks[1] > 0 and result.flight.legs[2].mass_after == 1_000_000
 }
 
 // Tanks of 10% at 300 s can't give more than 300 × 9.80665 × ln 11, which is 7,054.6 m/s.

@@ -144,9 +144,9 @@ fn sequence(design: Design, sized: Sizing) -> Rows {
     ],
   ]
   for at, event in design.events {
-    step = sized.flight.steps[at]
+    leg = sized.flight.legs[at]
     (name, stage) = (event.name, design.stages[event.stage].name)
-    (before, shed, after) = (kg(step.mass_before()), kg(step.shed), kg(step.mass_after))
+    (before, shed, after) = (kg(leg.mass_before()), kg(leg.shed), kg(leg.mass_after))
     rows.push(match event.action {
       :burn(burn) => [
         name,

@@ -174,7 +174,7 @@ test "every figure in a statement is the design's" (sketch: Sketch) {
 
   var step_rows = List<Text>(), before = sized.flight.launch
   for at, event in design.events {
-    after = sized.flight.steps[at].mass_after
+    after = sized.flight.legs[at].mass_after
     (start, shed) = (written(before, 3), written(before - after, 3))
     middle = match event.action {
       :burn(firing) =>

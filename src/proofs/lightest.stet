@@ -5,18 +5,18 @@ part of sizing
 
 // The whole spacecraft, after the first `at` events.
 pub spec fn mass_at(route: Route, sized: Sizing, at: Int) -> Int {
-  aboard(route.events, sized.inert, at) + fuel_from(route.events, sized.flight.steps, at)
+  aboard(route.events, sized.inert, at) + fuel_from(route.events, sized.flight.legs, at)
 }
 
 // How an event changes the mass.
 pub proof fn over_an_event(stages: [Stage], route: Route, sized: Sizing, at: Int) {
   require is_settled(stages, route, sized), stages.size == route.arrives.size
   require 0 <= at < route.events.size
-  claim mass_at(route, sized, at + 1) == sized.flight.steps[at].mass_after
+  claim mass_at(route, sized, at + 1) == sized.flight.legs[at].mass_after
   claim mass_at(route, sized, at) <= units.max_grams
   claim mass_at(route, sized, at)
-    == sized.flight.steps[at].mass_after + match route.events[at].action {
-      :burn(_) => sized.flight.steps[at].shed
+    == sized.flight.legs[at].mass_after + match route.events[at].action {
+      :burn(_) => sized.flight.legs[at].shed
       :separation => sized.inert[route.events[at].stage]
     }
 
@@ -73,31 +73,31 @@ proof fn burns_no_more(
   flown: Flight,
 ) {
   require stages.size == route.arrives.size, is_flight(route, inert, flown)
-  require every at, step in flown.steps { step.mass_after == mass_needed(route, inert, at + 1) }
+  require every at, leg in flown.legs { leg.mass_after == mass_needed(route, inert, at + 1) }
   claim every other: Sizing {
     if is_above(other, stages, route, loads, inert) {
       every at, stage in stages {
-        exact_inert(stage, loads[at], burned_by(route.events, flown.steps, at, route.events.size))
+        exact_inert(stage, loads[at], burned_by(route.events, flown.legs, at, route.events.size))
           <= other.inert[at]
       }
     }
   } by {
-    prove every at, step in flown.steps {
-      if route.events[at].action is :burn(_) { step.shed <= other.flight.steps[at].shed }
+    prove every at, leg in flown.legs {
+      if route.events[at].action is :burn(_) { leg.shed <= other.flight.legs[at].shed }
     } by {
       mass_is_no_more(stages, route, inert, other, at + 1)
     }
 
     prove every at, stage in stages {
-      exact_inert(stage, loads[at], burned_by(route.events, flown.steps, at, route.events.size))
+      exact_inert(stage, loads[at], burned_by(route.events, flown.legs, at, route.events.size))
         <= other.inert[at]
     } by {
       // No burn takes more fuel, so no stage does.
-      less_is_burned(route.events, flown.steps, other.flight.steps, at, route.events.size)
+      less_is_burned(route.events, flown.legs, other.flight.legs, at, route.events.size)
       less_fuel_needs_less(
         stage,
         loads[at],
-        burned_by(route.events, flown.steps, at, route.events.size),
+        burned_by(route.events, flown.legs, at, route.events.size),
         other.fuels[at],
       )
     }
@@ -116,14 +116,14 @@ proof fn less_fuel_needs_less(stage: Stage, load: Int, less: Int, more: Int) {
   claim exact_inert(stage, load, less) <= exact_inert(stage, load, more)
 }
 
-proof fn less_is_burned(events: [Event], steps: [Step], others: [Step], stage: Int, count: Int) {
-  require steps.size == events.size, others.size == events.size
+proof fn less_is_burned(events: [Event], legs: [Leg], others: [Leg], stage: Int, count: Int) {
+  require legs.size == events.size, others.size == events.size
   require every at, event in events {
-    if event.action is :burn(_) { steps[at].shed <= others[at].shed }
+    if event.action is :burn(_) { legs[at].shed <= others[at].shed }
   }
 
   decreases count
-  claim burned_by(events, steps, stage, count) <= burned_by(events, others, stage, count)
+  claim burned_by(events, legs, stage, count) <= burned_by(events, others, stage, count)
 
-  if count > 0 { less_is_burned(events, steps, others, stage, count - 1) }
+  if count > 0 { less_is_burned(events, legs, others, stage, count - 1) }
 }

@@ -27,7 +27,7 @@ spec fn least_of(stages: [Stage], route: Route, sized: Sizing, at: Int, stage: I
 
   if stage < 0 or stage >= stages.size or stage >= sized.loads.size { return 0 }
   if is_dropped_before(route.events, stage, at) { return 0 }
-  burned = burned_by(route.events, sized.flight.steps, stage, at)
+  burned = burned_by(route.events, sized.flight.legs, stage, at)
   inert_scaled(stages[stage], sized.loads[stage], burned)
 }
 
@@ -280,7 +280,7 @@ proof fn over_a_separation(
   inert = sized.inert[stage]
   inert_fits(stages[stage], sized.loads[stage], sized.fuels[stage])
   over_an_event(stages, route, sized, at)
-  no_later_burns(route, sized.flight.steps, at, route.events.size)
+  no_later_burns(route, sized.flight.legs, at, route.events.size)
   (least, most) =
     (least_of(stages, route, sized, at, stage), most_of(stages, route, sized, at, stage))
   prove is_dropped_before(route.events, stage, at + 1)
@@ -290,14 +290,14 @@ proof fn over_a_separation(
   one_stage_differs(before, after, stages, route, sized, at)
 }
 
-proof fn no_later_burns(route: Route, steps: [Step], at: Int, count: Int) {
-  require steps.size == route.events.size, 0 <= at <= count <= steps.size, at < steps.size
+proof fn no_later_burns(route: Route, legs: [Leg], at: Int, count: Int) {
+  require legs.size == route.events.size, 0 <= at <= count <= legs.size, at < legs.size
   require route.events[at].action is :separation
   decreases count
-  claim burned_by(route.events, steps, route.events[at].stage, count)
-    == burned_by(route.events, steps, route.events[at].stage, at)
+  claim burned_by(route.events, legs, route.events[at].stage, count)
+    == burned_by(route.events, legs, route.events[at].stage, at)
 
-  if count > at { no_later_burns(route, steps, at, count - 1) }
+  if count > at { no_later_burns(route, legs, at, count - 1) }
 }
 
 // An event only changes the share of its own stage.
@@ -309,7 +309,7 @@ proof fn one_stage_differs(
   sized: Sizing,
   at: Int,
 ) {
-  require sized.flight.steps.size == route.events.size, stages.size == route.arrives.size
+  require sized.flight.legs.size == route.events.size, stages.size == route.arrives.size
   require 0 <= at < route.events.size, before.size == stages.size, after.size == stages.size
   require every other, price in before { other == route.events[at].stage or price == after[other] }
 
@@ -389,7 +389,7 @@ proof fn shares_before_a_burn(
 
   spec stage = route.events[at].stage
   spec kept = kept_rate(stages[stage])
-  spec fuel = sized.flight.steps[at].shed
+  spec fuel = sized.flight.legs[at].shed
   claim every other in 0..stages.size {
     is_dropped_before(route.events, other, at) == is_dropped_before(route.events, other, at + 1)
       and least_of(stages, route, sized, at, other) <= least_of(stages, route, sized, at + 1, other)
@@ -438,7 +438,7 @@ proof fn over_a_burn(
   )
   claim account_for(before, prices, stages, route, sized, at)
 
-  (stage, step) = (route.events[at].stage, sized.flight.steps[at])
+  (stage, leg) = (route.events[at].stage, sized.flight.legs[at])
   over_an_event(stages, route, sized, at)
   shares_before_a_burn(prices, stages, route, sized, at)
   earlier_is_cheaper(after, before, prices[stage], route.rates[at], kept_rate(stages[stage]))
@@ -448,8 +448,8 @@ proof fn over_a_burn(
     prices[stage],
     route.rates[at],
     kept_rate(stages[stage]),
-    step.mass_after,
-    step.shed,
+    leg.mass_after,
+    leg.shed,
   )
 }
 
@@ -509,7 +509,7 @@ proof fn over_a_blocked_burn(
   require zeros.size == stages.size, every price in zeros { price == 0 }
   claim account_for(1, zeros, stages, route, sized, at)
 
-  (stage, step) = (route.events[at].stage, sized.flight.steps[at])
+  (stage, leg) = (route.events[at].stage, sized.flight.legs[at])
   least = least_scaled(stages, route, sized, at)
   shares_before_a_burn(prices, stages, route, sized, at)
   blocked_adds_up(
@@ -517,8 +517,8 @@ proof fn over_a_blocked_burn(
     prices[stage],
     route.rates[at],
     kept_rate(stages[stage]),
-    step.mass_after,
-    step.shed,
+    leg.mass_after,
+    leg.shed,
   )
   prove priced(prices, least) <= 0
   prove every other in 0..stages.size { least_of(stages, route, sized, at, other) == 0 } by {
