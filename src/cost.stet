@@ -74,6 +74,8 @@ fn Prices.at_launch(stages: [Stage], route: Route) -> Prices {
 // What a stage keeps aboard for each unit of fuel that it burns: the reserve, the tanks for both,
 // and the tanks' growth and system margin. The scale is that of four percentages, so it's exact.
 const kept_scale = 10_000_000_000_000_000
+
+// The most is with every percentage at 1,000: a reserve of 10, and 11 units in tanks of 1,210 each.
 type KeptRate = i128 where 0 <= it <= 13_320 * i128(kept_scale)
 
 fn kept_rate(stage: Stage) -> KeptRate {
@@ -83,6 +85,8 @@ fn kept_rate(stage: Stage) -> KeptRate {
 
 // The tanks for each unit that they hold, with their growth and system margin, in trillionths.
 const tank_scale = 1_000_000_000_000
+
+// The most is 10 × 11 × 11: tanks of 1,000%, with 1,000% growth and a 1,000% system margin.
 type TankRate = Int where 0 <= it <= 1210 * tank_scale
 
 fn tank_rate(stage: Stage) -> TankRate {

@@ -1,4 +1,5 @@
-// One pass backward through the events, from arrival to launch, with every tank's size fixed.
+// One pass backward through the events, from arrival to launch. It takes each stage's mass as
+// given, and sizing.stet repeats it until those masses agree with the fuel.
 import ./design { Event }
 import ./rocket { is_fuel_for }
 import ./route { Route, is_dropped_before }
@@ -18,7 +19,7 @@ pub fn in_range(grams: Int) -> Grams { Grams.of(grams) else fail TooHeavy {} }
 
 pub fn Leg.mass_before(self) -> Int { @mass_after + @shed }
 
-// `inert` has each stage's mass without its fuel.
+// `inert` has each stage's mass without the fuel that it burns. So that includes its reserve.
 pub fn fly_backward(route: Route, inert: [Grams]) -> Flight {
   require inert.size == route.arrives.size
   claim if succeeds { is_flight(route, inert, result) }

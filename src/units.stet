@@ -16,12 +16,16 @@ pub type Impulse = Tenths where 1 <= it <= 1_000_000  // seconds
 pub const max_grams = 1_000_000_000_000_000
 pub type Grams = Int where 0 <= it <= max_grams
 
+// The most that a percentage is taken of is a stage's tanks before growth. They may weigh 1,000% of
+// its fuel and its reserve, and each of those may be `max_grams`.
+const max_basic_grams = 20 * max_grams
+
 // A Percent counts hundredths of one percent.
 pub const whole = 10_000
 
 // Returns that percentage of a mass, rounded up to a gram.
 pub fn share(grams: Int, percent: Percent) -> Int {
-  require 0 <= grams <= 20 * max_grams
+  require 0 <= grams <= max_basic_grams
   claim result == exact_share(grams, percent)
 
   Int((i128(grams) * percent.units + (whole - 1)) / whole)
@@ -29,7 +33,7 @@ pub fn share(grams: Int, percent: Percent) -> Int {
 
 // Returns a basic mass with its growth allowance added.
 pub fn with_growth(grams: Int, allowance: Percent) -> Int {
-  require 0 <= grams <= 20 * max_grams
+  require 0 <= grams <= max_basic_grams
   claim result == exact_growth(grams, allowance)
 
   grams + share(grams, allowance)
