@@ -1,8 +1,11 @@
 // These tests run the real main on a simulated machine, with a terminal and a disk. They cover
 // starting and quitting. saving.tests and exporting.tests use the same machine.
 import extra/tui
-import server/scenarios { HostProcess, becomes_true, read_file, run_command, start_command }
+import server/scenarios {
+  HostProcess, becomes_true, read_file, run_command, start_command, write_file,
+}
 import ./design { Design }
+import ./samples
 
 pub const small_design = `
   {
@@ -46,6 +49,26 @@ test "it shows the file's design until q" with scenarios {
     expect last_frame(program).contains("130.000")
     program.type_text("q")
     expect program.wait_for_exit(5s) == 0
+  })
+}
+
+test "the example in README.md runs as shown" with scenarios {
+  on_machine(() => {
+    write_file("mission.json", samples.uranus_json)
+    program = open("mission.json")
+    expect last_frame(program).contains("Launch mass 3,881.360 kg")
+
+    press(program, "aDust counter\r\x1b[C\x1b[C10\r", "That added 34.647 kg to the launch mass.")
+    program.type_text("eq")
+    expect program.wait_for_exit(5s) == 0
+    expect (read_file("mass-statement.csv") else "").trim_prefix("\u{feff}").lines()[..6] == [
+      "Status,Settled",
+      "Launch mass kg,3916.007",
+      "Launch capacity kg,5200.000",
+      "Launch margin kg,1283.993",
+      "Dry mass kg,1553.484",
+      "Design file,mission.json",
+    ]
   })
 }
 
