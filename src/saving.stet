@@ -18,7 +18,7 @@ pub fn save_if_due(edit app: App, design_path: Path) {
 
 // Checks the file as a run ends. Returns `exit_code`, or 1 if the design had to be printed.
 pub fn finish(edit app: App, design_path: Path, exit_code: u8) -> u8 {
-  // Rule 10 of NOTES.md. An earlier save doesn't count, since the file may have changed since.
+  // Rule 7 of NOTES.md. An earlier save doesn't count, since the file may have changed since.
   claim old app.saving == :untouched
     or (design_file.holds(design: app.worksheet.design) returned true)
     or (design_file.save(design: app.worksheet.design) returned _)
