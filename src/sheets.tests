@@ -5,7 +5,6 @@ import ./screen_model {
   expect_the_summary, figures_of, lines_for, margin_columns, part_columns, stage_columns,
   step_columns,
 }
-import ./sheets
 
 test "the screen has the launch mass, and each stage's, part's and step's figures" {
   text = screen_of(uranus())
@@ -22,7 +21,7 @@ test "a flagged design shows no launch mass, margin, fuel or cost" {
   text = screen_of(design_of([stage(10)], [part(0, 100)], [burn(0, 8000)], 5000), "\t")
   expect text.contains("FLAGGED") and text.contains("don't settle")
   expect not text.contains("Launch mass") and not text.contains("Margin")
-  expect text.count(sheets.no_figure) == 6
+  expect text.count(no_figure) == 6
 }
 
 test "a stage that couldn't carry a kilogram says so" {
